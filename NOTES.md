@@ -1,0 +1,17 @@
+# Notes
+
+## Open questions
+SPEC.md is a short brief. These are the choices that its owner is most likely to want otherwise.
+- **Should a rename replace a file that has the new name?** It doesn't. A script that wants that has to delete the old file first.
+- **Should a partner see their own files in a drop box?** They don't, so they can't upload under a temporary name and then rename. They needn't, since a file only appears once it's whole.
+- **Should ASCII mode convert line endings?** It doesn't. `TYPE A` is accepted and the bytes are left alone, so a script that forgets `binary` spoils nothing.
+- **Is plain FTP enough?** The brief doesn't ask for TLS, so passwords and files cross the network in the clear.
+
+## Rules that must always hold
+1. No path that I send reaches outside my own tree, and I have no tree until I've signed in.
+2. Where attached folders overlap, the one with the longest matching path decides what I see and what I may do.
+3. Nobody who leaves files in a drop box can list, read, replace or remove what I left there, or find out that it's there.
+4. A rename happens only when my RNTO comes straight after my RNFR.
+5. Nothing changes through a folder that's attached for reading only.
+6. A file that I'm told is saved is on the disk, whole. One that was broken off never appears, and never harms the file that it would have replaced.
+7. The port that's opened for my transfer serves only my address.

@@ -1,0 +1,47 @@
+// Turns a line from the client into a command.
+import ./replies { Refusal, Reply }
+
+pub type Command =
+  | quit
+  | answered(Reply)  // a command that changes nothing, and has the same reply in every session
+  | refused(Refusal)
+
+const features = "Features:\n UTF8\nEnd"
+
+// The argument is all that follows the first space, since a file's name may have spaces anywhere.
+pub fn parse(line: [u8]) -> Command {
+  text = line.utf8() else return :refused(:not_text)
+  (verb, rest) = text.cut(' ')
+  argument = rest else ""
+  match verb.upper_ascii() {
+    "QUIT" => :quit
+    "NOOP" => :answered(Reply(200, "OK."))
+    "SYST" => :answered(Reply(215, "UNIX Type: L8"))
+    "FEAT" => :answered(Reply(211, features))
+    "ALLO" => :answered(Reply(202, "No space has to be set aside."))
+    "TYPE" => setting(argument, ["I", "L 8", "A", "A N"])
+    "MODE" => setting(argument, ["S"])
+    "STRU" => setting(argument, ["F"])
+    "OPTS" => setting(argument, ["UTF8 ON"])
+    "PORT" | "EPRT" => :refused(:passive_only)
+    "APPE" | "AUTH" | "MLSD" | "MLST" | "REST" | "SITE" | "STAT" | "STOU" => :refused(:unsupported)
+    else => :refused(:unknown_command)
+  }
+}
+
+// The server only has one way to send files, so each accepted value means the same.
+fn setting(value: Str, accepted: [Str]) -> Command {
+  if value.is_empty() { return :refused(:bad_argument) }
+  if not accepted.any(each => value.equals_no_case_ascii(each)) {
+    return :refused(:unsupported_value)
+  }
+
+  :answered(Reply(200, "OK."))
+}
+
+expect parse("quit") == :quit
+expect parse("type i") is :answered(Reply { code: 200, .. })
+expect parse("TYPE E") == :refused(:unsupported_value)
+expect parse("TYPE") == :refused(:bad_argument)
+expect parse("") == :refused(:unknown_command)
+expect parse(['N', 0xff]) == :refused(:not_text)

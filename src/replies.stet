@@ -1,0 +1,30 @@
+// What the server answers. The codes are RFC 959's.
+
+pub data Reply { code: Int, message: Text }
+
+pub fn Reply.new(code: Int, message: Str) -> Reply { Reply { code, message } }
+
+// The reply as it's sent. In a message of several lines, all but the first and the last have to
+// begin with a space.
+pub fn Reply.encode(self) -> Text {
+  lines = @message.lines()
+  if lines.size <= 1 { return "{@code} {@message}\r\n" }
+  "{@code}-{lines[..lines.size - 1].join("\r\n")}\r\n{@code} {lines[lines.size - 1]}\r\n"
+}
+
+// Why a command wasn't carried out. No message repeats what the client sent.
+pub table Refusal   | code: Int | message: Str {
+  unknown_command   | 500       | "Unknown command."
+  line_too_long     | 500       | "That line is too long."
+  not_text          | 501       | "Commands have to be UTF-8."
+  bad_argument      | 501       | "That argument is missing or wrong."
+  passive_only      | 502       | "Only passive mode is supported. Use PASV or EPSV."
+  unsupported       | 502       | "That command isn't supported."
+  unsupported_value | 504       | "That setting isn't supported."
+  bad_name          | 553       | "That name isn't allowed, or is too long."
+}
+
+pub fn Refusal.reply(self) -> Reply { Reply(@code, @message) }
+
+expect Reply(200, "OK.").encode() == "200 OK.\r\n"
+expect Reply(211, "Features:\n SIZE\nEnd").encode() == "211-Features:\r\n SIZE\r\n211 End\r\n"

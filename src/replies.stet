@@ -22,6 +22,9 @@ pub table Refusal   | code: Int | message: Str {
   unsupported       | 502       | "That command isn't supported."
   unsupported_value | 504       | "That setting isn't supported."
   bad_name          | 553       | "That name isn't allowed, or is too long."
+  not_found         | 550       | "No such file or folder."
+  denied            | 550       | "That isn't allowed here."
+  fixed_folder      | 550       | "Only the administrator can change that folder."
 }
 
 pub fn Refusal.reply(self) -> Reply { Reply(@code, @message) }

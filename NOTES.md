@@ -15,3 +15,8 @@ SPEC.md is a short brief. These are the choices that its owner is most likely to
 5. Nothing changes through a folder that's attached for reading only.
 6. A file that I'm told is saved is on the disk, whole. One that was broken off never appears, and never harms the file that it would have replaced.
 7. The port that's opened for my transfer serves only my address.
+
+## Other rules
+- A wrong password closes the connection, and so do 30 commands without signing in. Wrong guesses slow down their address.
+- A client may be silent for a minute before it signs in, and for five minutes afterward.
+- A partner has at most 50 sessions at once, and a session can't change to another partner.

@@ -1,9 +1,41 @@
 // An FTP client for scenes, which run the real main on a simulated network, disk and clock.
-import server/scenarios { write_bytes }
+import server/scenarios { run_command, start, write_bytes, write_file }
 import ./main
 
+// Each partner has a home and the price lists, and they share a project.
+const config = """
+  \{"partners": [
+    \{"name": "ann", "password_hash": "HASH OF ann", "folders": [
+      \{"path": "/", "folder": "home/ann", "access": "read_write"},
+      \{"path": "/pub/prices", "folder": "prices", "access": "read_only"},
+      \{"path": "/project", "folder": "shared/project", "access": "read_write"}
+    ]},
+    \{"name": "bo", "password_hash": "HASH OF bo", "folders": [
+      \{"path": "/home", "folder": "home/bo", "access": "read_write"},
+      \{"path": "/pub/prices", "folder": "prices", "access": "read_only"},
+      \{"path": "/shared", "folder": "shared", "access": "read_write"}
+    ]}
+  ]}
+  """
+
+pub fn password_of(partner: Str) -> Text { "the secret of {partner}" }
+
 pub fn with_server(scene: fn()) {
-  scenarios.run(main.main, settings: ["--port", "8090"], scene)
+  scenarios.run(main.main, autostart: false, () => {
+    write_config()
+    start(["--port", "8090"])
+    scene()
+  })
+}
+
+pub fn write_config() {
+  var filled = copy config
+  for partner in ["ann", "bo"] {
+    hash = run_command("hash", input: "{password_of(partner)}\n").stdout.trim()
+    filled = filled.replace("HASH OF {partner}", hash)
+  }
+
+  write_file("partners.json", filled)
 }
 
 // One control connection.
@@ -12,6 +44,14 @@ pub data Client { connection: Text }
 pub fn connect(connection: Str) -> Client {
   client = Client { connection }
   expect client.receive() == "220 Partner folders ready.\r\n"
+  client
+}
+
+// The connection is named after the partner, unless it's given a name.
+pub fn sign_in(partner: Str, connection: Str? = none) -> Client {
+  client = connect(connection else partner)
+  expect client.code("USER {partner}") == 331
+  expect client.code("PASS {password_of(partner)}") == 230
   client
 }
 

@@ -2,6 +2,8 @@
 import ./replies { Refusal, Reply }
 
 pub type Command =
+  | user(name: Text)
+  | password(Text)
   | quit
   | answered(Reply)  // a command that changes nothing, and has the same reply in every session
   | refused(Refusal)
@@ -14,6 +16,8 @@ pub fn parse(line: [u8]) -> Command {
   (verb, rest) = text.cut(' ')
   argument = rest else ""
   match verb.upper_ascii() {
+    "USER" => :user(argument)
+    "PASS" => :password(argument)
     "QUIT" => :quit
     "NOOP" => :answered(Reply(200, "OK."))
     "SYST" => :answered(Reply(215, "UNIX Type: L8"))

@@ -1,29 +1,56 @@
 // A passive-mode FTP server that gives each partner a private folder tree. README.md says how to
 // set it up.
 import cli
+import io
 import net
 import system
 import tasks
+import server/account
 import server/listener
+import ./partners
 import ./talk
 
+type Subcommand =
+  | hash  // read a password from standard input, and print its hash for the config
+
 // Serves each partner's folders by FTP.
-data Options is cli.Cli {
+data Options {
   host: net.Host = "127.0.0.1",  // the address to listen on
   port: net.Port = 2121,         // where partners connect
+  config: cli.File?,             // the partners and their folders (partners.json by default)
+  subcommand: Subcommand?,
 }
 
-// The exit code is 2 for a bad option, and 1 for any other failure.
+Options is cli.Cli { subcommand as "COMMAND" }
+
+// The exit code is 2 for a bad option or config, and 1 for any other failure.
 pub fn main() {
   system.private_file_modes()  // so that this machine's other users can't read partners' files
   options = cli.read<Options>("partner-ftp")
-  has_listened = listener.serve(
-    options.host,
-    options.port,
-    talk.options,
-    port => Console.line("listening on port {port}"),
-    connection => talk.handle_connection(edit connection),
-    talk.send_goodbye,
-  )
-  if not has_listened { tasks.quit(1) }
+  match options.subcommand {
+    some(:hash) => print_hash()
+    none => serve(options)
+  }
+}
+
+fn print_hash() {
+  line = io.read_stdin_line(system.no_limit) else []
+  password = line.utf8() else fail cli.invalid("partner-ftp", "a password has to be UTF-8")
+  Console.print(account.check_and_hash(password, account.PasswordRules {}))
+}
+
+fn serve(options: Options) {
+  everyone = partners.load(options.config?.path() else "partners.json")
+  var recent_sign_ins = account.MemoryLoginCache.new()
+  with account.LoginCache = edit recent_sign_ins {
+    has_listened = listener.serve(
+      options.host,
+      options.port,
+      talk.options,
+      port => Console.line("listening on port {port}"),
+      connection => talk.handle_connection(edit connection, everyone),
+      talk.send_goodbye,
+    )
+    if not has_listened { tasks.quit(1) }
+  }
 }

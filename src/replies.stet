@@ -12,6 +12,8 @@ pub fn Reply.encode(self) -> Text {
   "{@code}-{lines[..lines.size - 1].join("\r\n")}\r\n{@code} {lines[lines.size - 1]}\r\n"
 }
 
+pub fn goodbye() -> Reply { Reply(221, "Goodbye.") }
+
 // Why a command wasn't carried out. No message repeats what the client sent.
 pub table Refusal   | code: Int | message: Str {
   unknown_command   | 500       | "Unknown command."

@@ -1,25 +1,30 @@
 // Handles one connection, from the greeting to the goodbye.
 import net
 import tasks
+import server/account
 import server/listener
+import server/slots
 import ./control
+import ./partners { Partners }
 import ./replies { Reply }
+import ./session
+import ./sign_in { sign_in }
+
+// One partner's runaway script can't take every connection.
+const sessions_per_partner = slots.Limit { name: "sessions", max_per_key: 50 }
 
 pub const options: listener.Options = listener.Options {
   shutdown_timeout: 10s,
-  limits: tasks.Limits { cpu: :per_slice(10s), memory: 1 << 20 },
+  limits: tasks.Limits { cpu: :per_slice(10s), memory: (1 << 20) + account.hash_memory_bytes },
 }
 
-pub fn handle_connection(edit connection: listener.Connection) {
+pub fn handle_connection(edit connection: listener.Connection, partners: Partners) {
   control.send(edit connection, Reply(220, "Partner folders ready."))
-  loop {
-    reply = match control.next_command(edit connection) {
-      :quit => return control.send(edit connection, Reply(221, "Goodbye."))
-      :answered(answer) => answer
-      :refused(refusal) => refusal.reply()
-    }
-
-    control.send(edit connection, reply)
+  partner = sign_in(edit connection, partners) else return
+  served =
+    slots.try_run(sessions_per_partner, partner.name, () => session.run(edit connection, partner))
+  if served is none {
+    control.send(edit connection, Reply(421, "You have too many sessions."))
   }
 }
 

@@ -1,8 +1,10 @@
 // A partner's tree: which folder on the disk is behind each path, and what they may do there.
+import json { Json }
 import ./names { Name }
 import ./replies { Refusal }
 
 pub type Access = read_only | read_write
+pub Access is Json
 
 // `look` is to list, measure or download. `change` is to create, replace, remove or rename.
 pub type Action = look | change

@@ -1,0 +1,79 @@
+// The administrator's file, which lists the partners and the folders that are attached for each.
+import json { Json }
+import settings
+import ./names { Name }
+import ./tree { Access, Attachment, Tree }
+
+const max_partner_name_bytes = 64
+
+// A partner's name is safe in a log and in a file's name.
+pub type PartnerName = Text
+  where is_partner_name(it),
+    "must be 1 to 64 lower-case letters, digits, dots, hyphens and underscores"
+
+fn is_partner_name(text: Str) -> Bool {
+  1 <= text.size <= max_partner_name_bytes
+    and text.bytes.all(byte => byte is 'a'..='z' | '0'..='9' | '.' | '_' | '-')
+}
+
+type PasswordHash = Text where it.starts_with("$argon2"), "must be what `hash` printed"
+
+data FolderEntry is Json { path: Text, folder: Text, access: Access }
+
+data PartnerEntry is Json {
+  name: PartnerName,
+  password_hash: PasswordHash,
+  folders: List<FolderEntry>,
+}
+
+data Config is Json { partners: List<PartnerEntry> }
+
+pub type Partner {
+  pub readonly name: PartnerName,
+  pub readonly password_hash: Text,
+  pub readonly tree: Tree,
+}
+
+pub type Partners = Map<Text, Partner>
+
+pub fn load(file: Path) -> Partners { of_config(settings.json_file<Config>(file)) }
+
+fn of_config(config: Config) -> Partners {
+  var partners = Partners()
+  for entry in config.partners {
+    if partners.has(entry.name) { fail invalid(entry, "is listed twice") }
+    attachments = entry.folders.map(folder => attachment_of(entry, folder))
+    tree = Tree.new(attachments) catch conflict {
+      fail match conflict {
+        :same_path(path) => invalid(entry, "has two folders at {names.absolute(path)}")
+      }
+    }
+
+    partners[entry.name] = Partner { name: entry.name, password_hash: entry.password_hash, tree }
+  }
+
+  partners
+}
+
+fn attachment_of(partner: PartnerEntry, entry: FolderEntry) -> Attachment {
+  path = path_in_tree(entry.path)
+    else fail invalid(partner, "has the path {entry.path}, which should be like / or /a/b")
+  folder = folder_below_data(entry.folder)
+    else fail invalid(partner, "has the folder {entry.folder}, which should be like a or a/b")
+  Attachment { path, folder, access: entry.access }
+}
+
+// Only the plain spelling is accepted, since "a/../b" is more likely a mistake than a wish.
+fn path_in_tree(written: Str) -> List<Name>? {
+  path = names.resolve([], written) catch _ { return none }
+  if names.absolute(path) == written { path } else { none }
+}
+
+// The data folder itself can't be attached, and its hidden names are the server's own.
+fn folder_below_data(written: Str) -> List<Name>? {
+  if written.is_empty() or written.starts_with(".") { none } else { path_in_tree("/{written}") }
+}
+
+fn invalid(partner: PartnerEntry, problem: LogLine) -> settings.Invalid {
+  settings.invalid("--config", "the partner {partner.name} {problem}")
+}

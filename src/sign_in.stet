@@ -1,0 +1,61 @@
+// What a client may do before it has signed in.
+import server/account
+import server/credentials
+import server/listener
+import ./control
+import ./partners { Partner, Partners }
+import ./replies { Reply }
+
+// Enough for any client's opening questions, but a stranger can't keep a slot with NOOPs.
+const max_commands = 30
+
+// Returns the partner who signed in, or else sends a last reply and returns none.
+pub fn sign_in(edit connection: listener.Connection, partners: Partners) -> read Partner? {
+  var name: Text? = none
+  for _ in 0..max_commands {
+    reply = match control.next_command(edit connection) {
+      :user(given) => {
+        name = given
+        Reply(331, "Send the password.")
+      }
+      :password(password) => if name is some(given) {
+        return check_password(edit connection, partners, given, password)
+      } else {
+        Reply(503, "Send USER first.")
+      }
+      :quit => {
+        control.send(edit connection, replies.goodbye())
+        return none
+      }
+      :answered(answer) => answer
+      :refused(refusal) => refusal.reply()
+    }
+
+    control.send(edit connection, reply)
+  }
+
+  control.send(edit connection, Reply(421, "Too many commands without signing in."))
+  none
+}
+
+// An unknown name gets the same answer as a wrong password, and the library slows down guessing.
+fn check_password(
+  edit connection: listener.Connection,
+  partners: Partners,
+  name: Str,
+  password: Str,
+) -> read Partner? {
+  outcome = account.authenticate_conn(
+    connection.socket,
+    credentials.wrap_password(name, password.bytes),
+    wanted => partners.get(wanted).map(partner => ("{partner.name}", partner.password_hash, 0)),
+  )
+  refusal = match outcome {
+    :known(caller) => return partners.get(caller.caller_id) else panic("only a partner signs in")
+    :unknown | :bad | :expired | :bad_with_reason(_) => Reply(530, "Wrong name or password.")
+    :down | :failed(_) => Reply(421, "Can't check the password now. Try again later.")
+  }
+
+  control.send(edit connection, refusal)
+  none
+}

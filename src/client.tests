@@ -72,6 +72,10 @@ pub fn Client.last_code(self, line: Str) -> Int {
   code_of(reply.bytes().utf8_lossy())
 }
 
+pub fn Client.current_folder(self) -> Text {
+  @ask("PWD").split('"').get(1) else panic("PWD has no quoted path")
+}
+
 pub fn code_of(reply: Str) -> Int {
   reply.first_bytes(3).to_int() else panic("no code in {reply}")
 }

@@ -7,8 +7,12 @@ pub type Command =
   | quit
   | answered(Reply)  // a command that changes nothing, and has the same reply in every session
   | refused(Refusal)
+  | request(Request)
 
-const features = "Features:\n UTF8\nEnd"
+// A command that's only for a partner who has signed in. Paths are as the client wrote them.
+pub type Request = show_folder | change_folder(Text) | size(Text) | modified(Text)
+
+const features = "Features:\n MDTM\n SIZE\n UTF8\nEnd"
 
 // The argument is all that follows the first space, since a file's name may have spaces anywhere.
 pub fn parse(line: [u8]) -> Command {
@@ -19,6 +23,11 @@ pub fn parse(line: [u8]) -> Command {
     "USER" => :user(argument)
     "PASS" => :password(argument)
     "QUIT" => :quit
+    "PWD" | "XPWD" => :request(:show_folder)
+    "CWD" | "XCWD" => needing(argument, :change_folder(argument))
+    "CDUP" | "XCUP" => :request(:change_folder(".."))
+    "SIZE" => needing(argument, :size(argument))
+    "MDTM" => needing(argument, :modified(argument))
     "NOOP" => :answered(Reply(200, "OK."))
     "SYST" => :answered(Reply(215, "UNIX Type: L8"))
     "FEAT" => :answered(Reply(211, features))
@@ -31,6 +40,10 @@ pub fn parse(line: [u8]) -> Command {
     "APPE" | "AUTH" | "MLSD" | "MLST" | "REST" | "SITE" | "STAT" | "STOU" => :refused(:unsupported)
     else => :refused(:unknown_command)
   }
+}
+
+fn needing(argument: Str, take request: Request) -> Command {
+  if argument.is_empty() { :refused(:bad_argument) } else { :request(request) }
 }
 
 // The server only has one way to send files, so each accepted value means the same.

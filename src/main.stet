@@ -8,6 +8,7 @@ import tasks
 import server/account
 import server/listener
 import ./partners
+import ./storage
 import ./talk
 
 type Subcommand =
@@ -18,6 +19,7 @@ data Options {
   host: net.Host = "127.0.0.1",  // the address to listen on
   port: net.Port = 2121,         // where partners connect
   config: cli.File?,             // the partners and their folders (partners.json by default)
+  data: cli.File?,               // the folder that holds all attached folders (data by default)
   subcommand: Subcommand?,
 }
 
@@ -41,6 +43,7 @@ fn print_hash() {
 
 fn serve(options: Options) {
   everyone = partners.load(options.config?.path() else "partners.json")
+  disk = storage.open(options.data?.path() else "data", partners.attached_folders(everyone))
   var recent_sign_ins = account.MemoryLoginCache.new()
   with account.LoginCache = edit recent_sign_ins {
     has_listened = listener.serve(
@@ -48,7 +51,7 @@ fn serve(options: Options) {
       options.port,
       talk.options,
       port => Console.line("listening on port {port}"),
-      connection => talk.handle_connection(edit connection, everyone),
+      connection => talk.handle_connection(edit connection, everyone, disk),
       talk.send_goodbye,
     )
     if not has_listened { tasks.quit(1) }

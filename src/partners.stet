@@ -38,6 +38,11 @@ pub type Partners = Map<Text, Partner>
 
 pub fn load(file: Path) -> Partners { of_config(settings.json_file<Config>(file)) }
 
+// Every folder that's attached for anyone. A shared one is listed more than once.
+pub fn attached_folders(partners: Partners) -> List<List<Name>> {
+  partners.values().flat_map(partner => partner.tree.attachments.map(each => each.folder))
+}
+
 fn of_config(config: Config) -> Partners {
   var partners = Partners()
   for entry in config.partners {

@@ -27,6 +27,10 @@ pub table Refusal   | code: Int | message: Str {
   not_found         | 550       | "No such file or folder."
   denied            | 550       | "That isn't allowed here."
   fixed_folder      | 550       | "Only the administrator can change that folder."
+  not_signed_in     | 530       | "Sign in first."
+  not_a_file        | 550       | "That's a folder."
+  not_a_folder      | 550       | "That isn't a folder."
+  disk_failed       | 451       | "The server's disk failed."
 }
 
 pub fn Refusal.reply(self) -> Reply { Reply(@code, @message) }

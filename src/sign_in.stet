@@ -4,7 +4,7 @@ import server/credentials
 import server/listener
 import ./control
 import ./partners { Partner, Partners }
-import ./replies { Reply }
+import ./replies { Refusal, Reply }
 
 // Enough for any client's opening questions, but a stranger can't keep a slot with NOOPs.
 const max_commands = 30
@@ -29,6 +29,7 @@ pub fn sign_in(edit connection: listener.Connection, partners: Partners) -> read
       }
       :answered(answer) => answer
       :refused(refusal) => refusal.reply()
+      :request(_) => Refusal.not_signed_in.reply()
     }
 
     control.send(edit connection, reply)

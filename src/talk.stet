@@ -9,6 +9,7 @@ import ./partners { Partners }
 import ./replies { Reply }
 import ./session
 import ./sign_in { sign_in }
+import ./storage { Storage }
 
 // One partner's runaway script can't take every connection.
 const sessions_per_partner = slots.Limit { name: "sessions", max_per_key: 50 }
@@ -18,11 +19,18 @@ pub const options: listener.Options = listener.Options {
   limits: tasks.Limits { cpu: :per_slice(10s), memory: (1 << 20) + account.hash_memory_bytes },
 }
 
-pub fn handle_connection(edit connection: listener.Connection, partners: Partners) {
+pub fn handle_connection(
+  edit connection: listener.Connection,
+  partners: Partners,
+  storage: Storage,
+) {
   control.send(edit connection, Reply(220, "Partner folders ready."))
   partner = sign_in(edit connection, partners) else return
-  served =
-    slots.try_run(sessions_per_partner, partner.name, () => session.run(edit connection, partner))
+  served = slots.try_run(
+    sessions_per_partner,
+    partner.name,
+    () => session.run(edit connection, partner, storage),
+  )
   if served is none {
     control.send(edit connection, Reply(421, "You have too many sessions."))
   }

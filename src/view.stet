@@ -1,0 +1,34 @@
+// What a partner sees: their tree, laid over what's on the disk.
+import ./names { Name }
+import ./replies { Refusal }
+import ./storage { Item, Storage }
+import ./tree { Tree }
+
+pub data View { tree: read Tree, storage: read Storage }
+
+// Returns none if the partner can see nothing at `path`.
+pub fn View.item(self, path: [Name]) -> Item? fails Refusal {
+  stored = @stored_item(path)
+  if @tree.is_fixed(path) and stored?.kind != :folder {
+    return Item { kind: :folder, size: 0, modified: Moment.epoch() }
+  }
+
+  stored
+}
+
+fn View.stored_item(self, path: [Name]) -> Item? fails Refusal {
+  permit = @tree.permit(:look, path) catch _ { return none }
+  @storage.item(permit)
+}
+
+pub fn View.existing(self, path: [Name]) -> Item fails Refusal { @item(path) else fail :not_found }
+
+pub fn View.file(self, path: [Name]) -> Item fails Refusal {
+  item = @existing(path)
+  if item.kind is not :file { fail :not_a_file }
+  item
+}
+
+pub fn View.check_folder(self, path: [Name]) fails Refusal {
+  if @existing(path).kind is not :folder { fail :not_a_folder }
+}

@@ -1,5 +1,8 @@
 // An FTP client for scenes, which run the real main on a simulated network, disk and clock.
-import server/scenarios { run_command, start, write_bytes, write_file }
+import net
+import server/scenarios {
+  connect_to, run_command, start, write_bytes, write_bytes_until, write_file,
+}
 import ./main
 
 // Each partner has a home and the price lists, and they share a project.
@@ -20,10 +23,10 @@ const config = """
 
 pub fn password_of(partner: Str) -> Text { "the secret of {partner}" }
 
-pub fn with_server(scene: fn()) {
+pub fn with_server(flags: List<Text> = [], scene: fn()) {
   scenarios.run(main.main, autostart: false, () => {
     write_config()
-    start(["--port", "8090"])
+    start(["--port", "8090"] + flags)
     scene()
   })
 }
@@ -74,6 +77,30 @@ pub fn Client.last_code(self, line: Str) -> Int {
 
 pub fn Client.current_folder(self) -> Text {
   @ask("PWD").split('"').get(1) else panic("PWD has no quoted path")
+}
+
+pub fn Client.open_port(self) -> net.Port {
+  number = @ask("EPSV").split('|').get(3)?.to_int() else panic("EPSV gave no port")
+  net.Port(number)
+}
+
+// Sends a command that sends data back, and returns that data, or none if the command gets a 550.
+pub fn Client.fetch(self, line: Str) -> Text? {
+  port = @open_port()
+  code = @code(line)
+  if code == 550 { return none }
+  expect code == 150
+
+  channel = "{@connection}-data"
+  connect_to(channel, port)
+  received = write_bytes_until(channel, "", 5s, reply => reply.is_closed())
+  expect code_of(@receive()) == 226
+  received.bytes().utf8_lossy()
+}
+
+pub fn Client.list(self, argument: Str) -> List<Text> {
+  listed = @fetch("NLST {argument}") else panic("{argument} can't be listed")
+  listed.lines().map(line => copy line)
 }
 
 pub fn code_of(reply: Str) -> Int {

@@ -10,9 +10,19 @@ pub type Command =
   | request(Request)
 
 // A command that's only for a partner who has signed in. Paths are as the client wrote them.
-pub type Request = show_folder | change_folder(Text) | size(Text) | modified(Text)
+pub type Request =
+  | show_folder
+  | change_folder(Text)
+  | size(Text)
+  | modified(Text)
+  | passive
+  | extended_passive
+  | only_extended_passive
+  | list(ListStyle, Text)
 
-const features = "Features:\n MDTM\n SIZE\n UTF8\nEnd"
+pub type ListStyle = details | names
+
+const features = "Features:\n EPSV\n MDTM\n PASV\n SIZE\n UTF8\nEnd"
 
 // The argument is all that follows the first space, since a file's name may have spaces anywhere.
 pub fn parse(line: [u8]) -> Command {
@@ -28,6 +38,14 @@ pub fn parse(line: [u8]) -> Command {
     "CDUP" | "XCUP" => :request(:change_folder(".."))
     "SIZE" => needing(argument, :size(argument))
     "MDTM" => needing(argument, :modified(argument))
+    "PASV" => :request(:passive)
+    "EPSV" => match argument.upper_ascii() {
+      "" | "1" | "2" => :request(:extended_passive)
+      "ALL" => :request(:only_extended_passive)
+      else => :refused(:bad_argument)
+    }
+    "LIST" => :request(:list(:details, without_flags(argument)))
+    "NLST" => :request(:list(:names, without_flags(argument)))
     "NOOP" => :answered(Reply(200, "OK."))
     "SYST" => :answered(Reply(215, "UNIX Type: L8"))
     "FEAT" => :answered(Reply(211, features))
@@ -44,6 +62,13 @@ pub fn parse(line: [u8]) -> Command {
 
 fn needing(argument: Str, take request: Request) -> Command {
   if argument.is_empty() { :refused(:bad_argument) } else { :request(request) }
+}
+
+// Many clients pass flags for `ls`, as in "LIST -la reports".
+fn without_flags(argument: Str) -> Str {
+  var rest = argument
+  while rest.starts_with("-") { rest = rest.cut(' ').1 else "" }
+  rest
 }
 
 // The server only has one way to send files, so each accepted value means the same.

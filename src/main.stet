@@ -1,5 +1,6 @@
 // A passive-mode FTP server that gives each partner a private folder tree. README.md says how to
 // set it up.
+import addr
 import cli
 import io
 import net
@@ -8,6 +9,7 @@ import tasks
 import server/account
 import server/listener
 import ./partners
+import ./passive
 import ./storage
 import ./talk
 
@@ -17,11 +19,16 @@ type Subcommand =
 // Serves each partner's folders by FTP.
 data Options {
   host: net.Host = "127.0.0.1",  // the address to listen on
-  port: net.Port = 2121,         // where partners connect
-  config: cli.File?,             // the partners and their folders (partners.json by default)
-  data: cli.File?,               // the folder that holds all attached folders (data by default)
+  port: net.Port = 2121,  // where partners connect
+  config: cli.File?,  // the partners and their folders (partners.json by default)
+  data: cli.File?,  // the folder that holds all attached folders (data by default)
+  first_passive_port: net.Port = 50_000,  // each transfer gets a port from this one
+  last_passive_port: net.Port = 50_999,  // to this one
+  public_address: addr.Addr?,  // the IPv4 address that PASV gives out, if the server is behind NAT
   subcommand: Subcommand?,
 }
+  where 0 < Int(first_passive_port) <= Int(last_passive_port), "the passive ports aren't a range",
+    public_address is none | some(:v4(_)), "--public-address has to be IPv4"
 
 Options is cli.Cli { subcommand as "COMMAND" }
 
@@ -44,6 +51,13 @@ fn print_hash() {
 fn serve(options: Options) {
   everyone = partners.load(options.config?.path() else "partners.json")
   disk = storage.open(options.data?.path() else "data", partners.attached_folders(everyone))
+  ports = passive.Ports {
+    host: options.host,
+    first: options.first_passive_port,
+    last: options.last_passive_port,
+    public_address: options.public_address,
+  }
+
   var recent_sign_ins = account.MemoryLoginCache.new()
   with account.LoginCache = edit recent_sign_ins {
     has_listened = listener.serve(
@@ -51,7 +65,7 @@ fn serve(options: Options) {
       options.port,
       talk.options,
       port => Console.line("listening on port {port}"),
-      connection => talk.handle_connection(edit connection, everyone, disk),
+      connection => talk.handle_connection(edit connection, everyone, disk, ports),
       talk.send_goodbye,
     )
     if not has_listened { tasks.quit(1) }

@@ -15,22 +15,28 @@ pub fn Reply.encode(self) -> Text {
 pub fn goodbye() -> Reply { Reply(221, "Goodbye.") }
 
 // Why a command wasn't carried out. No message repeats what the client sent.
-pub table Refusal   | code: Int | message: Str {
-  unknown_command   | 500       | "Unknown command."
-  line_too_long     | 500       | "That line is too long."
-  not_text          | 501       | "Commands have to be UTF-8."
-  bad_argument      | 501       | "That argument is missing or wrong."
-  passive_only      | 502       | "Only passive mode is supported. Use PASV or EPSV."
-  unsupported       | 502       | "That command isn't supported."
-  unsupported_value | 504       | "That setting isn't supported."
-  bad_name          | 553       | "That name isn't allowed, or is too long."
-  not_found         | 550       | "No such file or folder."
-  denied            | 550       | "That isn't allowed here."
-  fixed_folder      | 550       | "Only the administrator can change that folder."
-  not_signed_in     | 530       | "Sign in first."
-  not_a_file        | 550       | "That's a folder."
-  not_a_folder      | 550       | "That isn't a folder."
-  disk_failed       | 451       | "The server's disk failed."
+pub table Refusal    | code: Int | message: Str {
+  unknown_command    | 500       | "Unknown command."
+  line_too_long      | 500       | "That line is too long."
+  not_text           | 501       | "Commands have to be UTF-8."
+  bad_argument       | 501       | "That argument is missing or wrong."
+  passive_only       | 502       | "Only passive mode is supported. Use PASV or EPSV."
+  unsupported        | 502       | "That command isn't supported."
+  unsupported_value  | 504       | "That setting isn't supported."
+  bad_name           | 553       | "That name isn't allowed, or is too long."
+  not_found          | 550       | "No such file or folder."
+  denied             | 550       | "That isn't allowed here."
+  fixed_folder       | 550       | "Only the administrator can change that folder."
+  not_signed_in      | 530       | "Sign in first."
+  not_a_file         | 550       | "That's a folder."
+  not_a_folder       | 550       | "That isn't a folder."
+  disk_failed        | 451       | "The server's disk failed."
+  no_passive_port    | 425       | "Send PASV or EPSV first."
+  no_free_port       | 425       | "No port is free. Try again later."
+  no_data_connection | 425       | "The data connection wasn't opened."
+  needs_epsv         | 425       | "Use EPSV over IPv6."
+  epsv_only          | 503       | "Only EPSV may follow EPSV ALL."
+  broken_transfer    | 426       | "The transfer was broken off."
 }
 
 pub fn Refusal.reply(self) -> Reply { Reply(@code, @message) }

@@ -1,37 +1,51 @@
 // Carries out the commands of a partner who has signed in.
+import net
 import time
 import server/listener
-import ./commands { Request }
+import ./commands { ListStyle, Request }
 import ./control
+import ./listing
 import ./names { Name }
 import ./partners { Partner }
+import ./passive { Passive, Ports }
 import ./replies { Refusal, Reply }
 import ./storage { Storage }
+import ./transfer
 import ./view { View }
 
 const idle_timeout = 5m
+const entries_per_write = 100
 
-type Session { partner: read Partner, storage: read Storage, folder: List<Name> = [] }
+type Session {
+  partner: read Partner,
+  storage: read Storage,
+  ports: read Ports,
+  folder: List<Name> = [],
+  passive: Passive? = none,  // the port for the next transfer
+  is_epsv_only: Bool = false,
+}
 
-pub fn run(edit connection: listener.Connection, partner: Partner, storage: Storage) {
+pub fn run(edit connection: listener.Connection, partner: Partner, storage: Storage, ports: Ports) {
   Log.line("{partner.name} signed in")
   connection.idle_timeout = idle_timeout
   control.send(edit connection, Reply(230, "Signed in."))
-  var session = Session { partner, storage }
+  var session = Session { partner, storage, ports }
   loop {
     reply = match control.next_command(edit connection) {
       :quit => return control.send(edit connection, replies.goodbye())
       :user(_) | :password(_) => Reply(503, "Already signed in.")
       :answered(answer) => answer
       :refused(refusal) => refusal.reply()
-      :request(request) => session.carry_out(request) catch Refusal(refusal) { refusal.reply() }
+      :request(request) => session.carry_out(edit connection, request) catch Refusal(refusal) {
+        refusal.reply()
+      }
     }
 
     control.send(edit connection, reply)
   }
 }
 
-fn Session.carry_out(edit self, request: Request) -> Reply {
+fn Session.carry_out(edit self, edit connection: listener.Connection, request: Request) -> Reply {
   match request {
     :show_folder => Reply(257, "{quoted(@folder)} is the current folder.")
     :change_folder(written) => {
@@ -42,7 +56,47 @@ fn Session.carry_out(edit self, request: Request) -> Reply {
     }
     :size(written) => Reply(213, "{@view().file(@path(written)).size}")
     :modified(written) => Reply(213, timestamp(@view().file(@path(written)).modified))
+    :passive => {
+      if @is_epsv_only { fail Refusal.epsv_only }
+      address = @ports.ipv4_address(connection.socket)
+      passive.pasv_reply(address, @open_port(connection))
+    }
+    :extended_passive => passive.epsv_reply(@open_port(connection))
+    :only_extended_passive => {
+      @is_epsv_only = true
+      Reply(200, "OK.")
+    }
+    :list(style, written) => @list(edit connection, style, written)
   }
+}
+
+fn Session.open_port(edit self, connection: listener.Connection) -> net.Port {
+  @passive = none  // The old port closes first, in case it's the only one.
+  opened = @ports.open(connection.socket)
+  port = opened.port
+  @passive = opened
+  port
+}
+
+// A transfer uses up the port, even if it's refused.
+fn Session.take_port(edit self) -> Passive { @passive.take() else fail Refusal.no_passive_port }
+
+fn Session.list(
+  edit self,
+  edit connection: listener.Connection,
+  style: ListStyle,
+  written: Str,
+) -> Reply {
+  port = @take_port()
+  selected = listing.select(@view(), @folder, written)
+  now = Clock.now()
+  transfer.run(edit connection, port, socket => {
+    for entries in selected.entries.chunks(entries_per_write) {
+      transfer.send(socket, entries.map(entry => selected.line(entry, style, now)).join(""))
+    }
+  })
+
+  transfer.complete()
 }
 
 fn Session.path(self, written: Str) -> List<Name> { names.resolve(@folder, written) }

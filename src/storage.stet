@@ -22,6 +22,8 @@ pub type Kind = file | folder
 
 pub data Item { kind: Kind, size: Int, modified: Moment }
 
+pub data Entry { name: Name, item: Item }
+
 // Links, pipes and devices are treated as if they weren't there.
 fn item_of(stat: io.Stat) -> Item? {
   modified = stat.modified.moment()
@@ -41,6 +43,14 @@ pub fn Storage.item(self, permit: Permit) -> Item? fails Refusal {
   }
 
   item_of(try stat)
+}
+
+// Leaves out a name that no client could send back.
+pub fn Storage.entries(self, permit: Permit) -> List<Entry> fails Refusal {
+  proved require permit.action is :look
+
+  listed = @root.list(location_of(permit)) catch e { fail refusal_for(e) }
+  listed.filter_map(entry => Entry { name: try Name.of(entry.name), item: try item_of(entry.stat) })
 }
 
 fn location_of(permit: Permit) -> Text { names.relative(permit.location) }

@@ -6,6 +6,7 @@ import server/listener
 import server/slots
 import ./control
 import ./partners { Partners }
+import ./passive { Ports }
 import ./replies { Reply }
 import ./session
 import ./sign_in { sign_in }
@@ -16,20 +17,24 @@ const sessions_per_partner = slots.Limit { name: "sessions", max_per_key: 50 }
 
 pub const options: listener.Options = listener.Options {
   shutdown_timeout: 10s,
-  limits: tasks.Limits { cpu: :per_slice(10s), memory: (1 << 20) + account.hash_memory_bytes },
+  // A listing is held in memory, and this is room for a folder of about a million files.
+  limits: tasks.Limits { cpu: :per_slice(10s), memory: (512 << 20) + account.hash_memory_bytes },
+  files_per_connection: 4,  // a passive port, a data connection, a file and its folder
+  memory_per_connection: 256 << 10,
 }
 
 pub fn handle_connection(
   edit connection: listener.Connection,
   partners: Partners,
   storage: Storage,
+  ports: Ports,
 ) {
   control.send(edit connection, Reply(220, "Partner folders ready."))
   partner = sign_in(edit connection, partners) else return
   served = slots.try_run(
     sessions_per_partner,
     partner.name,
-    () => session.run(edit connection, partner, storage),
+    () => session.run(edit connection, partner, storage, ports),
   )
   if served is none {
     control.send(edit connection, Reply(421, "You have too many sessions."))

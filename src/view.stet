@@ -1,7 +1,7 @@
 // What a partner sees: their tree, laid over what's on the disk.
 import ./names { Name }
 import ./replies { Refusal }
-import ./storage { Item, Storage }
+import ./storage { Entry, Item, Storage }
 import ./tree { Tree }
 
 pub data View { tree: read Tree, storage: read Storage }
@@ -19,6 +19,24 @@ pub fn View.item(self, path: [Name]) -> Item? fails Refusal {
 fn View.stored_item(self, path: [Name]) -> Item? fails Refusal {
   permit = @tree.permit(:look, path) catch _ { return none }
   @storage.item(permit)
+}
+
+// Returns what's in a folder, sorted by name. A fixed folder hides whatever has its name on the
+// disk.
+pub fn View.entries(self, folder: [Name]) -> List<Entry> fails Refusal {
+  var entries = List<Entry>()
+  if @stored_item(folder)?.kind == :folder {
+    entries = @storage.entries(@tree.permit(:look, folder))
+  }
+
+  fixed = @tree.fixed_names(folder)
+  entries.retain(entry => not fixed.has(entry.name))
+  for name in fixed {
+    entries.push(Entry { name, item: @existing(folder + [name]) })
+  }
+
+  entries.sort_by(entry => entry.name[..])
+  entries
 }
 
 pub fn View.existing(self, path: [Name]) -> Item fails Refusal { @item(path) else fail :not_found }

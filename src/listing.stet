@@ -1,0 +1,69 @@
+// What LIST and NLST select, and the lines that they send.
+import glob
+import time
+import ./commands { ListStyle }
+import ./names { Name }
+import ./replies { Refusal }
+import ./storage { Entry }
+import ./view { View }
+
+const half_a_year = 24h * 182
+
+// `prefix` is the folder as the client wrote it, so that it can pass a line of NLST to RETR.
+pub data Listing { prefix: Text, entries: List<Entry> }
+
+// `written` names a folder or a file, or else ends in a pattern such as *.csv.
+pub fn select(view: View, current: [Name], written: Str) -> Listing fails Refusal {
+  path = names.resolve(current, written)
+  name_start = (written.find_last('/') else -1) + 1
+  (parent, last) = (written[..name_start], written[name_start..])
+  if view.item(path) is some(item) {
+    if item.kind is :folder {
+      prefix = if last.is_empty() { copy written } else { "{written}/" }
+      return Listing { prefix, entries: view.entries(path) }
+    }
+
+    // A slash or a dot after a file's name says that it's a folder.
+    name = Name.of(last) else fail :not_a_folder
+    return Listing { prefix: parent, entries: [Entry { name, item }] }
+  }
+
+  if not last.has('*') and not last.has('?') { fail :not_found }
+  folder = names.resolve(current, parent)
+  view.check_folder(folder)
+  var entries = view.entries(folder)
+  entries.retain(entry => glob.matches_wildcard(last, entry.name.bytes))
+  Listing { prefix: parent, entries }
+}
+
+pub fn Listing.line(self, entry: Entry, style: ListStyle, now: Moment) -> Text {
+  match style {
+    :names => "{@prefix}{entry.name}\r\n"
+    :details => {
+      // Clients expect the columns of `ls -l`. The disk's own modes and owners aren't shown.
+      mode = if entry.item.kind is :folder { "drwxr-xr-x" } else { "-rw-r--r--" }
+      size = "{entry.item.size}".pad_start(12)
+      "{mode} 1 ftp ftp {size} {date_column(entry.item.modified, now)} {entry.name}\r\n"
+    }
+  }
+}
+
+// A client takes a date with no year for one in the last half year.
+fn date_column(modified: Moment, now: Moment) -> Text {
+  (date, clock) = (time.date(modified), time.time_of_day(modified))
+  time_or_year = if now - half_a_year < modified <= now {
+    "{clock.hour.zero_pad(2)}:{clock.minute.zero_pad(2)}"
+  } else {
+    " {date.year.zero_pad(4)}"
+  }
+
+  "{time.month_names[date.month - 1].first_bytes(3)} {date.day.zero_pad(2)} {time_or_year}"
+}
+
+test "a date has a time only if it's recent" {
+  now = time.parse("2027-03-01T09:05:00Z") else panic("not a time")
+  expect date_column(now, now) == "Mar 01 09:05"
+  expect date_column(now - 24h * 90, now) == "Dec 01 09:05"
+  expect date_column(now - 24h * 365, now) == "Mar 01  2026"
+  expect date_column(now + 24h, now) == "Mar 02  2027"
+}

@@ -1,0 +1,44 @@
+import server/scenarios { write_file }
+import ./client { sign_in, with_server }
+
+test "a listing merges the disk's entries with the folders that are attached there" with scenarios {
+  with_server(() => {
+    write_file("data/home/ann/zebra.txt", "12345")
+    write_file("data/home/ann/pub", "hidden by the fixed folder")
+    write_file("data/home/ann/project/hidden", "")
+    write_file("data/shared/project/plan", "")
+    ann = sign_in("ann")
+    expect ann.list("") == ["project", "pub", "zebra.txt"]
+    expect ann.list("pub") == ["pub/prices"]
+    expect ann.list("/project/") == ["/project/plan"]
+    expect ann.fetch("LIST -la")?.lines().last_items(2) == [
+      "drwxr-xr-x 1 ftp ftp            0 Jan 01  1970 pub",
+      "-rw-r--r-- 1 ftp ftp            5 Mar 01 09:00 zebra.txt",
+    ]
+  })
+}
+
+test "a tree with nothing attached at its root lists the way to its folders" with scenarios {
+  with_server(() => { expect sign_in("bo").list("") == ["home", "pub", "shared"] })
+}
+
+test "a listing can be of one file, or of those that match a pattern" with scenarios {
+  with_server(() => {
+    for name in ["a.csv", "b.csv", "c.txt"] { write_file("data/prices/{name}", "") }
+    ann = sign_in("ann")
+    expect ann.list("pub/prices/c.txt") == ["pub/prices/c.txt"]
+    expect ann.code("CWD pub") == 250
+    expect ann.list("-1 prices/*.csv") == ["prices/a.csv", "prices/b.csv"]
+    expect ann.list("prices/?.pdf").is_empty()
+    for missing in ["prices/d.csv", "nowhere/*", "*/a.csv", "prices/c.txt/"] {
+      expect ann.fetch("NLST {missing}") is none
+    }
+  })
+}
+
+test "a name on the disk can't add a line to a listing" with scenarios {
+  with_server(() => {
+    write_file("data/prices/a\r\nb", "")
+    expect sign_in("ann").list("/pub/prices").is_empty()
+  })
+}

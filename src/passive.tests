@@ -1,0 +1,73 @@
+import net
+import tasks
+import server/scenarios { connect_to, host, wait, write_bytes }
+import ./client { sign_in, with_server }
+
+test "each transfer needs a port of its own" with scenarios {
+  with_server(() => {
+    bo = sign_in("bo")
+    expect bo.code("NLST") == 425
+    expect bo.fetch("NLST") is not none
+    expect bo.code("NLST") == 425
+  })
+}
+
+test "PASV gives the address and the port as six numbers" with scenarios {
+  with_server(flags: ["--public-address", "203.0.113.7", "--last-passive-port", "50000"], () => {
+    expect sign_in("bo").ask("PASV") == "227 Entering Passive Mode (203,0,113,7,195,80).\r\n"
+  })
+}
+
+test "after EPSV ALL, PASV is refused" with scenarios {
+  with_server(() => {
+    bo = sign_in("bo")
+    expect bo.ask("PASV").contains("(127,0,0,1,")
+    expect bo.code("EPSV ALL") == 200
+    expect bo.code("PASV") == 503
+    expect bo.code("EPSV") == 229
+  })
+}
+
+test "sessions that ask at once never share a port, and get it back later" with scenarios {
+  with_server(flags: ["--last-passive-port", "50001"], () => {
+    sessions = List.filled_by(3, index => sign_in("ann", "ann-{index}"))
+    replies = simulate(only: [], () => tasks.map(sessions, session => session.ask("EPSV")))
+    expect replies.sorted() == [
+      "229 Entering Extended Passive Mode (|||50000|).\r\n",
+      "229 Entering Extended Passive Mode (|||50001|).\r\n",
+      Refusal.no_free_port.reply().encode(),
+    ]
+
+    expect sessions[0].last_code("QUIT") == 221 and sessions[1].last_code("QUIT") == 221
+    for _ in 0..3 { expect sessions[2].code("EPSV") == 229 }
+  })
+}
+
+test "a client that never connects is told so, and can go on" with scenarios {
+  with_server(() => {
+    bo = sign_in("bo")
+    _ = bo.open_port()
+    expect bo.code("NLST") == 150
+    wait(30s)
+    expect client.code_of(bo.receive()) == 425
+    expect bo.fetch("NLST") is not none
+  })
+}
+
+test "a stranger who gets to the port first is sent nothing" with scenarios {
+  with_server(flags: ["--host", "0.0.0.0"], () => {
+    bo = sign_in("bo")
+    port = bo.open_port()
+    expect bo.code("NLST") == 150
+    stolen = host("stranger").run_function(() => {
+      socket = net.connect("server", port) catch e { panic("{e}") }
+      socket.next() catch e { panic("{e}") }
+    })
+
+    expect stolen is none
+
+    connect_to("data", port)
+    expect write_bytes("data", "", 1s).bytes().starts_with("home\r\n")
+    expect client.code_of(bo.receive()) == 226
+  })
+}

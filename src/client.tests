@@ -84,6 +84,14 @@ pub fn Client.open_port(self) -> net.Port {
   net.Port(number)
 }
 
+// Connects to a new passive port, and returns that connection's name.
+pub fn Client.open_channel(self) -> Text {
+  channel = "{@connection}-data"
+  connect_to(channel, @open_port())
+  _ = write_bytes(channel, "", 10ms)
+  channel
+}
+
 // Sends a command that sends data back, and returns that data, or none if the command gets a 550.
 pub fn Client.fetch(self, line: Str) -> Text? {
   port = @open_port()

@@ -19,6 +19,7 @@ pub type Request =
   | extended_passive
   | only_extended_passive
   | list(ListStyle, Text)
+  | download(Text)
 
 pub type ListStyle = details | names
 
@@ -46,6 +47,7 @@ pub fn parse(line: [u8]) -> Command {
     }
     "LIST" => :request(:list(:details, without_flags(argument)))
     "NLST" => :request(:list(:names, without_flags(argument)))
+    "RETR" => needing(argument, :download(argument))
     "NOOP" => :answered(Reply(200, "OK."))
     "SYST" => :answered(Reply(215, "UNIX Type: L8"))
     "FEAT" => :answered(Reply(211, features))

@@ -67,6 +67,7 @@ fn Session.carry_out(edit self, edit connection: listener.Connection, request: R
       Reply(200, "OK.")
     }
     :list(style, written) => @list(edit connection, style, written)
+    :download(written) => @download(edit connection, written)
   }
 }
 
@@ -96,6 +97,20 @@ fn Session.list(
     }
   })
 
+  transfer.complete()
+}
+
+fn Session.download(edit self, edit connection: listener.Connection, written: Str) -> Reply {
+  port = @take_port()
+  path = @path(written)
+  _ = @view().file(path)
+  file = @storage.download(@partner.tree.permit(:look, path))
+  transfer.run(
+    edit connection,
+    port,
+    socket => file.each_chunk(chunk => transfer.send(socket, chunk)),
+  )
+  Log.line("{@partner.name} downloaded {names.absolute(path)}")
   transfer.complete()
 }
 

@@ -53,6 +53,19 @@ pub fn Storage.entries(self, permit: Permit) -> List<Entry> fails Refusal {
   listed.filter_map(entry => Entry { name: try Name.of(entry.name), item: try item_of(entry.stat) })
 }
 
+// A file that's open for reading. It keeps its contents even if an upload then replaces it.
+pub type Download { file: io.File }
+
+pub fn Storage.download(self, permit: Permit) -> Download fails Refusal {
+  proved require permit.action is :look
+
+  Download { file: @root.open(location_of(permit)) catch e { fail refusal_for(e) } }
+}
+
+pub fn Download.each_chunk(self, send: fn([u8]) fails Refusal) fails Refusal {
+  @file.read_with(chunk => send(chunk)) catch io.Error(e) { fail refusal_for(e) }
+}
+
 fn location_of(permit: Permit) -> Text { names.relative(permit.location) }
 
 // What's wrong with the server goes to the log, and the partner never sees a location.
@@ -60,6 +73,7 @@ fn refusal_for(error: io.Error) -> Refusal {
   match error.reason {
     :missing | :not_folder | :link | :not_file => :not_found
     :invalid => :bad_name
+    :canceled => :broken_transfer
     else => {
       Log.line("disk: {error}")
       :disk_failed

@@ -25,3 +25,4 @@ SPEC.md is a short brief. These are the choices that its owner is most likely to
 - Symbolic links, pipes and devices in an attached folder are treated as if they weren't there.
 - Each PASV or EPSV is good for one transfer command, even one that's refused. The client has 30 seconds to connect, and a transfer may stall for a minute.
 - A listing is sorted by name, has times in UTC, includes names that begin with a dot, and ignores flags such as `-la`. A pattern that matches nothing gives an empty listing.
+- An upload replaces a file of the same name. Of two at once, the last to finish wins.

@@ -1,7 +1,7 @@
 // An FTP client for scenes, which run the real main on a simulated network, disk and clock.
 import net
 import server/scenarios {
-  connect_to, run_command, start, write_bytes, write_bytes_until, write_file,
+  close, connect_to, run_command, start, write_bytes, write_bytes_until, write_file,
 }
 import ./main
 
@@ -104,6 +104,19 @@ pub fn Client.fetch(self, line: Str) -> Text? {
   received = write_bytes_until(channel, "", 5s, reply => reply.is_closed())
   expect code_of(@receive()) == 226
   received.bytes().utf8_lossy()
+}
+
+// Returns the code of the last reply, or none if the server went away.
+pub fn Client.upload(self, path: Str, contents: Str) -> Int? {
+  @upload_on(@open_channel(), path, contents)
+}
+
+pub fn Client.upload_on(self, channel: Str, path: Str, contents: Str) -> Int? {
+  first = try @ask("STOR {path}").first_bytes(3).to_int()
+  if first != 150 { return first }
+  _ = write_bytes(channel, contents, 10ms)
+  close(channel)
+  write_bytes(@connection, "", 1m).bytes().first_items(3).to_int()
 }
 
 pub fn Client.list(self, argument: Str) -> List<Text> {

@@ -20,6 +20,7 @@ pub type Request =
   | only_extended_passive
   | list(ListStyle, Text)
   | download(Text)
+  | upload(Text)
 
 pub type ListStyle = details | names
 
@@ -48,6 +49,7 @@ pub fn parse(line: [u8]) -> Command {
     "LIST" => :request(:list(:details, without_flags(argument)))
     "NLST" => :request(:list(:names, without_flags(argument)))
     "RETR" => needing(argument, :download(argument))
+    "STOR" => needing(argument, :upload(argument))
     "NOOP" => :answered(Reply(200, "OK."))
     "SYST" => :answered(Reply(215, "UNIX Type: L8"))
     "FEAT" => :answered(Reply(211, features))

@@ -37,6 +37,8 @@ pub table Refusal    | code: Int | message: Str {
   needs_epsv         | 425       | "Use EPSV over IPv6."
   epsv_only          | 503       | "Only EPSV may follow EPSV ALL."
   broken_transfer    | 426       | "The transfer was broken off."
+  disk_full          | 452       | "The server's disk is full."
+  name_taken         | 550       | "Something else has that name."
 }
 
 pub fn Refusal.reply(self) -> Reply { Reply(@code, @message) }

@@ -68,6 +68,7 @@ fn Session.carry_out(edit self, edit connection: listener.Connection, request: R
     }
     :list(style, written) => @list(edit connection, style, written)
     :download(written) => @download(edit connection, written)
+    :upload(written) => @upload(edit connection, written)
   }
 }
 
@@ -111,6 +112,17 @@ fn Session.download(edit self, edit connection: listener.Connection, written: St
     socket => file.each_chunk(chunk => transfer.send(socket, chunk)),
   )
   Log.line("{@partner.name} downloaded {names.absolute(path)}")
+  transfer.complete()
+}
+
+fn Session.upload(edit self, edit connection: listener.Connection, written: Str) -> Reply {
+  port = @take_port()
+  path = @path(written)
+  @storage.save(@partner.tree.permit(:change, path), add => {
+    transfer.run(edit connection, port, socket => transfer.receive(socket, chunk => add(chunk)))
+  })
+
+  Log.line("{@partner.name} uploaded {names.absolute(path)}")
   transfer.complete()
 }
 

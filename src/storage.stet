@@ -1,21 +1,41 @@
 // The data folder. Each call takes a permit from a partner's tree, and acts only at its location.
 // An io.Folder follows no symbolic link, so a link can't lead out of an attached folder.
+import codec
 import io
+import server/config
 import ./names { Name }
 import ./replies { Refusal }
 import ./tree { Permit }
 
-pub type Storage { root: io.Folder }
+// Uploads wait here until they're whole. No partner can have this folder attached.
+const drafts_name = ".uploads"
+
+pub type Storage { root: io.Folder, drafts: io.Folder, lock: io.Lock }
 
 // Creates the data folder and the attached folders, if they're missing.
 pub fn open(data: Path, attached: [List<Name>]) -> Storage {
   root = io.Folder.open_or_create(data)
-  for folder in attached {
-    location = names.relative(folder)
-    if root.stat(location)?.kind != :folder { root.make_folders(location) }
+  root.make_folders(drafts_name)
+
+  // On such a disk, /INBOX would get past whatever is attached at /inbox.
+  if root.exists(drafts_name.upper_ascii()) {
+    fail config.exit_error(2, "the data folder is on a disk that ignores the case of names")
   }
 
-  Storage { root }
+  drafts = root.subfolder(drafts_name)
+  lock = drafts.lock(0s) catch io.Error { reason: :busy, .. } {
+    fail config.exit_error(3, "another server is using the data folder")
+  }
+
+  for leftover in drafts.list_names() { drafts.remove(leftover, durable: false) }
+  for folder in attached { make_if_missing(root, folder) }
+
+  Storage { root, drafts, lock }
+}
+
+fn make_if_missing(root: io.Folder, folder: [Name]) {
+  location = names.relative(folder)
+  if root.stat(location)?.kind != :folder { root.make_folders(location) }
 }
 
 pub type Kind = file | folder
@@ -66,6 +86,32 @@ pub fn Download.each_chunk(self, send: fn([u8]) fails Refusal) fails Refusal {
   @file.read_with(chunk => send(chunk)) catch io.Error(e) { fail refusal_for(e) }
 }
 
+// Saves the bytes that `fill` adds. The file appears only if `fill` succeeds, and it's whole and
+// durable when this returns.
+pub fn Storage.save<E>(self, permit: Permit, fill: fn(fn([u8]) fails io.Error) fails E | io.Error)
+    fails E | Refusal {
+  proved require permit.action is :change
+
+  location = location_of(permit)
+  draft = codec.hex(Random.bytes(16))
+  {
+    @prepare_parent(permit)
+    if @root.stat(location) is some(stat) and stat.kind is not :file { fail Refusal.name_taken }
+    @root.stage_with(location, draft, drafts: @drafts, add => fill(add))
+    @drafts.rename(draft, location, into: @root)
+  } catch io.Error(e) {
+    @drafts.remove(draft, durable: false) catch left { Log.line("disk: {left}") }
+    fail refusal_for(e)
+  }
+}
+
+// Fails unless the permit's location is in a folder that's on the disk.
+fn Storage.prepare_parent(self, permit: Permit) {
+  parent = permit.location[..permit.location.size - 1]
+  if permit.is_in_fixed_folder { make_if_missing(@root, parent) }
+  if @root.stat(names.relative(parent))?.kind != :folder { fail Refusal.not_found }
+}
+
 fn location_of(permit: Permit) -> Text { names.relative(permit.location) }
 
 // What's wrong with the server goes to the log, and the partner never sees a location.
@@ -73,10 +119,11 @@ fn refusal_for(error: io.Error) -> Refusal {
   match error.reason {
     :missing | :not_folder | :link | :not_file => :not_found
     :invalid => :bad_name
+    :exists | :is_folder => :name_taken
     :canceled => :broken_transfer
     else => {
       Log.line("disk: {error}")
-      :disk_failed
+      if error.reason is :full { :disk_full } else { :disk_failed }
     }
   }
 }

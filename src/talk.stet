@@ -20,7 +20,7 @@ pub const options: listener.Options = listener.Options {
   // A listing is held in memory, and this is room for a folder of about a million files.
   limits: tasks.Limits { cpu: :per_slice(10s), memory: (512 << 20) + account.hash_memory_bytes },
   files_per_connection: 4,  // a passive port, a data connection, a file and its folder
-  memory_per_connection: 256 << 10,
+  memory_per_connection: 512 << 10,
 }
 
 pub fn handle_connection(

@@ -41,7 +41,11 @@ pub fn Tree.new(attachments: [Attachment]) -> Tree fails Conflict {
 }
 
 // Leave to do one thing at one location below the data folder. Only `Tree.permit` makes one.
-pub type Permit { pub readonly action: Action, pub readonly location: List<Name> }
+pub type Permit {
+  pub readonly action: Action,
+  pub readonly location: List<Name>,
+  pub readonly is_in_fixed_folder: Bool,  // If so, that folder may not be on the disk yet.
+}
 
 spec fn Tree.is_longest_match(self, attachment: Attachment, path: [Name]) -> Bool {
   path.starts_with(attachment.path) and every other in @attachments {
@@ -81,7 +85,11 @@ pub fn Tree.permit(self, action: Action, path: [Name]) -> Permit fails Refusal {
   attachment = @deciding(path) else fail if action is :look { :not_found } else { :denied }
   if not allows(attachment.access, action) { fail :denied }
   if action is not :look and @is_fixed(path) { fail :fixed_folder }
-  Permit { action, location: attachment.folder + path[attachment.path.size..] }
+  Permit {
+    action,
+    location: attachment.folder + path[attachment.path.size..],
+    is_in_fixed_folder: not path.is_empty() and @is_fixed(path[..path.size - 1]),
+  }
 }
 
 fn Tree.deciding(self, path: [Name]) -> Attachment? {

@@ -1,0 +1,118 @@
+import tasks
+import server/scenarios {
+  count_files_containing, kill, main_host, power_loss, read_file, set_disk_fault, start,
+  start_command, wait, write_bytes, write_file,
+}
+import ./client { code_of, sign_in, with_server }
+import ./main
+
+test "an upload is on the disk once it's confirmed, and replaces the old file" with scenarios {
+  with_server(() => {
+    ann = sign_in("ann")
+    expect ann.upload("project/plan", "the first plan\n") == 226
+    expect ann.upload("project/plan", "second\r\n") == 226
+    expect ann.upload("empty", "") == 226
+    expect sign_in("bo").fetch("RETR shared/project/plan") == "second\r\n"
+
+    power_loss()
+    expect read_file("data/shared/project/plan") == "second\r\n"
+    expect read_file("data/home/ann/empty") == ""
+  })
+}
+
+test "an upload needs a folder that's there and attached for writing" with scenarios {
+  with_server(() => {
+    write_file("data/prices/list", "old")
+    write_file("data/home/bo/folder/file", "")
+    bo = sign_in("bo")
+    for path in ["pub/prices/list", "pub/new", "new", "home", "home/folder", "home/missing/new"] {
+      expect bo.upload(path, "new") == 550
+    }
+
+    expect bo.upload("home/folder/file/new", "new") == 550
+    expect count_files_containing("new") == 0
+  })
+}
+
+test "a fixed folder takes uploads, though it wasn't on the disk" with scenarios {
+  with_server(() => {
+    ann = sign_in("ann")
+    expect ann.upload("/pub/notes", "tea") == 226
+    expect ann.list("/pub") == ["/pub/notes", "/pub/prices"]
+    expect read_file("data/home/ann/pub/notes") == "tea"
+  })
+}
+
+test "an unfinished upload can't be seen, and leaves nothing behind" with scenarios {
+  with_server(() => {
+    write_file("data/shared/project/plan", "old")
+    ann = sign_in("ann")
+    channel = ann.open_channel()
+    expect ann.code("STOR project/plan") == 150
+    _ = write_bytes(channel, "half ".repeat(120_000), 100ms)  // More than is buffered.
+    expect count_files_containing("half") == 1
+    bo = sign_in("bo")
+    expect bo.list("shared/project") == ["shared/project/plan"]
+    expect bo.fetch("RETR shared/project/plan") == "old"
+
+    if each(true, false) {
+      kill()
+      start(["--port", "8090"])
+    } else {
+      wait(61s)
+      expect code_of(ann.receive()) == 426
+    }
+
+    expect count_files_containing("half") == 0
+    expect read_file("data/shared/project/plan") == "old"
+  })
+}
+
+test "a full disk refuses an upload, and keeps the old file" with scenarios {
+  with_server(() => {
+    ann = sign_in("ann")
+    expect ann.upload("notes", "old") == 226
+    set_disk_fault(:full)
+    expect ann.upload("notes", "new") == 452
+    expect ann.fetch("RETR notes") == "old"
+    set_disk_fault(:ok)
+    expect ann.upload("notes", "new") == 226
+  })
+}
+
+test "uploads to one name at once leave one of them whole" with scenarios {
+  with_server(() => {
+    uploads = [
+      (sign_in("ann"), "project/plan", "ann's"),
+      (sign_in("bo"), "shared/project/plan", "bo"),
+    ]
+    codes =
+      simulate(only: [], () => tasks.map(uploads, ((who, path, text)) => who.upload(path, text)))
+    expect codes == [226, 226]
+    expect read_file("data/shared/project/plan") is some("ann's" | "bo")
+  })
+}
+
+test "whatever fails, a file is old or new, and new if it was confirmed" with scenarios {
+  with_server(() => {
+    ann = sign_in("ann")
+    expect ann.upload("notes", "old") == 226
+    channel = ann.open_channel()
+    code = simulate(() => ann.upload_on(channel, "notes", "the new notes"))
+    power_loss()
+    saved = read_file("data/home/ann/notes")
+    expect saved == "the new notes" or (saved == "old" and code != 226)
+  })
+}
+
+test "a second server can't use the same data folder" with scenarios {
+  with_server(() => { expect start_command("--port 8091").wait_for_exit(1s) == 3 })
+}
+
+test "the server doesn't start on a disk that ignores case" with scenarios {
+  scenarios.run(main.main, autostart: false, () => {
+    client.write_config()
+    main_host().edit_disk(disk => { disk.ignores_case = true })
+    expect start_command("").wait_for_exit(1s) == 2
+  })
+}

@@ -26,3 +26,5 @@ SPEC.md is a short brief. These are the choices that its owner is most likely to
 - Each PASV or EPSV is good for one transfer command, even one that's refused. The client has 30 seconds to connect, and a transfer may stall for a minute.
 - A listing is sorted by name, has times in UTC, includes names that begin with a dot, and ignores flags such as `-la`. A pattern that matches nothing gives an empty listing.
 - An upload replaces a file of the same name. Of two at once, the last to finish wins.
+- FTP only marks an upload's end by closing the data connection. An upload counts as broken off if that connection is reset or stalls, or if the client has sent ABOR or hung up by 20 ms after the end. So a client has to wait for its 226.
+- Commands that are sent during a transfer are answered after it, in order.

@@ -21,6 +21,7 @@ pub type Request =
   | list(ListStyle, Text)
   | download(Text)
   | upload(Text)
+  | abort
 
 pub type ListStyle = details | names
 
@@ -28,7 +29,9 @@ const features = "Features:\n EPSV\n MDTM\n PASV\n SIZE\n UTF8\nEnd"
 
 // The argument is all that follows the first space, since a file's name may have spaces anywhere.
 pub fn parse(line: [u8]) -> Command {
-  text = line.utf8() else return :refused(:not_text)
+  // Clients put Telnet's interrupt signals, which are bytes from 0xf0 up, before ABOR.
+  start = line.find_where(byte => byte < 0xf0) else line.size
+  text = line[start..].utf8() else return :refused(:not_text)
   (verb, rest) = text.cut(' ')
   argument = rest else ""
   match verb.upper_ascii() {
@@ -50,6 +53,7 @@ pub fn parse(line: [u8]) -> Command {
     "NLST" => :request(:list(:names, without_flags(argument)))
     "RETR" => needing(argument, :download(argument))
     "STOR" => needing(argument, :upload(argument))
+    "ABOR" => :request(:abort)
     "NOOP" => :answered(Reply(200, "OK."))
     "SYST" => :answered(Reply(215, "UNIX Type: L8"))
     "FEAT" => :answered(Reply(211, features))
@@ -87,6 +91,7 @@ fn setting(value: Str, accepted: [Str]) -> Command {
 
 expect parse("quit") == :quit
 expect parse("type i") is :answered(Reply { code: 200, .. })
+expect parse(concat([[0xff, 0xf4, 0xf2], "ABOR"])) == :request(:abort)
 expect parse("TYPE E") == :refused(:unsupported_value)
 expect parse("TYPE") == :refused(:bad_argument)
 expect parse("") == :refused(:unknown_command)

@@ -1,19 +1,46 @@
 // The control connection, on which commands arrive and replies are sent.
+import tasks
 import server/listener
 import ./commands { Command }
 import ./replies { Reply }
 
 const max_line_bytes = 8192
 
+// Python's ftplib sends ABOR as urgent data, so the system drops the line's last byte.
+const urgent_abort = "ABOR\r"
+
 // Every line gives exactly one command, even a line that makes no sense.
 pub fn next_command(edit connection: listener.Connection) -> Command {
   connection.mark_idle()  // A shutdown doesn't wait for a client that's between commands.
+  if skip_urgent_abort(edit connection) { return :request(:abort) }
   line = connection.read_line(max_line_bytes) catch :too_long {
     connection.skip_line()
     return :refused(:line_too_long)
   }
 
   commands.parse(line)
+}
+
+fn skip_urgent_abort(edit connection: listener.Connection) -> Bool {
+  while connection.buffered_size() < urgent_abort.size
+      and urgent_abort.starts_with(connection.buffered()) {
+    connection.fill_buffer()
+  }
+
+  rest = connection.buffered().strip_prefix(urgent_abort) else return false
+  if rest.starts_with("\n") { return false }
+  connection.skip(urgent_abort.size)
+  true
+}
+
+// Waits for `time`, and returns whether the client has hung up or sent ABOR. Its commands stay
+// unread, so they're answered in order after the transfer.
+pub fn has_given_up(edit connection: listener.Connection, time: Duration) -> Bool {
+  waited = connection.wait_for(tasks.Notify.new(), time, () => false) catch _ { return true }
+  waited is :peer_closed
+    or connection.buffered()
+      .split('\n')
+      .any(line => commands.parse(line.cut('\r').0) is :request(:abort))
 }
 
 // Flushes too, because the next command may wait for a client that's waiting for this reply.

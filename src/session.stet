@@ -69,6 +69,10 @@ fn Session.carry_out(edit self, edit connection: listener.Connection, request: R
     :list(style, written) => @list(edit connection, style, written)
     :download(written) => @download(edit connection, written)
     :upload(written) => @upload(edit connection, written)
+    :abort => {
+      @passive = none  // Any transfer has ended by now, and has had its own reply.
+      Reply(226, "No transfer is running.")
+    }
   }
 }
 
@@ -118,8 +122,13 @@ fn Session.download(edit self, edit connection: listener.Connection, written: St
 fn Session.upload(edit self, edit connection: listener.Connection, written: Str) -> Reply {
   port = @take_port()
   path = @path(written)
-  @storage.save(@partner.tree.permit(:change, path), add => {
-    transfer.run(edit connection, port, socket => transfer.receive(socket, chunk => add(chunk)))
+  @storage.save(@partner.tree.permit(:change, path), draft => {
+    transfer.run(
+      edit connection,
+      port,
+      socket => transfer.receive(socket, chunk => draft.add(chunk)),
+    )
+    transfer.check_client_stayed(edit connection)
   })
 
   Log.line("{@partner.name} uploaded {names.absolute(path)}")

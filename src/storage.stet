@@ -86,22 +86,33 @@ pub fn Download.each_chunk(self, send: fn([u8]) fails Refusal) fails Refusal {
   @file.read_with(chunk => send(chunk)) catch io.Error(e) { fail refusal_for(e) }
 }
 
+// A file that's being uploaded, where no partner can see it.
+pub type Draft { file: io.File }
+
+pub fn Draft.add(self, bytes: [u8]) fails Refusal {
+  @file.add(bytes) catch e { fail refusal_for(e) }
+}
+
 // Saves the bytes that `fill` adds. The file appears only if `fill` succeeds, and it's whole and
 // durable when this returns.
-pub fn Storage.save<E>(self, permit: Permit, fill: fn(fn([u8]) fails io.Error) fails E | io.Error)
-    fails E | Refusal {
+pub fn Storage.save<E>(self, permit: Permit, fill: fn(Draft) fails E) fails E | Refusal {
   proved require permit.action is :change
 
   location = location_of(permit)
-  draft = codec.hex(Random.bytes(16))
+  name = codec.hex(Random.bytes(16))
   {
     @prepare_parent(permit)
     if @root.stat(location) is some(stat) and stat.kind is not :file { fail Refusal.name_taken }
-    @root.stage_with(location, draft, drafts: @drafts, add => fill(add))
-    @drafts.rename(draft, location, into: @root)
-  } catch io.Error(e) {
-    @drafts.remove(draft, durable: false) catch left { Log.line("disk: {left}") }
-    fail refusal_for(e)
+    draft = Draft { file: @drafts.create_new(name, replacing: location, replacing_in: @root) }
+    fill(draft)
+    draft.file.sync()
+    @drafts.rename(name, location, into: @root)
+  } catch e {
+    @drafts.remove(name, durable: false) catch left { Log.line("disk: {left}") }
+    match e {
+      io.Error(error) => fail refusal_for(error)
+      else => fail e
+    }
   }
 }
 

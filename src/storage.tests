@@ -49,7 +49,7 @@ test "an unfinished upload can't be seen, and leaves nothing behind" with scenar
     ann = sign_in("ann")
     channel = ann.open_channel()
     expect ann.code("STOR project/plan") == 150
-    _ = write_bytes(channel, "half ".repeat(120_000), 100ms)  // More than is buffered.
+    _ = write_bytes(channel, "half ".repeat(120_000), 100ms)
     expect count_files_containing("half") == 1
     bo = sign_in("bo")
     expect bo.list("shared/project") == ["shared/project/plan"]

@@ -7,17 +7,48 @@ import ./passive { Passive }
 import ./replies { Refusal, Reply }
 
 const stall_timeout = 60s
+const watch_interval = 100ms
+const hang_up_delay = 20ms
 const chunk_bytes = 64 << 10
 
-// Tells the client to go ahead, and calls `work` with its data connection. Only the close marks the
-// end of the data, so unless `work` succeeds the connection is reset, and a part can't look whole.
-pub fn run<E>(edit connection: listener.Connection, passive: Passive, work: fn(net.Conn) fails E) {
+// Tells the client to go ahead, and calls `work` with its data connection. The transfer is broken
+// off if the client sends ABOR or hangs up meanwhile.
+pub fn run(
+  edit connection: listener.Connection,
+  passive: Passive,
+  work: concurrent fn(net.Conn) fails Refusal,
+) {
   control.send(edit connection, Reply(150, "Opening the data connection."))
-  socket = passive.accept()
+  (was_stopped, problem) = tasks.race(() => watch(edit connection), () => attempt(passive, work))
+  if was_stopped { fail Refusal.broken_transfer }
+  if problem is some(refusal) { fail refusal }
+}
+
+// Returns true if the client gave up, or false once this is canceled. It polls, since canceling a
+// wait on the connection would end the session.
+fn watch(edit connection: listener.Connection) -> Bool {
+  while tasks.sleep(watch_interval) is :woke {
+    if control.has_given_up(edit connection, 0s) { return true }
+  }
+
+  false
+}
+
+// Only the close marks the end of the data, so unless `work` succeeds the connection is reset, and
+// a part can't look like the whole.
+fn attempt(passive: Passive, work: fn(net.Conn) fails Refusal) -> Refusal? {
+  socket = passive.accept() catch refusal { return refusal }
   passive.close()
   Net.reset_on_close(socket)
-  work(socket)
+  work(socket) catch refusal { return refusal }
   Net.shutdown(socket)
+  none
+}
+
+// A client that's killed closes its data connection just as one that has finished does. What tells
+// them apart is that its control connection closes at about the same time.
+pub fn check_client_stayed(edit connection: listener.Connection) fails Refusal {
+  if control.has_given_up(edit connection, hang_up_delay) { fail :broken_transfer }
 }
 
 pub fn send(socket: net.Conn, bytes: [u8]) fails Refusal {
@@ -27,7 +58,7 @@ pub fn send(socket: net.Conn, bytes: [u8]) fails Refusal {
 }
 
 // Passes on what the client sends, until it closes the connection.
-pub fn receive<E>(socket: net.Conn, add: fn([u8]) fails E) fails E | Refusal {
+pub fn receive(socket: net.Conn, add: fn([u8]) fails Refusal) fails Refusal {
   var chunk = List<u8>()
   loop {
     chunk.clear()

@@ -1,4 +1,4 @@
-import server/scenarios { wait, write_bytes, write_file }
+import server/scenarios { close, read_file, wait, write_bytes, write_file }
 import ./client { code_of, sign_in, with_server }
 
 fn large_text() -> Text { "0123456789\r\n".repeat(30_000) }
@@ -37,5 +37,32 @@ test "a download that stalls is broken off, and the session goes on" with scenar
     expect code_of(bo.receive()) == 426
     expect write_bytes(channel, "", 1s).bytes().size < large_text().size
     expect bo.code("NOOP") == 200
+  })
+}
+
+test "ABOR breaks off a transfer, and each command gets its reply" with scenarios {
+  with_server(() => {
+    write_file("data/prices/large", large_text())
+    bo = sign_in("bo")
+    _ = bo.open_channel()
+    expect bo.code(each("RETR pub/prices/large", "STOR home/new")) == 150
+    abort = each("NOOP\r\nabor\r\n", "NOOP\r\nABOR\r")
+    replies = write_bytes("bo", abort, 1s).bytes().utf8_lossy()
+    expect replies.lines().map(line => code_of(line)) == [426, 200, 226]
+    expect bo.list("home").is_empty()
+  })
+}
+
+test "an upload isn't saved if its client dies or aborts as the data ends" with scenarios {
+  with_server(() => {
+    write_file("data/home/bo/notes", "old")
+    bo = sign_in("bo")
+    channel = bo.open_channel()
+    expect bo.code("STOR home/notes") == 150
+    _ = write_bytes(channel, "half", 10ms)
+    close(channel)
+    if each(true, false) { close("bo") } else { expect bo.code("ABOR") == 426 }
+    wait(1s)
+    expect read_file("data/home/bo/notes") == "old"
   })
 }

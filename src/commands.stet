@@ -22,6 +22,9 @@ pub type Request =
   | download(Text)
   | upload(Text)
   | abort
+  | make_folder(Text)
+  | remove_folder(Text)
+  | remove_file(Text)
 
 pub type ListStyle = details | names
 
@@ -54,6 +57,9 @@ pub fn parse(line: [u8]) -> Command {
     "RETR" => needing(argument, :download(argument))
     "STOR" => needing(argument, :upload(argument))
     "ABOR" => :request(:abort)
+    "MKD" | "XMKD" => needing(argument, :make_folder(argument))
+    "RMD" | "XRMD" => needing(argument, :remove_folder(argument))
+    "DELE" => needing(argument, :remove_file(argument))
     "NOOP" => :answered(Reply(200, "OK."))
     "SYST" => :answered(Reply(215, "UNIX Type: L8"))
     "FEAT" => :answered(Reply(211, features))

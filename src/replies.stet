@@ -39,6 +39,7 @@ pub table Refusal    | code: Int | message: Str {
   broken_transfer    | 426       | "The transfer was broken off."
   disk_full          | 452       | "The server's disk is full."
   name_taken         | 550       | "Something else has that name."
+  not_empty          | 550       | "That folder isn't empty."
 }
 
 pub fn Refusal.reply(self) -> Reply { Reply(@code, @message) }

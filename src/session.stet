@@ -9,7 +9,7 @@ import ./names { Name }
 import ./partners { Partner }
 import ./passive { Passive, Ports }
 import ./replies { Refusal, Reply }
-import ./storage { Storage }
+import ./storage { Kind, Storage }
 import ./transfer
 import ./view { View }
 
@@ -73,6 +73,13 @@ fn Session.carry_out(edit self, edit connection: listener.Connection, request: R
       @passive = none  // Any transfer has ended by now, and has had its own reply.
       Reply(226, "No transfer is running.")
     }
+    :make_folder(written) => {
+      path = @path(written)
+      @storage.make_folder(@partner.tree.permit(:change, path))
+      Reply(257, "{quoted(path)} was created.")
+    }
+    :remove_folder(written) => @remove(written, :folder)
+    :remove_file(written) => @remove(written, :file)
   }
 }
 
@@ -133,6 +140,13 @@ fn Session.upload(edit self, edit connection: listener.Connection, written: Str)
 
   Log.line("{@partner.name} uploaded {names.absolute(path)}")
   transfer.complete()
+}
+
+fn Session.remove(self, written: Str, kind: Kind) -> Reply {
+  path = @path(written)
+  @storage.remove(@partner.tree.permit(:change, path), kind)
+  Log.line("{@partner.name} removed {names.absolute(path)}")
+  Reply(250, "Removed.")
 }
 
 fn Session.path(self, written: Str) -> List<Name> { names.resolve(@folder, written) }

@@ -10,7 +10,12 @@ import ./tree { Permit }
 // Uploads wait here until they're whole. No partner can have this folder attached.
 const drafts_name = ".uploads"
 
-pub type Storage { root: io.Folder, drafts: io.Folder, lock: io.Lock }
+pub type Storage {
+  root: io.Folder,
+  drafts: io.Folder,
+  lock: io.Lock,
+  pinned: Set<Text>,  // the locations of everyone's attached folders, and of the folders above them
+}
 
 // Creates the data folder and the attached folders, if they're missing.
 pub fn open(data: Path, attached: [List<Name>]) -> Storage {
@@ -28,9 +33,14 @@ pub fn open(data: Path, attached: [List<Name>]) -> Storage {
   }
 
   for leftover in drafts.list_names() { drafts.remove(leftover, durable: false) }
-  for folder in attached { make_if_missing(root, folder) }
 
-  Storage { root, drafts, lock }
+  var pinned = Set<Text>()
+  for folder in attached {
+    make_if_missing(root, folder)
+    for depth in 1..=folder.size { _ = pinned.add(names.relative(folder[..depth])) }
+  }
+
+  Storage { root, drafts, lock, pinned }
 }
 
 fn make_if_missing(root: io.Folder, folder: [Name]) {
@@ -98,7 +108,7 @@ pub fn Draft.add(self, bytes: [u8]) fails Refusal {
 pub fn Storage.save<E>(self, permit: Permit, fill: fn(Draft) fails E) fails E | Refusal {
   proved require permit.action is :change
 
-  location = location_of(permit)
+  location = @location_to_change(permit)
   name = codec.hex(Random.bytes(16))
   {
     @prepare_parent(permit)
@@ -116,6 +126,48 @@ pub fn Storage.save<E>(self, permit: Permit, fill: fn(Draft) fails E) fails E | 
   }
 }
 
+pub fn Storage.make_folder(self, permit: Permit) fails Refusal {
+  proved require permit.action is :change
+
+  location = @location_to_change(permit)
+  {
+    @prepare_parent(permit)
+    if @root.exists(location) { fail Refusal.name_taken }
+    @root.make_folders(location)
+  } catch io.Error(e) {
+    fail refusal_for(e)
+  }
+}
+
+// Removes a file or an empty folder.
+pub fn Storage.remove(self, permit: Permit, kind: Kind) fails Refusal {
+  proved require permit.action is :change
+
+  location = @location_to_change(permit)
+  {
+    if @kind_at(location) != kind {
+      fail if kind is :file { Refusal.not_a_file } else { Refusal.not_a_folder }
+    }
+
+    @root.remove(location)
+  } catch io.Error(e) {
+    fail refusal_for(e)
+  }
+}
+
+fn Storage.kind_at(self, location: Str) -> Kind {
+  stat = @root.stat(location) else fail Refusal.not_found
+  item_of(stat)?.kind else fail Refusal.not_found
+}
+
+// A partner who can write to a folder still can't take away one inside it that others have
+// attached.
+fn Storage.location_to_change(self, permit: Permit) -> Text fails Refusal {
+  location = location_of(permit)
+  if @pinned.has(location) { fail :fixed_folder }
+  location
+}
+
 // Fails unless the permit's location is in a folder that's on the disk.
 fn Storage.prepare_parent(self, permit: Permit) {
   parent = permit.location[..permit.location.size - 1]
@@ -131,6 +183,7 @@ fn refusal_for(error: io.Error) -> Refusal {
     :missing | :not_folder | :link | :not_file => :not_found
     :invalid => :bad_name
     :exists | :is_folder => :name_taken
+    :not_empty => :not_empty
     :canceled => :broken_transfer
     else => {
       Log.line("disk: {error}")

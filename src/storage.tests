@@ -116,3 +116,39 @@ test "the server doesn't start on a disk that ignores case" with scenarios {
     expect start_command("").wait_for_exit(1s) == 2
   })
 }
+
+test "folders are made one at a time, and removed only when empty" with scenarios {
+  with_server(() => {
+    ann = sign_in("ann")
+    expect ann.code("MKD a/b") == 550
+    expect ann.ask("MKD a") == "257 \"/a\" was created.\r\n"
+    expect ann.code("MKD a") == 550
+    expect ann.upload("a/file", "tea") == 226
+    expect ann.code("MKD a/file") == 550
+    for refused in ["RMD a", "DELE a", "RMD a/file", "DELE a/missing"] {
+      expect ann.code(refused) == 550
+    }
+
+    expect ann.code("DELE a/file") == 250
+    expect ann.code("DELE a") == 550
+    expect ann.code("RMD a") == 250
+    expect ann.list("") == ["project", "pub"]
+  })
+}
+
+test "nothing is made or removed in a read-only folder" with scenarios {
+  with_server(() => {
+    write_file("data/prices/list", "old")
+    ann = sign_in("ann")
+    expect ann.code("CWD pub/prices") == 250
+    for refused in ["MKD new", "DELE list", "RMD .", "RMD .."] { expect ann.code(refused) == 550 }
+    expect ann.list("") == ["list"]
+  })
+}
+
+test "nobody can remove a folder that's attached for someone else" with scenarios {
+  with_server(() => {
+    expect sign_in("bo").ask("RMD shared/project") == Refusal.fixed_folder.reply().encode()
+    expect sign_in("ann").upload("project/plan", "tea") == 226
+  })
+}

@@ -29,3 +29,4 @@ SPEC.md is a short brief. These are the choices that its owner is most likely to
 - FTP only marks an upload's end by closing the data connection. An upload counts as broken off if that connection is reset or stalls, or if the client has sent ABOR or hung up by 20 ms after the end. So a client has to wait for its 226.
 - Commands that are sent during a transfer are answered after it, in order.
 - Nobody can remove or rename a folder that's attached for anyone, or a folder above one.
+- Any line at all between RNFR and RNTO cancels the rename, and an RNTO that's refused uses it up. A rename may cross from one writable attached folder to another.

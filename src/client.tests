@@ -119,6 +119,12 @@ pub fn Client.upload_on(self, channel: Str, path: Str, contents: Str) -> Int? {
   write_bytes(@connection, "", 1m).bytes().first_items(3).to_int()
 }
 
+// Returns the code that RNTO gets, or else the one with which RNFR was refused.
+pub fn Client.rename(self, from: Str, to: Str) -> Int {
+  first = @code("RNFR {from}")
+  if first == 350 { @code("RNTO {to}") } else { first }
+}
+
 pub fn Client.list(self, argument: Str) -> List<Text> {
   listed = @fetch("NLST {argument}") else panic("{argument} can't be listed")
   listed.lines().map(line => copy line)

@@ -8,6 +8,8 @@ pub type Command =
   | answered(Reply)  // a command that changes nothing, and has the same reply in every session
   | refused(Refusal)
   | request(Request)
+  | rename_from(Text)
+  | rename_to(Text)
 
 // A command that's only for a partner who has signed in. Paths are as the client wrote them.
 pub type Request =
@@ -60,6 +62,8 @@ pub fn parse(line: [u8]) -> Command {
     "MKD" | "XMKD" => needing(argument, :make_folder(argument))
     "RMD" | "XRMD" => needing(argument, :remove_folder(argument))
     "DELE" => needing(argument, :remove_file(argument))
+    "RNFR" => if argument.is_empty() { :refused(:bad_argument) } else { :rename_from(argument) }
+    "RNTO" => if argument.is_empty() { :refused(:bad_argument) } else { :rename_to(argument) }
     "NOOP" => :answered(Reply(200, "OK."))
     "SYST" => :answered(Reply(215, "UNIX Type: L8"))
     "FEAT" => :answered(Reply(211, features))

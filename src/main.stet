@@ -10,8 +10,13 @@ import server/account
 import server/listener
 import ./partners
 import ./passive
+import ./session
 import ./storage
 import ./talk
+
+// The rule about RNFR and RNTO is on `session.run`, and there's no other way to a rename.
+claim never uses session.Session.rename except [session.run]
+claim never uses storage.Storage.rename except [session.Session.rename]
 
 type Subcommand =
   | hash  // read a password from standard input, and print its hash for the config

@@ -40,6 +40,8 @@ pub table Refusal    | code: Int | message: Str {
   disk_full          | 452       | "The server's disk is full."
   name_taken         | 550       | "Something else has that name."
   not_empty          | 550       | "That folder isn't empty."
+  no_rename_source   | 503       | "RNTO has to come straight after RNFR."
+  into_itself        | 550       | "A folder can't be moved into itself."
 }
 
 pub fn Refusal.reply(self) -> Reply { Reply(@code, @message) }

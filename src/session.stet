@@ -26,18 +26,45 @@ type Session {
 }
 
 pub fn run(edit connection: listener.Connection, partner: Partner, storage: Storage, ports: Ports) {
+  // **Renames.** A rename happens only when the last two commands read were RNFR and then RNTO, and
+  // it's given the names that those two had.
+  claim before Session.rename(_, from, to) {
+    spec read = control.next_command.calls
+    read.size >= 2
+      and read[read.size - 2].result == :rename_from(from)
+      and read[read.size - 1].result == :rename_to(to)
+  }
+
   Log.line("{partner.name} signed in")
   connection.idle_timeout = idle_timeout
   control.send(edit connection, Reply(230, "Signed in."))
   var session = Session { partner, storage, ports }
+  var rename_source: Text? = none
   loop {
-    reply = match control.next_command(edit connection) {
+    invariant if rename_source is some(source) {
+      control.next_command.calls.last()?.result == :rename_from(source)
+    }
+
+    command = control.next_command(edit connection)
+    offered = rename_source.take()  // Whatever this command is, the next one is too late.
+    reply = match command {
       :quit => return control.send(edit connection, replies.goodbye())
       :user(_) | :password(_) => Reply(503, "Already signed in.")
       :answered(answer) => answer
       :refused(refusal) => refusal.reply()
       :request(request) => session.carry_out(edit connection, request) catch Refusal(refusal) {
         refusal.reply()
+      }
+      :rename_from(from) => {
+        session.check_movable(from)
+        rename_source = from
+        Reply(350, "Send RNTO next.")
+      } catch refusal {
+        refusal.reply()
+      }
+      :rename_to(to) => match offered {
+        some(from) => session.rename(from, to) catch refusal { refusal.reply() }
+        none => Refusal.no_rename_source.reply()
       }
     }
 
@@ -147,6 +174,17 @@ fn Session.remove(self, written: Str, kind: Kind) -> Reply {
   @storage.remove(@partner.tree.permit(:change, path), kind)
   Log.line("{@partner.name} removed {names.absolute(path)}")
   Reply(250, "Removed.")
+}
+
+fn Session.check_movable(self, written: Str) {
+  @storage.check_movable(@partner.tree.permit(:change, @path(written)))
+}
+
+fn Session.rename(self, written_from: Text, written_to: Text) -> Reply {
+  (from, to) = (@path(written_from), @path(written_to))
+  @storage.rename(@partner.tree.permit(:change, from), @partner.tree.permit(:change, to))
+  Log.line("{@partner.name} renamed {names.absolute(from)} to {names.absolute(to)}")
+  Reply(250, "Renamed.")
 }
 
 fn Session.path(self, written: Str) -> List<Name> { names.resolve(@folder, written) }

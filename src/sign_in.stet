@@ -29,7 +29,7 @@ pub fn sign_in(edit connection: listener.Connection, partners: Partners) -> read
       }
       :answered(answer) => answer
       :refused(refusal) => refusal.reply()
-      :request(_) => Refusal.not_signed_in.reply()
+      :request(_) | :rename_from(_) | :rename_to(_) => Refusal.not_signed_in.reply()
     }
 
     control.send(edit connection, reply)

@@ -155,6 +155,29 @@ pub fn Storage.remove(self, permit: Permit, kind: Kind) fails Refusal {
   }
 }
 
+// Fails unless there's something at the permit's location that could be renamed.
+pub fn Storage.check_movable(self, permit: Permit) fails Refusal {
+  proved require permit.action is :change
+
+  _ = @kind_at(@location_to_change(permit)) catch io.Error(e) { fail refusal_for(e) }
+}
+
+// Never replaces anything.
+pub fn Storage.rename(self, from: Permit, to: Permit) fails Refusal {
+  proved require from.action is :change and to.action is :change
+
+  @check_movable(from)
+  destination = @location_to_change(to)
+  if to.location == from.location { fail :name_taken }
+  if to.location.starts_with(from.location) { fail :into_itself }
+  {
+    @prepare_parent(to)
+    @root.rename_new(location_of(from), destination)
+  } catch io.Error(e) {
+    fail refusal_for(e)
+  }
+}
+
 fn Storage.kind_at(self, location: Str) -> Kind {
   stat = @root.stat(location) else fail Refusal.not_found
   item_of(stat)?.kind else fail Refusal.not_found

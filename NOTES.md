@@ -30,3 +30,5 @@ SPEC.md is a short brief. These are the choices that its owner is most likely to
 - Commands that are sent during a transfer are answered after it, in order.
 - Nobody can remove or rename a folder that's attached for anyone, or a folder above one.
 - Any line at all between RNFR and RNTO cancels the rename, and an RNTO that's refused uses it up. A rename may cross from one writable attached folder to another.
+- A drop box lists as empty, has no subfolders, and only takes STOR. A name that's left there has to fit in 255 bytes along with its label.
+- The server won't start if a partner could see into one of their drop boxes through another of their folders.

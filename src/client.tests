@@ -1,21 +1,25 @@
 // An FTP client for scenes, which run the real main on a simulated network, disk and clock.
 import net
 import server/scenarios {
-  close, connect_to, run_command, start, write_bytes, write_bytes_until, write_file,
+  becomes_true, checkpoint, close, connect_to, run_command, start, write_bytes, write_bytes_until,
+  write_file,
 }
 import ./main
 
-// Each partner has a home and the price lists, and they share a project.
+// Each partner has a home and the price lists, and they share a project. Both have a drop box,
+// which for bo lies over a part of a folder that he can write to.
 const config = """
   \{"partners": [
     \{"name": "ann", "password_hash": "HASH OF ann", "folders": [
       \{"path": "/", "folder": "home/ann", "access": "read_write"},
       \{"path": "/pub/prices", "folder": "prices", "access": "read_only"},
+      \{"path": "/pub/inbox", "folder": "shared/in/box", "access": "drop_box"},
       \{"path": "/project", "folder": "shared/project", "access": "read_write"}
     ]},
     \{"name": "bo", "password_hash": "HASH OF bo", "folders": [
       \{"path": "/home", "folder": "home/bo", "access": "read_write"},
       \{"path": "/pub/prices", "folder": "prices", "access": "read_only"},
+      \{"path": "/shared/in/box", "folder": "shared/in/box", "access": "drop_box"},
       \{"path": "/shared", "folder": "shared", "access": "read_write"}
     ]}
   ]}
@@ -26,9 +30,16 @@ pub fn password_of(partner: Str) -> Text { "the secret of {partner}" }
 pub fn with_server(flags: List<Text> = [], scene: fn()) {
   scenarios.run(main.main, autostart: false, () => {
     write_config()
-    start(["--port", "8090"] + flags)
+    start_server(flags)
     scene()
   })
+}
+
+// `start` doesn't wait for the server to set up its folders.
+pub fn start_server(flags: List<Text> = []) {
+  since = checkpoint()
+  start(["--port", "8090"] + flags)
+  expect becomes_true(5s, () => since.output().contains("listening"))
 }
 
 pub fn write_config() {

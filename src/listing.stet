@@ -1,13 +1,11 @@
 // What LIST and NLST select, and the lines that they send.
 import glob
-import time
 import ./commands { ListStyle }
+import ./dates { date_column }
 import ./names { Name }
 import ./replies { Refusal }
 import ./storage { Entry }
 import ./view { View }
-
-const half_a_year = 24h * 182
 
 // `prefix` is the folder as the client wrote it, so that it can pass a line of NLST to RETR.
 pub data Listing { prefix: Text, entries: List<Entry> }
@@ -46,24 +44,4 @@ pub fn Listing.line(self, entry: Entry, style: ListStyle, now: Moment) -> Text {
       "{mode} 1 ftp ftp {size} {date_column(entry.item.modified, now)} {entry.name}\r\n"
     }
   }
-}
-
-// A client takes a date with no year for one in the last half year.
-fn date_column(modified: Moment, now: Moment) -> Text {
-  (date, clock) = (time.date(modified), time.time_of_day(modified))
-  time_or_year = if now - half_a_year < modified <= now {
-    "{clock.hour.zero_pad(2)}:{clock.minute.zero_pad(2)}"
-  } else {
-    " {date.year.zero_pad(4)}"
-  }
-
-  "{time.month_names[date.month - 1].first_bytes(3)} {date.day.zero_pad(2)} {time_or_year}"
-}
-
-test "a date has a time only if it's recent" {
-  now = time.parse("2027-03-01T09:05:00Z") else panic("not a time")
-  expect date_column(now, now) == "Mar 01 09:05"
-  expect date_column(now - 24h * 90, now) == "Dec 01 09:05"
-  expect date_column(now - 24h * 365, now) == "Mar 01  2026"
-  expect date_column(now + 24h, now) == "Mar 02  2027"
 }

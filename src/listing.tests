@@ -9,7 +9,7 @@ test "a listing merges the disk's entries with the folders that are attached the
     write_file("data/shared/project/plan", "")
     ann = sign_in("ann")
     expect ann.list("") == ["project", "pub", "zebra.txt"]
-    expect ann.list("pub") == ["pub/prices"]
+    expect ann.list("pub") == ["pub/inbox", "pub/prices"]
     expect ann.list("/project/") == ["/project/plan"]
     expect ann.fetch("LIST -la")?.lines().last_items(2) == [
       "drwxr-xr-x 1 ftp ftp            0 Jan 01  1970 pub",

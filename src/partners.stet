@@ -51,6 +51,10 @@ fn of_config(config: Config) -> Partners {
     tree = Tree.new(attachments) catch conflict {
       fail match conflict {
         :same_path(path) => invalid(entry, "has two folders at {names.absolute(path)}")
+        :exposed_drop_box(box, through) => invalid(
+          entry,
+          "could see into the drop box {names.absolute(box)} through {names.absolute(through)}",
+        )
       }
     }
 

@@ -1,15 +1,15 @@
 // Carries out the commands of a partner who has signed in.
 import net
-import time
 import server/listener
 import ./commands { ListStyle, Request }
 import ./control
+import ./dates { timestamp }
 import ./listing
 import ./names { Name }
 import ./partners { Partner }
 import ./passive { Passive, Ports }
 import ./replies { Refusal, Reply }
-import ./storage { Kind, Storage }
+import ./storage { Draft, Kind, Storage }
 import ./transfer
 import ./view { View }
 
@@ -156,17 +156,22 @@ fn Session.download(edit self, edit connection: listener.Connection, written: St
 fn Session.upload(edit self, edit connection: listener.Connection, written: Str) -> Reply {
   port = @take_port()
   path = @path(written)
-  @storage.save(@partner.tree.permit(:change, path), draft => {
-    transfer.run(
-      edit connection,
-      port,
-      socket => transfer.receive(socket, chunk => draft.add(chunk)),
-    )
-    transfer.check_client_stayed(edit connection)
-  })
+  tree = @partner.tree
+  if tree.is_in_drop_box(path) {
+    permit = tree.permit(:leave, path)
+    name = @storage.leave(permit, @partner.name, draft => receive(edit connection, port, draft))
+    Log.line("{@partner.name} left {names.absolute(path)} as {name}")
+  } else {
+    @storage.save(tree.permit(:change, path), draft => receive(edit connection, port, draft))
+    Log.line("{@partner.name} uploaded {names.absolute(path)}")
+  }
 
-  Log.line("{@partner.name} uploaded {names.absolute(path)}")
   transfer.complete()
+}
+
+fn receive(edit connection: listener.Connection, port: Passive, draft: Draft) {
+  transfer.run(edit connection, port, socket => transfer.receive(socket, chunk => draft.add(chunk)))
+  transfer.check_client_stayed(edit connection)
 }
 
 fn Session.remove(self, written: Str, kind: Kind) -> Reply {
@@ -193,10 +198,3 @@ fn Session.view(self) -> View { View { tree: @partner.tree, storage: @storage } 
 
 // RFC 959 doubles a quote that's inside a path.
 fn quoted(path: [Name]) -> Text { "\"{names.absolute(path).replace("\"", "\"\"")}\"" }
-
-// RFC 3659's form, which is YYYYMMDDHHMMSS in UTC.
-fn timestamp(moment: Moment) -> Text {
-  (date, clock) = (time.date(moment), time.time_of_day(moment))
-  rest: [Int] = [date.month, date.day, clock.hour, clock.minute, clock.second]
-  date.year.zero_pad(4) + rest.map(part => part.zero_pad(2)).join("")
-}

@@ -3,6 +3,7 @@
 import codec
 import io
 import server/config
+import ./dates { timestamp }
 import ./names { Name }
 import ./replies { Refusal }
 import ./tree { Permit }
@@ -103,26 +104,62 @@ pub fn Draft.add(self, bytes: [u8]) fails Refusal {
   @file.add(bytes) catch e { fail refusal_for(e) }
 }
 
-// Saves the bytes that `fill` adds. The file appears only if `fill` succeeds, and it's whole and
-// durable when this returns.
+// Saves the bytes that `fill` adds, in place of any file that's there.
 pub fn Storage.save<E>(self, permit: Permit, fill: fn(Draft) fails E) fails E | Refusal {
   proved require permit.action is :change
 
   location = @location_to_change(permit)
-  name = codec.hex(Random.bytes(16))
   {
     @prepare_parent(permit)
     if @root.stat(location) is some(stat) and stat.kind is not :file { fail Refusal.name_taken }
+    @with_draft(location, draft => fill(draft), name => @drafts.rename(name, location, into: @root))
+  } catch io.Error(e) {
+    fail refusal_for(e)
+  }
+}
+
+// Saves the bytes that `fill` adds in a drop box, and returns the file's name there. The name is
+// always new, so the outcome says nothing about what others have left.
+pub fn Storage.leave<E>(self, permit: Permit, sender: Str, fill: fn(Draft) fails E) -> Name
+    fails E | Refusal {
+  proved require permit.action is :leave
+  claim never uses io.Folder.rename
+
+  last = permit.location.size - 1
+  label = "{timestamp(Clock.now())}-{sender}-{codec.hex(Random.bytes(8))}"
+  unique_name = Name.of("{label}-{permit.location[last]}") else fail Refusal.bad_name
+  location = names.relative(permit.location[..last] + [unique_name])
+  {
+    @prepare_parent(permit)
+    @with_draft(
+      location,
+      draft => fill(draft),
+      name => @drafts.rename_new(name, location, into: @root),
+    )
+  } catch io.Error(e) {
+    fail refusal_for(e)
+  }
+
+  unique_name
+}
+
+// Calls `publish` with the name of a draft for `location`, once that's whole and durable. If
+// anything fails, the draft is removed.
+fn Storage.with_draft<E>(
+  self,
+  location: Str,
+  fill: fn(Draft) fails E,
+  publish: fn(Str) fails io.Error,
+) fails E | io.Error {
+  name = codec.hex(Random.bytes(16))
+  {
     draft = Draft { file: @drafts.create_new(name, replacing: location, replacing_in: @root) }
     fill(draft)
     draft.file.sync()
-    @drafts.rename(name, location, into: @root)
+    publish(name)
   } catch e {
     @drafts.remove(name, durable: false) catch left { Log.line("disk: {left}") }
-    match e {
-      io.Error(error) => fail refusal_for(error)
-      else => fail e
-    }
+    fail e
   }
 }
 

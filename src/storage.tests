@@ -1,7 +1,7 @@
 import tasks
 import server/scenarios {
-  count_files_containing, kill, main_host, power_loss, read_file, set_disk_fault, start,
-  start_command, wait, write_bytes, write_file,
+  count_files_containing, kill, main_host, power_loss, read_file, set_disk_fault, start_command,
+  wait, write_bytes, write_file,
 }
 import ./client { code_of, sign_in, with_server }
 import ./main
@@ -38,7 +38,7 @@ test "a fixed folder takes uploads, though it wasn't on the disk" with scenarios
   with_server(() => {
     ann = sign_in("ann")
     expect ann.upload("/pub/notes", "tea") == 226
-    expect ann.list("/pub") == ["/pub/notes", "/pub/prices"]
+    expect ann.list("/pub") == ["/pub/inbox", "/pub/notes", "/pub/prices"]
     expect read_file("data/home/ann/pub/notes") == "tea"
   })
 }
@@ -57,7 +57,7 @@ test "an unfinished upload can't be seen, and leaves nothing behind" with scenar
 
     if each(true, false) {
       kill()
-      start(["--port", "8090"])
+      client.start_server()
     } else {
       wait(61s)
       expect code_of(ann.receive()) == 426

@@ -3,15 +3,17 @@ import json { Json }
 import ./names { Name }
 import ./replies { Refusal }
 
-pub type Access = read_only | read_write
+pub type Access = read_only | read_write | drop_box
 pub Access is Json
 
-// `look` is to list, measure or download. `change` is to create, replace, remove or rename.
-pub type Action = look | change
+// `look` is to list, measure or download. `change` is to create, replace, remove or rename. `leave`
+// is to add a file under a name that the server makes up.
+pub type Action = look | change | leave
 
 table allows(access: Access, action: Action) -> Bool {
   :read_only  | :look            => true
   :read_write | :look or :change => true
+  :drop_box   | :leave           => true
   _           | _                => false
 }
 
@@ -26,7 +28,21 @@ pub type Tree { pub readonly attachments: List<Attachment> }
     }
   }
 
-pub type Conflict = same_path(List<Name>)
+  // There's no way into a drop box through another of the tree's folders.
+  claim every box in @attachments {
+    every other in @attachments { not exposes(other, box) }
+  }
+
+// A folder may hold a drop box only if the box is attached just where it would be seen in that
+// folder, and so covers itself.
+fn exposes(other: Attachment, box: Attachment) -> Bool {
+  if box.access is not :drop_box or other.access is :drop_box { return false }
+  if other.folder.starts_with(box.folder) { return true }
+  below = box.folder.strip_prefix(other.folder) else return false
+  box.path.strip_prefix(other.path) != below
+}
+
+pub type Conflict = same_path(List<Name>) | exposed_drop_box(box: List<Name>, through: List<Name>)
 
 pub fn Tree.new(attachments: [Attachment]) -> Tree fails Conflict {
   claim if succeeds { result.attachments == attachments }
@@ -34,6 +50,10 @@ pub fn Tree.new(attachments: [Attachment]) -> Tree fails Conflict {
   for first in attachments {
     if attachments.any(second => first.path == second.path and first != second) {
       fail :same_path(first.path)
+    }
+
+    if attachments.first_where(other => exposes(other, first)) is some(exposing) {
+      fail :exposed_drop_box(first.path, exposing.path)
     }
   }
 
@@ -65,7 +85,10 @@ pub fn Tree.permit(self, action: Action, path: [Name]) -> Permit fails Refusal {
   // what's allowed there.
   claim every attachment in @attachments {
     if @is_longest_match(attachment, path) {
-      succeeds == (allows(attachment.access, action) and (action is :look or not @is_fixed(path)))
+      succeeds
+        == (allows(attachment.access, action)
+          and (action is :look or not @is_fixed(path))
+          and (action is not :leave or path.size == attachment.path.size + 1))
     }
   }
 
@@ -75,22 +98,39 @@ pub fn Tree.permit(self, action: Action, path: [Name]) -> Permit fails Refusal {
     }
   }
 
-  // **Read-only.** Changes are only made through a folder that's attached for writing.
+  // **Read-only.** Nothing but looking is allowed through a folder that's attached for reading.
   claim every attachment in @attachments {
-    if succeeds and action is :change and @is_longest_match(attachment, path) {
-      attachment.access is :read_write
+    if succeeds and attachment.access is :read_only and @is_longest_match(attachment, path) {
+      action is :look
+    }
+  }
+
+  // **Drop boxes.** By no path can a partner look at or change what's in one of their drop boxes,
+  // or move a folder that holds it to where it would be uncovered.
+  claim every box in @attachments {
+    if succeeds and box.access is :drop_box and action is not :leave {
+      not result.location.starts_with(box.folder)
+    }
+  }
+
+  claim every box in @attachments {
+    if succeeds and box.access is :drop_box and action is :change {
+      not box.folder.starts_with(result.location)
     }
   }
 
   attachment = @deciding(path) else fail if action is :look { :not_found } else { :denied }
   if not allows(attachment.access, action) { fail :denied }
   if action is not :look and @is_fixed(path) { fail :fixed_folder }
+  if action is :leave and path.size != attachment.path.size + 1 { fail :denied }
   Permit {
     action,
     location: attachment.folder + path[attachment.path.size..],
     is_in_fixed_folder: not path.is_empty() and @is_fixed(path[..path.size - 1]),
   }
 }
+
+pub fn Tree.is_in_drop_box(self, path: [Name]) -> Bool { @deciding(path)?.access == :drop_box }
 
 fn Tree.deciding(self, path: [Name]) -> Attachment? {
   @attachments.filter(each => path.starts_with(each.path)).max_by(each => each.path.size)

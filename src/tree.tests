@@ -48,3 +48,11 @@ test "two folders can't be attached at one path" {
   twins = [attach("/a", "one", :read_only), attach("/a/", "two", :read_only)]
   expect Tree.new(twins) fails :same_path(_)
 }
+
+test "a tree is refused if a drop box could be seen through another folder" {
+  box = attach("/in/box", "shared/in/box", :drop_box)
+  expect Tree.new([box, attach("/", "shared", :read_write)]).attachments.size == 2
+  expect Tree.new([box, attach("/again", "shared/in/box", :drop_box)]).attachments.size == 2
+  folder = each("shared", "shared/in", "shared/in/box", "shared/in/box/old")
+  expect Tree.new([box, attach("/other", folder, :read_only)]) fails :exposed_drop_box(_, _)
+}

@@ -1,0 +1,79 @@
+import io
+import tasks
+import server/scenarios { count_files_containing, main_host, write_file }
+import ./client { Client, sign_in, with_server }
+
+fn names_in_box() -> List<Text> {
+  main_host().run_function(() => io.list_names("data/shared/in/box") catch e { panic("{e}") })
+}
+
+test "files that are left under one name are all kept, labeled with their senders" with scenarios {
+  with_server(() => {
+    senders = [
+      (sign_in("ann"), "pub/inbox"),
+      (sign_in("ann", "twin"), "pub/inbox"),
+      (sign_in("bo"), "shared/in/box"),
+    ]
+    codes = simulate(only: [], () => {
+      tasks.map(senders, ((who, box)) => who.upload("{box}/order.csv", "sent by {who.connection}"))
+    })
+
+    expect codes == [226, 226, 226]
+    for (who, _) in senders {
+      expect count_files_containing("sent by {who.connection}") == 1
+    }
+
+    left = names_in_box()
+    expect left.all(name => name.starts_with("202703010900") and name.ends_with("-order.csv"))
+    expect left.map(name => name.split('-').get(1) else "").sorted() == ["ann", "ann", "bo"]
+  })
+}
+
+// Every reply to an attempt to find out about `name`, from inside the drop box.
+fn probe(bo: Client, name: Str) -> List<Text> {
+  var replies = List<Text>()
+  for verb in ["SIZE", "MDTM", "RETR", "LIST", "NLST", "CWD", "DELE", "RMD", "MKD", "RNFR"] {
+    _ = bo.open_port()
+    replies.push(bo.ask("{verb} {name}"))
+  }
+
+  expect bo.code("RNFR /home/mine") == 350
+  replies.push(bo.ask("RNTO {name}"))
+  expect replies.all(reply => reply.starts_with("550"))
+  for line in ["LIST", "NLST *", "LIST .."] { replies.push(bo.fetch(line) else "refused") }
+  expect bo.upload("{name}/inner", "") == 550
+  expect bo.upload(name, "") == 226
+  replies
+}
+
+test "every reply is the same, whatever is in the drop box" with scenarios {
+  with_server(() => {
+    write_file("data/home/bo/mine", "")
+    bo = sign_in("bo")
+    expect bo.code("CWD shared/in/box") == 250
+    when_empty = probe(bo, "order.csv")
+
+    expect sign_in("ann").upload("pub/inbox/order.csv", "ann's order") == 226
+    write_file("data/shared/in/box/order.csv", "put there by hand")
+    write_file("data/shared/in/box/folder/inner", "put there by hand")
+    for name in names_in_box() { expect probe(bo, name) == when_empty }
+    expect bo.list("").is_empty()
+    expect count_files_containing("ann's order") == 1
+    expect count_files_containing("put there by hand") == 2
+  })
+}
+
+test "a drop box can't be moved out from under its attachment" with scenarios {
+  with_server(() => {
+    bo = sign_in("bo")
+    expect bo.rename(each("shared/in", "shared/in/box"), "shared/mine") == 550
+  })
+}
+
+test "a name that's too long for its label is refused before the transfer" with scenarios {
+  with_server(() => {
+    bo = sign_in("bo")
+    expect bo.upload("shared/in/box/{"x".repeat(220)}", "") == 226
+    expect bo.upload("shared/in/box/{"x".repeat(221)}", "") == 553
+  })
+}

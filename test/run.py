@@ -1,0 +1,151 @@
+#!/usr/bin/env python3
+"""Drives the built server with a real FTP client, for what a simulation can't show: real sockets,
+real password hashes, and size. It starts in an empty folder, with PROGRAM and PORT set."""
+import ftplib
+import hashlib
+import io
+import json
+import os
+import socket
+import subprocess
+from concurrent.futures import ThreadPoolExecutor
+
+PROGRAM, PORT = os.environ["PROGRAM"], int(os.environ["PORT"])
+PASSWORD = "correct horse battery"
+MEGABYTE = 1 << 20
+
+
+def start_server():
+    hashed = subprocess.check_output([PROGRAM, "hash"], input=PASSWORD + "\n", text=True).strip()
+    partners = [
+        {
+            "name": name,
+            "password_hash": hashed,
+            "folders": [
+                {"path": "/", "folder": f"home/{name}", "access": "read_write"},
+                {"path": "/inbox", "folder": "inbox", "access": "drop_box"},
+            ],
+        }
+        for name in ["ann", "bo", "cy"]
+    ]
+    with open("partners.json", "w") as file:
+        json.dump({"partners": partners}, file)
+    server = subprocess.Popen([PROGRAM, "--port", str(PORT)], stdout=subprocess.PIPE)
+    assert server.stdout.readline().startswith(b"listening")
+    return server
+
+
+def sign_in(name, password=PASSWORD):
+    ftp = ftplib.FTP(timeout=60)
+    ftp.connect("127.0.0.1", PORT)
+    ftp.login(name, password)
+    return ftp
+
+
+def code_of_refusal(action):
+    try:
+        action()
+    except ftplib.Error as refusal:
+        return str(refusal)[:3]
+
+
+def check_passwords():
+    assert code_of_refusal(lambda: sign_in("ann", "wrong")) == "530"
+
+
+def check_large_file(ftp):
+    block = os.urandom(MEGABYTE)
+    sent, received = hashlib.sha256(), hashlib.sha256()
+    with ftp.transfercmd("STOR large.tmp") as channel:
+        for _ in range(128):
+            channel.sendall(block)
+            sent.update(block)
+    ftp.voidresp()
+    ftp.rename("large.tmp", "large")
+    ftp.retrbinary("RETR large", received.update, MEGABYTE)
+    assert sent.digest() == received.digest() and ftp.size("large") == 128 * MEGABYTE
+
+
+def check_abort(ftp):
+    with ftp.transfercmd("RETR large") as channel:
+        channel.recv(1)
+        assert ftp.abort().startswith("426")
+        assert ftp.getresp().startswith("226")
+    assert ftp.abort().startswith("226")
+    assert ftp.pwd() == "/"
+
+
+def check_client_that_dies(ftp):
+    dying = sign_in("ann")
+    with dying.transfercmd("STOR half") as channel:
+        channel.sendall(b"half")
+        dying.close()
+    ftp.storbinary("STOR whole", io.BytesIO(b"whole"))
+    assert ftp.nlst() == ["inbox", "large", "whole"]
+
+
+def check_links(ftp):
+    os.symlink(os.path.abspath("."), "data/home/ann/door")
+    os.symlink(os.path.abspath("partners.json"), "data/home/ann/window")
+    for line in ["RETR window", "RETR door/partners.json", "NLST door", "STOR window", "STOR door/x"]:
+        assert code_of_refusal(lambda: ftp.transfercmd(line)) == "550", line
+    for line in ["MKD door/x", "DELE door/partners.json", "RNFR door/partners.json", "RNFR door"]:
+        assert code_of_refusal(lambda: ftp.sendcmd(line)) == "550", line
+    assert code_of_refusal(lambda: ftp.rename("whole", "door/x")) == "550"
+    assert ftp.nlst() == ["inbox", "large", "whole"]
+
+
+def check_stranger(ftp):
+    address = ftp.makepasv()
+    with socket.create_connection(address, 60, ("127.0.0.2", 0)) as stranger:
+        with socket.create_connection(address, 60) as channel:
+            ftp.sendcmd("RETR whole")
+            assert channel.makefile("rb").read() == b"whole" and stranger.recv(1) == b""
+    ftp.voidresp()
+
+
+def check_longest_path(ftp):
+    for _ in range(16):
+        ftp.cwd(ftp.mkd("x" * 255))
+    assert len(ftp.pwd()) == 4096 and ftp.nlst() == []
+    assert code_of_refusal(lambda: ftp.mkd("y")) == "553"
+    ftp.cwd("/")
+
+
+def check_large_folder(ftp):
+    os.mkdir("data/home/ann/many")
+    for index in range(20_000):
+        open(f"data/home/ann/many/{index}.csv", "w").close()
+    assert len(ftp.nlst("many")) == 20_000 and len(ftp.nlst("many/1234*")) == 11
+
+
+def check_many_sessions():
+    sessions = [sign_in(name) for name in ["bo", "cy"] for _ in range(50)]
+    assert len({session.makepasv() for session in sessions}) == 100
+
+    def leave_order(index):
+        sessions[index].storbinary("STOR inbox/order", io.BytesIO(str(index).encode()))
+
+    with ThreadPoolExecutor(100) as pool:
+        list(pool.map(leave_order, range(100)))
+    left = [int(open(f"data/inbox/{name}").read()) for name in os.listdir("data/inbox")]
+    assert sorted(left) == list(range(100))
+
+
+server = start_server()
+try:
+    check_passwords()
+    ann = sign_in("ann")
+    check_large_file(ann)
+    check_abort(ann)
+    check_client_that_dies(ann)
+    check_links(ann)
+    check_stranger(ann)
+    check_longest_path(ann)
+    check_large_folder(ann)
+    check_many_sessions()
+    server.terminate()
+    assert server.wait(20) == 0
+    assert os.listdir("data/.uploads") == []
+finally:
+    server.kill()

@@ -2,6 +2,7 @@
 // An io.Folder follows no symbolic link, so a link can't lead out of an attached folder.
 import codec
 import io
+import tasks
 import server/config
 import ./dates { timestamp }
 import ./names { Name }
@@ -76,12 +77,19 @@ pub fn Storage.item(self, permit: Permit) -> Item? fails Refusal {
   item_of(try stat)
 }
 
-// Leaves out a name that no client could send back.
+// Returns them sorted by name, and leaves out a name that no client could send back.
 pub fn Storage.entries(self, permit: Permit) -> List<Entry> fails Refusal {
   proved require permit.action is :look
 
   listed = @root.list(location_of(permit)) catch e { fail refusal_for(e) }
-  listed.filter_map(entry => Entry { name: try Name.of(entry.name), item: try item_of(entry.stat) })
+  var entries = List<Entry>()
+  for entry in take listed {
+    if not tasks.yield_now() { fail :broken_transfer }  // A huge folder mustn't hold up others.
+    item = item_of(entry.stat) else continue
+    entries.push(Entry { name: Name.of(entry.name) else continue, item })
+  }
+
+  entries
 }
 
 // A file that's open for reading. It keeps its contents even if an upload then replaces it.

@@ -29,13 +29,12 @@ pub fn View.entries(self, folder: [Name]) -> List<Entry> fails Refusal {
     entries = @storage.entries(@tree.permit(:look, folder))
   }
 
-  fixed = @tree.fixed_names(folder)
-  entries.retain(entry => not fixed.has(entry.name))
-  for name in fixed {
-    entries.push(Entry { name, item: @existing(folder + [name]) })
+  for name in @tree.fixed_names(folder) {
+    at = entries.partition_point(entry => entry.name < name)
+    fixed = Entry { name, item: @existing(folder + [name]) }
+    if entries.get(at)?.name == name { entries[at] = fixed } else { entries.insert(at, fixed) }
   }
 
-  entries.sort_by(entry => entry.name[..])
   entries
 }
 

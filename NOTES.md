@@ -18,7 +18,7 @@ SPEC.md is a short brief. These are the choices that its owner is most likely to
 
 ## Other rules
 - A wrong password closes the connection, and so do 30 commands without signing in. Wrong guesses slow down their address.
-- A client may be silent for a minute before it signs in, and for five minutes afterward.
+- A client may be silent for a minute before it signs in, and for five minutes afterward, not counting transfers. A line has a minute to arrive, and at most 8,192 bytes.
 - A partner has at most 50 sessions at once, and a session can't change to another partner.
 - A path is resolved by its spelling alone, and `..` at the root stays at the root.
 - A name is UTF-8, has at most 255 bytes, and has no control character or backslash. A path has at most 4,096 bytes.

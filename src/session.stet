@@ -37,6 +37,7 @@ pub fn run(edit connection: listener.Connection, partner: Partner, storage: Stor
 
   Log.line("{partner.name} signed in")
   connection.idle_timeout = idle_timeout
+  connection.evict_when_full = :never
   control.send(edit connection, Reply(230, "Signed in."))
   var session = Session { partner, storage, ports }
   var rename_source: Text? = none

@@ -17,6 +17,8 @@ const sessions_per_partner = slots.Limit { name: "sessions", max_per_key: 50 }
 
 pub const options: listener.Options = listener.Options {
   shutdown_timeout: 10s,
+  request_read_timeout: 60s,
+  evict_when_full: :any_idle,  // until the client has signed in
   // A listing is held in memory, and this is room for a folder of about a million files.
   limits: tasks.Limits { cpu: :per_slice(10s), memory: (512 << 20) + account.hash_memory_bytes },
   files_per_connection: 4,  // a passive port, a data connection, a file and its folder

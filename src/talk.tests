@@ -1,5 +1,5 @@
-import server/scenarios { checkpoint, send_sigterm }
-import ./client { connect, with_server }
+import server/scenarios { checkpoint, close, send_sigterm, wait, write_bytes }
+import ./client { code_of, connect, with_server }
 
 test "each line gets one reply, and QUIT closes the connection" with scenarios {
   with_server(() => {
@@ -21,5 +21,41 @@ test "a shutdown doesn't wait for an idle client" with scenarios {
     expect since.exit_codes() == [0]
     expect checkpoint().at - since.at < 1000
     expect guest.receive() == "421 The server is shutting down.\r\n"
+  })
+}
+
+test "a stranger may be silent for a minute, and a partner for five" with scenarios {
+  with_server(() => {
+    (guest, ann) = (connect("guest"), client.sign_in("ann"))
+    wait(61s)
+    expect code_of(guest.receive()) == 421
+    wait(230s)
+    expect ann.receive() == ""
+    wait(10s)
+    expect code_of(ann.receive()) == 421
+  })
+}
+
+test "a line that trickles in for over a minute closes the connection" with scenarios {
+  with_server(() => {
+    _ = connect("guest")
+    for _ in 0..2 { expect write_bytes("guest", "N", 25s).bytes().is_empty() }
+    expect code_of(write_bytes("guest", "N", 25s).bytes().utf8_lossy()) == 421
+  })
+}
+
+test "a transfer may take longer than a partner may be silent" with scenarios {
+  with_server(() => {
+    ann = client.sign_in("ann")
+    channel = ann.open_channel()
+    expect ann.code("STOR slow") == 150
+    sends_keepalive = each(true, false)
+    if sends_keepalive { expect ann.ask("NOOP") == "" }
+    for _ in 0..8 { _ = write_bytes(channel, "z", 50s) }
+    close(channel)
+    codes = ann.receive().lines().map(line => code_of(line))
+    expected: List<Int> = if sends_keepalive { [226, 200] } else { [226] }
+    expect codes == expected
+    expect ann.fetch("RETR slow") == "zzzzzzzz"
   })
 }

@@ -22,7 +22,7 @@ SPEC.md is a short brief. These are the choices that its owner is most likely to
 - A partner has at most 50 sessions at once, and a session can't change to another partner.
 - A path is resolved by its spelling alone, and `..` at the root stays at the root.
 - A name is UTF-8, has at most 255 bytes, and has no control character or backslash. A path has at most 4,096 bytes.
-- Symbolic links, pipes and devices in an attached folder are treated as if they weren't there.
+- Symbolic links, pipes and devices in an attached folder are treated as if they weren't there, except that their names are taken.
 - Each PASV or EPSV is good for one transfer command, even one that's refused. The client has 30 seconds to connect, and a transfer may stall for a minute.
 - A listing is sorted by name, has times in UTC, includes names that begin with a dot, and ignores flags such as `-la`. A pattern that matches nothing gives an empty listing.
 - An upload replaces a file of the same name. Of two at once, the last to finish wins.

@@ -39,7 +39,7 @@ The commands are USER, PASS, PWD, CWD, CDUP, PASV, EPSV, LIST, NLST, SIZE, MDTM,
 ## What's proved
 - **Own tree.** A name in a resolved path is never empty, `.` or `..`, and has no slash. A path that a tree permits leads into a folder that's attached to that tree (names.stet, tree.stet).
 - **Longest match.** The attachment with the longest matching path decides where a path leads and whether an action is permitted there. If it's read-only, only looking is (tree.stet).
-- **Drop boxes.** No path lets a partner look at or change what's in one of their drop boxes, or move a folder that holds it (tree.stet).
+- **Drop boxes.** By no path does a tree permit looking at or changing what's in one of its drop boxes, or changing a folder that holds one (tree.stet).
 - **Renames.** A rename is only made when the last two commands that the session read were RNFR and then RNTO, and it's given their names (session.stet).
 
 Each call that reads or changes a partner's files needs a permit for that kind of action, which only a tree can give out.

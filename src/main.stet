@@ -18,6 +18,12 @@ import ./talk
 claim never uses session.Session.rename except [session.run]
 claim never uses storage.Storage.rename except [session.Session.rename]
 
+// Only an upload also renames, to give its draft a name.
+claim never uses io.Folder.rename except [storage.Storage.save]
+claim never uses io.Folder.rename_new except [storage.Storage.rename, storage.Storage.leave]
+
+const max_password_line_bytes = 8192
+
 type Subcommand =
   | hash  // read a password from standard input, and print its hash for the config
 
@@ -37,7 +43,8 @@ data Options {
 
 Options is cli.Cli { subcommand as "COMMAND" }
 
-// The exit code is 2 for a bad option or config, and 1 for any other failure.
+// The exit code is 2 for a bad option or config, 3 if another server has the data folder, and 1 for
+// any other failure.
 pub fn main() {
   system.private_file_modes()  // so that this machine's other users can't read partners' files
   options = cli.read<Options>("partner-ftp")
@@ -48,7 +55,7 @@ pub fn main() {
 }
 
 fn print_hash() {
-  line = io.read_stdin_line(system.no_limit) else []
+  line = io.read_stdin_line(max_password_line_bytes) else []
   password = line.utf8() else fail cli.invalid("partner-ftp", "a password has to be UTF-8")
   Console.print(account.check_and_hash(password, account.PasswordRules {}))
 }

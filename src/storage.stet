@@ -131,7 +131,6 @@ pub fn Storage.save<E>(self, permit: Permit, fill: fn(Draft) fails E) fails E | 
 pub fn Storage.leave<E>(self, permit: Permit, sender: Str, fill: fn(Draft) fails E) -> Name
     fails E | Refusal {
   proved require permit.action is :leave
-  claim never uses io.Folder.rename
 
   last = permit.location.size - 1
   label = "{timestamp(Clock.now())}-{sender}-{codec.hex(Random.bytes(8))}"

@@ -60,7 +60,7 @@ pub fn Tree.new(attachments: [Attachment]) -> Tree fails Conflict {
   Tree { attachments: copy attachments }
 }
 
-// Leave to do one thing at one location below the data folder. Only `Tree.permit` makes one.
+// Permission to do one thing at one location below the data folder. Only `Tree.permit` makes one.
 pub type Permit {
   pub readonly action: Action,
   pub readonly location: List<Name>,

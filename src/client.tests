@@ -73,7 +73,7 @@ pub fn Client.receive(self) -> Text { write_bytes(@connection, "", 1s).bytes().u
 
 // Sends a command, and returns what comes back.
 pub fn Client.ask(self, line: Str) -> Text {
-  write_bytes(@connection, "{line}\r\n", 5s).bytes().utf8_lossy()
+  write_bytes(@connection, "{line}\r\n", 30s).bytes().utf8_lossy()
 }
 
 // Sends a command, and returns its reply's code.

@@ -28,7 +28,10 @@ pub fn run(
 // wait on the connection would end the session.
 fn watch(edit connection: listener.Connection) -> Bool {
   while tasks.sleep(watch_interval) is :woke {
-    if control.has_given_up(edit connection, 0s) { return true }
+    // A poll that was canceled by the end of the transfer would look like a hang-up.
+    if tasks.uncanceled(stall_timeout, () => control.has_given_up(edit connection, 0s)) {
+      return true
+    }
   }
 
   false

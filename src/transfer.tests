@@ -66,3 +66,16 @@ test "an upload isn't saved if its client dies or aborts as the data ends" with 
     expect read_file("data/home/bo/notes") == "old"
   })
 }
+
+// The end of a transfer cancels its watcher, which may be in the middle of a poll.
+test "a transfer that ends just as the watcher polls isn't taken for a hang-up" with scenarios {
+  with_server(() => {
+    socket = net.connect("127.0.0.1", 8090) catch e { panic("{e}") }
+    var connection = listener.wrap_outgoing(socket.id(), 1m)
+    (was_stopped, _) = simulate(only: [], () => {
+      tasks.race(() => watch(edit connection), () => tasks.sleep(watch_interval))
+    })
+
+    expect not was_stopped
+  })
+}

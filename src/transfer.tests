@@ -1,4 +1,4 @@
-import server/scenarios { close, read_file, wait, write_bytes, write_file }
+import server/scenarios { close, read_file, send_sigterm, wait, write_bytes, write_file }
 import ./client { code_of, sign_in, with_server }
 
 fn large_text() -> Text { "0123456789\r\n".repeat(30_000) }
@@ -77,5 +77,23 @@ test "a transfer that ends just as the watcher polls isn't taken for a hang-up" 
     })
 
     expect not was_stopped
+  })
+}
+
+test "a shutdown lets an upload finish" with scenarios {
+  with_server(() => {
+    bo = sign_in("bo")
+    channel = bo.open_channel()
+    expect bo.code("STOR home/notes") == 150
+    _ = tasks.all(
+      () => send_sigterm(),
+      () => {
+        _ = write_bytes(channel, "just in time", 5s)
+        close(channel)
+      },
+    )
+
+    expect code_of(bo.receive()) == 226
+    expect read_file("data/home/bo/notes") == "just in time"
   })
 }

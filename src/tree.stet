@@ -17,6 +17,13 @@ table allows(access: Access, action: Action) -> Bool {
   _           | _                => false
 }
 
+// The table in words, since the claims on `Tree.permit` use it too.
+claim every access: Access {
+  allows(access, :look) == (access is not :drop_box)
+    and allows(access, :change) == (access is :read_write)
+    and allows(access, :leave) == (access is :drop_box)
+}
+
 // Shows `folder`, which is below the data folder, at `path` in a partner's tree.
 pub data Attachment { path: List<Name>, folder: List<Name>, access: Access }
 
@@ -81,6 +88,23 @@ pub fn Tree.permit(self, action: Action, path: [Name]) -> Permit fails Refusal {
     any attachment in @attachments { result.location.starts_with(attachment.folder) }
   }
 
+  // **No match.** A path that no attachment matches is refused. Any other has a longest match, so
+  // the claims below leave no path out.
+  claim if every attachment in @attachments { not path.starts_with(attachment.path) } { fails }
+  claim if succeeds {
+    any attachment in @attachments { @is_longest_match(attachment, path) }
+  }
+
+  // Whatever is written is strictly inside a folder that's attached for that kind of writing. So
+  // the folder that holds it is the partner's too.
+  claim if succeeds and action is not :look {
+    any attachment in @attachments {
+      attachment.access == (if action is :change { Access.read_write } else { Access.drop_box })
+        and result.location.starts_with(attachment.folder)
+        and result.location.size > attachment.folder.size
+    }
+  }
+
   // **Longest match.** The attachment with the longest matching path says where a path leads, and
   // what's allowed there.
   claim every attachment in @attachments {
@@ -130,7 +154,12 @@ pub fn Tree.permit(self, action: Action, path: [Name]) -> Permit fails Refusal {
   }
 }
 
-pub fn Tree.is_in_drop_box(self, path: [Name]) -> Bool { @deciding(path)?.access == :drop_box }
+pub fn Tree.is_in_drop_box(self, path: [Name]) -> Bool {
+  claim result
+    == any box in @attachments { box.access is :drop_box and @is_longest_match(box, path) }
+
+  @deciding(path)?.access == :drop_box
+}
 
 fn Tree.deciding(self, path: [Name]) -> Attachment? {
   @attachments.filter(each => path.starts_with(each.path)).max_by(each => each.path.size)

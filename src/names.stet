@@ -23,11 +23,35 @@ pub proof fn names_lead_down(name: Name) {
   claim not name.bytes.has('/') and not name.bytes.has(0)
 }
 
+// Where these steps lead from `start`, taken one at a time.
+spec fn destination(start: [[u8]], steps: [[u8]]) -> [[u8]] {
+  step = steps.last() else return start
+  before = destination(start, steps[..steps.size - 1])
+  if step == "" or step == "." { return before }
+  if step == ".." { before[..max(before.size - 1, 0)] } else { before + [step] }
+}
+
+spec fn as_bytes(path: [Name]) -> [[u8]] { path.map(name => name.bytes) }
+
 // Returns the path that `written` means in the folder `current`. As on Unix, the folder above the
 // root is the root.
 pub fn resolve(current: [Name], written: Str) -> List<Name> fails Refusal {
+  claim if succeeds {
+    as_bytes(result) == destination(
+      if written.starts_with("/") { [] } else { as_bytes(current) },
+      written.parts('/'),
+    )
+  }
+
   var path: List<Name> = if written.starts_with("/") { [] } else { copy current }
+  spec start = as_bytes(path)
+  spec steps = written.parts('/')
   for part in written.split('/') {
+    spec done = steps.size - _rest.remaining().size
+
+    invariant 0 <= done <= steps.size and _rest.remaining() == steps[done..]
+    invariant as_bytes(path) == destination(start, steps[..done])
+
     match part {
       "" | "." => {}
       ".." => _ = path.pop()
@@ -39,8 +63,21 @@ pub fn resolve(current: [Name], written: Str) -> List<Name> fails Refusal {
   path
 }
 
+// Whether the disk, which cuts `text` at each slash, would follow exactly the names in `path`.
+pub spec fn spells(text: [u8], path: [Name]) -> Bool {
+  if path.is_empty() { text.is_empty() } else { text.parts('/') == as_bytes(path) }
+}
+
 // Spells a path as "a/b".
-pub fn relative(path: [Name]) -> Text { path.map(name => "{name}").join("/") }
+pub fn relative(path: [Name]) -> Text {
+  claim spells(result, path)
+
+  path.map(name => "{name}").join("/")
+}
 
 // Spells a path as "/a/b".
-pub fn absolute(path: [Name]) -> Text { "/{relative(path)}" }
+pub fn absolute(path: [Name]) -> Text {
+  claim result.starts_with("/") and spells(result.bytes[1..], path)
+
+  "/{relative(path)}"
+}

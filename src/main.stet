@@ -14,6 +14,9 @@ import ./session
 import ./storage
 import ./talk
 
+// Once it has started, the server only touches the disk for a connection, which says how.
+claim never uses files except [partners.load, storage.open, talk.handle_connection]
+
 // The rule about RNFR and RNTO is on `session.run`, and there's no other way to a rename.
 claim never uses session.Session.rename except [session.run]
 claim never uses storage.Storage.rename except [session.Session.rename]

@@ -1,5 +1,8 @@
 // The data folder. Each call takes a permit from a partner's tree, and acts only at its location.
 // An io.Folder follows no symbolic link, so a link can't lead out of an attached folder.
+//
+// talk.stet lists the functions that may touch the disk. Each of them claims which calls it makes,
+// and where.
 import codec
 import io
 import tasks
@@ -18,6 +21,13 @@ pub type Storage {
   lock: io.Lock,
   pinned: Set<Text>,  // the locations of everyone's attached folders, and of the folders above them
 }
+
+// Whether a call on `folder` that's given `path` acts at `location` below the data folder.
+spec fn Storage.is_at(self, folder: io.Folder, path: Str, location: [Name]) -> Bool {
+  identical(folder, @root) and names.spells(path, location)
+}
+
+spec fn parent_of(permit: Permit) -> [Name] { permit.location[..max(permit.location.size - 1, 0)] }
 
 // Creates the data folder and the attached folders, if they're missing.
 pub fn open(data: Path, attached: [List<Name>]) -> Storage {
@@ -46,8 +56,16 @@ pub fn open(data: Path, attached: [List<Name>]) -> Storage {
 }
 
 fn make_if_missing(root: io.Folder, folder: [Name]) {
-  location = names.relative(folder)
-  if root.stat(location)?.kind != :folder { root.make_folders(location) }
+  if not is_folder(root, folder) { root.make_folders(names.relative(folder)) }
+}
+
+fn is_folder(root: io.Folder, location: [Name]) -> Bool {
+  claim never uses files except [io.Folder.stat]
+  claim before io.Folder.stat(folder, path) {
+    identical(folder, root) and names.spells(path, location)
+  }
+
+  root.stat(names.relative(location))?.kind == :folder
 }
 
 pub type Kind = file | folder
@@ -69,7 +87,7 @@ fn item_of(stat: io.Stat) -> Item? {
 pub fn Storage.item(self, permit: Permit) -> Item? fails Refusal {
   proved require permit.action is :look
 
-  stat = @root.stat(location_of(permit)) catch e {
+  stat = @stat(permit) catch e {
     if e.reason is :link { return none }
     fail refusal_for(e)
   }
@@ -80,6 +98,8 @@ pub fn Storage.item(self, permit: Permit) -> Item? fails Refusal {
 // Returns them sorted by name, and leaves out a name that no client could send back.
 pub fn Storage.entries(self, permit: Permit) -> List<Entry> fails Refusal {
   proved require permit.action is :look
+  claim never uses files except [io.Folder.list]
+  claim before io.Folder.list(folder, path) { @is_at(folder, path, permit.location) }
 
   listed = @root.list(location_of(permit)) catch e { fail refusal_for(e) }
   var entries = List<Entry>()
@@ -97,11 +117,15 @@ pub type Download { file: io.File }
 
 pub fn Storage.download(self, permit: Permit) -> Download fails Refusal {
   proved require permit.action is :look
+  claim never uses files except [io.Folder.open]
+  claim before io.Folder.open(folder, path) { @is_at(folder, path, permit.location) }
 
   Download { file: @root.open(location_of(permit)) catch e { fail refusal_for(e) } }
 }
 
 pub fn Download.each_chunk(self, send: fn([u8]) fails Refusal) fails Refusal {
+  claim never uses files except [io.File.read_with]
+
   @file.read_with(chunk => send(chunk)) catch io.Error(e) { fail refusal_for(e) }
 }
 
@@ -109,17 +133,30 @@ pub fn Download.each_chunk(self, send: fn([u8]) fails Refusal) fails Refusal {
 pub type Draft { file: io.File }
 
 pub fn Draft.add(self, bytes: [u8]) fails Refusal {
+  claim never uses files except [io.File.add]
+
   @file.add(bytes) catch e { fail refusal_for(e) }
 }
 
 // Saves the bytes that `fill` adds, in place of any file that's there.
 pub fn Storage.save<E>(self, permit: Permit, fill: fn(Draft) fails E) fails E | Refusal {
   proved require permit.action is :change
+  claim never uses files except [
+    Storage.stat,
+    Storage.prepare_parent,
+    Storage.with_draft,
+    Draft.add,
+    io.Folder.rename,
+  ]
+  claim before Storage.with_draft(_, path) { names.spells(path, permit.location) }
+  claim before io.Folder.rename(folder, _, path, _, into) {
+    identical(folder, @drafts) and into is some(target) and @is_at(target, path, permit.location)
+  }
 
   location = @location_to_change(permit)
   {
     @prepare_parent(permit)
-    if @root.stat(location) is some(stat) and stat.kind is not :file { fail Refusal.name_taken }
+    if @stat(permit) is some(stat) and stat.kind is not :file { fail Refusal.name_taken }
     @with_draft(location, draft => fill(draft), name => @drafts.rename(name, location, into: @root))
   } catch io.Error(e) {
     fail refusal_for(e)
@@ -131,6 +168,21 @@ pub fn Storage.save<E>(self, permit: Permit, fill: fn(Draft) fails E) fails E | 
 pub fn Storage.leave<E>(self, permit: Permit, sender: Str, fill: fn(Draft) fails E) -> Name
     fails E | Refusal {
   proved require permit.action is :leave
+  claim never uses files except [
+    Storage.prepare_parent,
+    Storage.with_draft,
+    Draft.add,
+    io.Folder.rename_new,
+  ]
+  claim before Storage.with_draft(_, path) {
+    any name: Name { names.spells(path, parent_of(permit) + [name]) }
+  }
+
+  claim before io.Folder.rename_new(folder, _, path, _, into) {
+    identical(folder, @drafts)
+      and into is some(target)
+      and any name: Name { @is_at(target, path, parent_of(permit) + [name]) }
+  }
 
   last = permit.location.size - 1
   label = "{timestamp(Clock.now())}-{sender}-{codec.hex(Random.bytes(8))}"
@@ -158,6 +210,19 @@ fn Storage.with_draft<E>(
   fill: fn(Draft) fails E,
   publish: fn(Str) fails io.Error,
 ) fails E | io.Error {
+  claim never uses files except [
+    io.Folder.create_new,
+    io.File.sync,
+    io.Folder.remove,
+    fill,
+    publish,
+  ]
+  claim before io.Folder.create_new(folder, _, replacing) {
+    identical(folder, @drafts) and replacing == location
+  } except [fill, publish]
+
+  claim before io.Folder.remove(folder, _) { identical(folder, @drafts) } except [fill, publish]
+
   name = codec.hex(Random.bytes(16))
   {
     draft = Draft { file: @drafts.create_new(name, replacing: location, replacing_in: @root) }
@@ -172,11 +237,15 @@ fn Storage.with_draft<E>(
 
 pub fn Storage.make_folder(self, permit: Permit) fails Refusal {
   proved require permit.action is :change
+  claim never uses files except [Storage.stat, Storage.prepare_parent, io.Folder.make_folders]
+  claim before io.Folder.make_folders(folder, path) {
+    @is_at(folder, path, permit.location) or @is_at(folder, path, parent_of(permit))
+  }
 
   location = @location_to_change(permit)
   {
     @prepare_parent(permit)
-    if @root.exists(location) { fail Refusal.name_taken }
+    if @stat(permit) is not none { fail Refusal.name_taken }
     @root.make_folders(location)
   } catch io.Error(e) {
     fail refusal_for(e)
@@ -186,10 +255,12 @@ pub fn Storage.make_folder(self, permit: Permit) fails Refusal {
 // Removes a file or an empty folder.
 pub fn Storage.remove(self, permit: Permit, kind: Kind) fails Refusal {
   proved require permit.action is :change
+  claim never uses files except [Storage.stat, io.Folder.remove]
+  claim before io.Folder.remove(folder, path) { @is_at(folder, path, permit.location) }
 
   location = @location_to_change(permit)
   {
-    if @kind_at(location) != kind {
+    if @kind_at(permit) != kind {
       fail if kind is :file { Refusal.not_a_file } else { Refusal.not_a_folder }
     }
 
@@ -203,12 +274,19 @@ pub fn Storage.remove(self, permit: Permit, kind: Kind) fails Refusal {
 pub fn Storage.check_movable(self, permit: Permit) fails Refusal {
   proved require permit.action is :change
 
-  _ = @kind_at(@location_to_change(permit)) catch io.Error(e) { fail refusal_for(e) }
+  _ = @location_to_change(permit)
+  _ = @kind_at(permit) catch io.Error(e) { fail refusal_for(e) }
 }
 
 // Never replaces anything.
 pub fn Storage.rename(self, from: Permit, to: Permit) fails Refusal {
   proved require from.action is :change and to.action is :change
+  claim never uses files except [Storage.stat, Storage.prepare_parent, io.Folder.rename_new]
+  claim before io.Folder.rename_new(folder, source, destination, _, into) {
+    @is_at(folder, source, from.location)
+      and @is_at(folder, destination, to.location)
+      and into is none
+  }
 
   @check_movable(from)
   destination = @location_to_change(to)
@@ -222,8 +300,19 @@ pub fn Storage.rename(self, from: Permit, to: Permit) fails Refusal {
   }
 }
 
-fn Storage.kind_at(self, location: Str) -> Kind {
-  stat = @root.stat(location) else fail Refusal.not_found
+// A permit to leave a file never looks at the name that the partner chose.
+fn Storage.stat(self, permit: Permit) -> io.Stat? {
+  proved require permit.action is not :leave
+  claim never uses files except [io.Folder.stat]
+  claim before io.Folder.stat(folder, path) { @is_at(folder, path, permit.location) }
+
+  @root.stat(location_of(permit))
+}
+
+fn Storage.kind_at(self, permit: Permit) -> Kind {
+  proved require permit.action is :change
+
+  stat = @stat(permit) else fail Refusal.not_found
   item_of(stat)?.kind else fail Refusal.not_found
 }
 
@@ -237,9 +326,17 @@ fn Storage.location_to_change(self, permit: Permit) -> Text fails Refusal {
 
 // Fails unless the permit's location is in a folder that's on the disk.
 fn Storage.prepare_parent(self, permit: Permit) {
+  proved require permit.action is not :look
+  claim never uses files except [is_folder, io.Folder.make_folders]
+  claim before is_folder(folder, location) {
+    identical(folder, @root) and location == parent_of(permit)
+  }
+
+  claim before io.Folder.make_folders(folder, path) { @is_at(folder, path, parent_of(permit)) }
+
   parent = permit.location[..permit.location.size - 1]
   if permit.is_in_fixed_folder { make_if_missing(@root, parent) }
-  if @root.stat(names.relative(parent))?.kind != :folder { fail Refusal.not_found }
+  if not is_folder(@root, parent) { fail Refusal.not_found }
 }
 
 fn location_of(permit: Permit) -> Text { names.relative(permit.location) }

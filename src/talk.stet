@@ -10,7 +10,7 @@ import ./passive { Ports }
 import ./replies { Reply }
 import ./session
 import ./sign_in { sign_in }
-import ./storage { Storage }
+import ./storage { Download, Draft, Storage }
 
 // One partner's runaway script can't take every connection.
 const sessions_per_partner = slots.Limit { name: "sessions", max_per_key: 50 }
@@ -31,6 +31,21 @@ pub fn handle_connection(
   storage: Storage,
   ports: Ports,
 ) {
+  // A client reaches the disk only through these. Each claims that it keeps to its permit, to a
+  // file that was opened with one, or to the drafts.
+  claim never uses files except [
+    Storage.stat,
+    Storage.entries,
+    Storage.download,
+    Download.each_chunk,
+    Draft.add,
+    Storage.save,
+    Storage.leave,
+    Storage.make_folder,
+    Storage.remove,
+    Storage.rename,
+  ]
+
   control.send(edit connection, Reply(220, "Partner folders ready."))
   partner = sign_in(edit connection, partners) else return
   served = slots.try_run(

@@ -73,6 +73,7 @@ pub type Permit {
   pub readonly location: List<Name>,
   pub readonly is_in_fixed_folder: Bool,  // If so, that folder may not be on the disk yet.
 }
+  claim @action is :look or not @location.is_empty()
 
 spec fn Tree.is_longest_match(self, attachment: Attachment, path: [Name]) -> Bool {
   path.starts_with(attachment.path) and every other in @attachments {

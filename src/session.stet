@@ -11,6 +11,7 @@ import ./passive { Passive, Ports }
 import ./replies { Refusal, Reply }
 import ./storage { Draft, Kind, Storage }
 import ./transfer
+import ./tree { Tree }
 import ./view { View }
 
 const idle_timeout = 5m
@@ -26,6 +27,9 @@ type Session {
 }
 
 pub fn run(edit connection: listener.Connection, partner: Partner, storage: Storage, ports: Ports) {
+  // **Own tree.** Every permit in the session comes from this partner's tree.
+  claim before Tree.permit(tree, _, _) { tree == partner.tree }
+
   // **Renames.** A rename happens only when the last two commands read were RNFR and then RNTO, and
   // it's given the names that those two had.
   claim before Session.rename(_, from, to) {

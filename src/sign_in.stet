@@ -11,8 +11,26 @@ const max_commands = 30
 
 // Returns the partner who signed in, or else sends a last reply and returns none.
 pub fn sign_in(edit connection: listener.Connection, partners: Partners) -> read Partner? {
+  // The library accepted a password, and this is the partner whose hash it matched.
+  claim if succeeds and result is some(partner) {
+    last account.authenticate_conn returned :known(caller)
+      and partners.get(caller.caller_id) == partner
+  }
+
+  // That password and its name are the ones that the client sent.
+  claim before credentials.wrap_password(name, password) {
+    control.next_command returned :user(name)
+      and last control.next_command returned :password(sent)
+      and sent.bytes == password
+  }
+
+  // Each connection gets one guess.
+  claim account.authenticate_conn.calls.size <= 1
+
   var name: Text? = none
   for _ in 0..max_commands {
+    invariant if name is some(given) { control.next_command returned :user(given) }
+
     reply = match control.next_command(edit connection) {
       :user(given) => {
         name = given
@@ -49,7 +67,13 @@ fn check_password(
   outcome = account.authenticate_conn(
     connection.socket,
     credentials.wrap_password(name, password.bytes),
-    wanted => partners.get(wanted).map(partner => ("{partner.name}", partner.password_hash, 0)),
+    wanted => {
+      claim if succeeds and result is some((id, hash, _)) {
+        id == wanted and partners.get(id)?.password_hash == hash
+      }
+
+      partners.get(wanted).map(partner => (copy wanted, partner.password_hash, 0))
+    },
   )
   refusal = match outcome {
     :known(caller) => return partners.get(caller.caller_id) else panic("only a partner signs in")

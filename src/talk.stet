@@ -11,6 +11,7 @@ import ./replies { Reply }
 import ./session
 import ./sign_in { sign_in }
 import ./storage { Download, Draft, Storage }
+import ./tree { Tree }
 
 // One partner's runaway script can't take every connection.
 const sessions_per_partner = slots.Limit { name: "sessions", max_per_key: 50 }
@@ -31,6 +32,16 @@ pub fn handle_connection(
   storage: Storage,
   ports: Ports,
 ) {
+  // **Signed in.** A session is for the partner who signed in on this connection, and there's no
+  // permit or disk outside one.
+  claim before session.run(_, served) {
+    last sign_in(_, listed) returned some(known) and identical(listed, partners) and known == served
+  }
+
+  claim session.run.calls.size <= 1
+  claim never uses Tree.permit except [session.run]
+  claim never uses files except [session.run]
+
   // A client reaches the disk only through these. Each claims that it keeps to its permit, to a
   // file that was opened with one, or to the drafts.
   claim never uses files except [

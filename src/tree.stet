@@ -67,13 +67,13 @@ pub fn Tree.new(attachments: [Attachment]) -> Tree fails Conflict {
   Tree { attachments: copy attachments }
 }
 
-// Permission to do one thing at one location below the data folder. Only `Tree.permit` makes one.
-pub type Permit {
-  pub readonly action: Action,
-  pub readonly location: List<Name>,
-  pub readonly is_in_fixed_folder: Bool,  // If so, that folder may not be on the disk yet.
-}
-  claim @action is :look or not @location.is_empty()
+// Permission to do one thing at one location below the data folder. Only `Tree.permit` makes one,
+// and since it's a check, it can't be kept where another session would find it.
+pub check Permit {
+  pub action: Action,
+  pub location: List<Name>,
+  pub is_in_fixed_folder: Bool,  // If so, that folder may not be on the disk yet.
+} where action is :look or not location.is_empty()
 
 spec fn Tree.is_longest_match(self, attachment: Attachment, path: [Name]) -> Bool {
   path.starts_with(attachment.path) and every other in @attachments {

@@ -33,6 +33,10 @@ pub type Partner {
   pub readonly password_hash: Text,
   pub readonly tree: Tree,
 }
+  // No tree holds the whole data folder, or a hidden one such as that of the unfinished uploads.
+  claim every attachment in @tree.attachments {
+    attachment.folder.first() is some(top) and not top.starts_with(".")
+  }
 
 pub type Partners = Map<Text, Partner>
 
@@ -43,7 +47,36 @@ pub fn attached_folders(partners: Partners) -> List<List<Name>> {
   partners.values().flat_map(partner => partner.tree.attachments.map(each => each.folder))
 }
 
+// Whether `attachment` is just what the administrator wrote.
+spec fn FolderEntry.describes(self, attachment: Attachment) -> Bool {
+  @path.starts_with("/")
+    and names.spells(@path.bytes[1..], attachment.path)
+    and names.spells(@folder, attachment.folder)
+    and attachment.access == @access
+}
+
+spec fn PartnerEntry.describes(self, partner: Partner) -> Bool {
+  attachments = partner.tree.attachments
+  partner.name == @name
+    and partner.password_hash == @password_hash
+    and attachments.size == @folders.size
+    and every index, folder in @folders { folder.describes(attachments[index]) }
+}
+
 fn of_config(config: Config) -> Partners {
+  // Everyone who's listed, and nobody else, has their own hash and exactly their own folders.
+  claim if succeeds {
+    every entry in config.partners {
+      result.get(entry.name) is some(partner) and entry.describes(partner)
+    }
+  }
+
+  claim if succeeds {
+    every name, _ in result {
+      any entry in config.partners { entry.name == name }
+    }
+  }
+
   var partners = Partners()
   for entry in config.partners {
     if partners.has(entry.name) { fail invalid(entry, "is listed twice") }
@@ -65,6 +98,8 @@ fn of_config(config: Config) -> Partners {
 }
 
 fn attachment_of(partner: PartnerEntry, entry: FolderEntry) -> Attachment {
+  claim if succeeds { entry.describes(result) }
+
   path = path_in_tree(entry.path)
     else fail invalid(partner, "has the path {entry.path}, which should be like / or /a/b")
   folder = folder_below_data(entry.folder)

@@ -25,3 +25,13 @@ test "a path has to be absolute and plainly spelled" {
   path = each("", "a", "/a/", "/a/../b", "/..", "/a\nb")
   expect problem_with([ann_with(path, "a")]) is some(problem) and problem.contains("the path")
 }
+
+test "a partner's folders can't share a path, or show one of their drop boxes" {
+  (path, folder, expected) = each(
+    ("/in", "other", "has two folders at /in"),
+    ("/all", "shared", "could see into the drop box /in through /all"),
+  )
+  var ann = ann_with(path, folder)
+  ann.folders.push(FolderEntry { path: "/in", folder: "shared/box", access: :drop_box })
+  expect problem_with([ann]) is some(problem) and problem.contains(expected)
+}

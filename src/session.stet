@@ -30,6 +30,10 @@ pub fn run(edit connection: listener.Connection, partner: Partner, storage: Stor
   // **Own tree.** Every permit in the session comes from this partner's tree.
   claim before Tree.permit(tree, _, _) { tree == partner.tree }
 
+  // **Longest match.** Whatever is listed or measured has been laid under that tree.
+  claim never uses Storage.item except [View.item, View.entries]
+  claim never uses Storage.entries except [View.entries]
+
   // **Renames.** A rename happens only when the last two commands read were RNFR and then RNTO, and
   // it's given the names that those two had.
   claim before Session.rename(_, from, to) {

@@ -75,9 +75,25 @@ pub check Permit {
   pub is_in_fixed_folder: Bool,  // If so, that folder may not be on the disk yet.
 } where action is :look or not location.is_empty()
 
-spec fn Tree.is_longest_match(self, attachment: Attachment, path: [Name]) -> Bool {
-  path.starts_with(attachment.path) and every other in @attachments {
-    if path.starts_with(other.path) { other.path.size <= attachment.path.size }
+pub spec fn Tree.is_longest_match(self, attachment: Attachment, path: [Name]) -> Bool {
+  attachment.path.is_prefix_of(path) and every other in @attachments {
+    if other.path.is_prefix_of(path) { other.path.size <= attachment.path.size }
+  }
+}
+
+// Whether the longest match for `path` is a folder that may be looked into.
+pub spec fn Tree.is_visible(self, path: [Name]) -> Bool {
+  any attachment in @attachments {
+    @is_longest_match(attachment, path) and attachment.access is not :drop_box
+  }
+}
+
+// Whether that folder shows `location` at `path`.
+pub spec fn Tree.shows(self, path: [Name], location: [Name]) -> Bool {
+  any attachment in @attachments {
+    @is_longest_match(attachment, path)
+      and attachment.access is not :drop_box
+      and location == attachment.folder + path[attachment.path.size..]
   }
 }
 
@@ -166,16 +182,30 @@ fn Tree.deciding(self, path: [Name]) -> Attachment? {
   @attachments.filter(each => path.starts_with(each.path)).max_by(each => each.path.size)
 }
 
+// Whether `path` is the root, or something is attached at it or below it.
+pub spec fn Tree.fixes(self, path: [Name]) -> Bool {
+  path.is_empty() or any each in @attachments { path.is_prefix_of(each.path) }
+}
+
 // Whether the administrator made this path a folder, by attaching something at it or below it. It's
 // then a folder whatever is on the disk, and the partner can't move or remove it.
 pub fn Tree.is_fixed(self, path: [Name]) -> Bool {
-  claim result == (path.is_empty() or any each in @attachments { each.path.starts_with(path) })
+  claim result == @fixes(path)
 
   path.is_empty() or @attachments.any(each => each.path.starts_with(path))
 }
 
+// A name that isn't fixed is decided by the same attachment as its folder. So what the disk lists
+// in a folder is what the partner finds by those names.
+pub proof fn Tree.names_follow_their_folder(self, folder: [Name], location: [Name], name: Name) {
+  require not @fixes(folder + [name]), @shows(folder, location)
+  claim @shows(folder + [name], location + [name])
+}
+
 // The names of the fixed folders that are directly in `path`.
 pub fn Tree.fixed_names(self, path: [Name]) -> Set<Name> {
+  claim every name: Name { result.has(name) == @fixes(path + [name]) }
+
   var found = Set<Name>()
   for attachment in @attachments {
     if attachment.path.strip_prefix(path)?.first() is some(name) { _ = found.add(name) }

@@ -6,14 +6,34 @@ import ./tree { Tree }
 
 pub data View { tree: read Tree, storage: read Storage }
 
+const placeholder = Item { kind: :folder, size: 0, modified: Moment.epoch() }
+
+// **Longest match.** What's seen at a path is what the disk had where its longest match leads. In a
+// drop box, or with no match, the disk has no say.
+spec fn View.sees(self, path: [Name], seen: Item?) -> Bool {
+  if @tree.is_visible(path) {
+    any Storage.item(_, permit) returned stored {
+      @tree.shows(path, permit.location) and @is_shown_as(path, stored, seen)
+    }
+  } else {
+    @is_shown_as(path, none, seen)
+  }
+}
+
+// A fixed folder is always seen as a folder, and anything else as it's stored.
+spec fn View.is_shown_as(self, path: [Name], stored: Item?, seen: Item?) -> Bool {
+  is_stored_folder = stored is some(item) and item.kind is :folder
+  if @tree.fixes(path) and not is_stored_folder { seen == placeholder } else { seen == stored }
+}
+
 // Returns none if the partner can see nothing at `path`.
 pub fn View.item(self, path: [Name]) -> Item? fails Refusal {
-  stored = @stored_item(path)
-  if @tree.is_fixed(path) and stored?.kind != :folder {
-    return Item { kind: :folder, size: 0, modified: Moment.epoch() }
-  }
+  claim if succeeds { @sees(path, result) }
+  claim before Storage.item(_, permit) { @tree.shows(path, permit.location) }
+  claim if fails { Storage.item failed _ }
 
-  stored
+  stored = @stored_item(path)
+  if @tree.is_fixed(path) and stored?.kind != :folder { placeholder } else { stored }
 }
 
 fn View.stored_item(self, path: [Name]) -> Item? fails Refusal {
@@ -24,15 +44,52 @@ fn View.stored_item(self, path: [Name]) -> Item? fails Refusal {
 // Returns what's in a folder, sorted by name. A fixed folder hides whatever has its name on the
 // disk.
 pub fn View.entries(self, folder: [Name]) -> List<Entry> fails Refusal {
+  claim before Storage.entries(_, permit) { @tree.shows(folder, permit.location) }
+
+  // Nothing is listed but the fixed folders, each as its own longest match has it, and what the
+  // disk lists under other names. So a drop box's entry in the folder around it is never shown.
+  claim if succeeds {
+    every entry in result {
+      if @tree.fixes(folder + [entry.name]) {
+        @sees(folder + [entry.name], entry.item)
+      } else {
+        any Storage.entries returned stored { stored.has(entry) }
+      }
+    }
+  }
+
+  // None of those is left out.
+  claim if succeeds {
+    every name: Name {
+      if @tree.fixes(folder + [name]) {
+        any entry in result { entry.name == name }
+      }
+    }
+  }
+
+  claim if succeeds {
+    every Storage.entries returned stored {
+      every entry in stored { @tree.fixes(folder + [entry.name]) or result.has(entry) }
+    }
+  }
+
+  claim if succeeds and @tree.is_visible(folder) {
+    any Storage.item(_, permit) returned stored {
+      @tree.shows(folder, permit.location)
+        and (stored?.kind != :folder or Storage.entries returned _)
+    }
+  }
+
   var entries = List<Entry>()
   if @stored_item(folder)?.kind == :folder {
     entries = @storage.entries(@tree.permit(:look, folder))
   }
 
-  for name in @tree.fixed_names(folder) {
+  fixed = @tree.fixed_names(folder)
+  entries.retain(entry => not fixed.has(entry.name))
+  for name in fixed {
     at = entries.partition_point(entry => entry.name < name)
-    fixed = Entry { name, item: @existing(folder + [name]) }
-    if entries.get(at)?.name == name { entries[at] = fixed } else { entries.insert(at, fixed) }
+    entries.insert(at, Entry { name, item: @existing(folder + [name]) })
   }
 
   entries

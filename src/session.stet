@@ -1,4 +1,5 @@
 // Carries out the commands of a partner who has signed in.
+import io
 import net
 import server/listener
 import ./commands { ListStyle, Request }
@@ -162,7 +163,26 @@ fn Session.download(edit self, edit connection: listener.Connection, written: St
   transfer.complete()
 }
 
+// Whether the draft with this name got a whole upload, and was synced after that.
+spec fn is_whole(name: Str) -> Bool {
+  any io.Folder.create_new(_, created) returned file {
+    created == name
+      and any receive(_, _, draft) returned _ { draft.is_in(file) }
+      and after receive returned _ {
+        any io.File.sync(synced) returned _ { identical(synced, file) }
+      }
+  }
+}
+
 fn Session.upload(edit self, edit connection: listener.Connection, written: Str) -> Reply {
+  // **Whole or not at all.** A file only gets its name once it's whole, and it's only confirmed
+  // once it durably has that name.
+  claim before io.Folder.rename(_, name, _, durable) { durable and is_whole(name) }
+  claim before io.Folder.rename_new(_, name, _, durable) { durable and is_whole(name) }
+  claim if succeeds {
+    io.Folder.rename returned _ or io.Folder.rename_new returned _
+  }
+
   port = @take_port()
   path = @path(written)
   tree = @partner.tree
@@ -179,6 +199,12 @@ fn Session.upload(edit self, edit connection: listener.Connection, written: Str)
 }
 
 fn receive(edit connection: listener.Connection, port: Passive, draft: Draft) {
+  // The client closed the data connection, every write succeeded, and then the client was still
+  // there and hadn't sent ABOR.
+  claim if succeeds { transfer.receive returned _ and Draft.add never failed }
+  claim if succeeds { transfer.check_client_stayed returned _ }
+  claim before transfer.check_client_stayed { transfer.receive returned _ }
+
   transfer.run(edit connection, port, socket => transfer.receive(socket, chunk => draft.add(chunk)))
   transfer.check_client_stayed(edit connection)
 }

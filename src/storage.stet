@@ -132,8 +132,13 @@ pub fn Download.each_chunk(self, send: fn([u8]) fails Refusal) fails Refusal {
 // A file that's being uploaded, where no partner can see it.
 pub type Draft { file: io.File }
 
+pub spec fn Draft.is_in(self, file: io.File) -> Bool { identical(@file, file) }
+
 pub fn Draft.add(self, bytes: [u8]) fails Refusal {
   claim never uses files except [io.File.add]
+  claim if succeeds {
+    any io.File.add(file, added) returned _ { @is_in(file) and added == bytes }
+  }
 
   @file.add(bytes) catch e { fail refusal_for(e) }
 }

@@ -51,6 +51,8 @@ fn attempt(passive: Passive, work: fn(net.Conn) fails Refusal) -> Refusal? {
 // A client that's killed closes its data connection just as one that has finished does. What tells
 // them apart is that its control connection closes at about the same time.
 pub fn check_client_stayed(edit connection: listener.Connection) fails Refusal {
+  claim if succeeds { last control.has_given_up returned false }
+
   if control.has_given_up(edit connection, hang_up_delay) { fail :broken_transfer }
 }
 
@@ -62,6 +64,11 @@ pub fn send(socket: net.Conn, bytes: [u8]) fails Refusal {
 
 // Passes on what the client sends, until it closes the connection.
 pub fn receive(socket: net.Conn, add: fn([u8]) fails Refusal) fails Refusal {
+  // A reset or a stall is never taken for the end.
+  claim if succeeds {
+    last Net.read(from, _, _) returned :closed and from == socket
+  }
+
   var chunk = List<u8>()
   loop {
     chunk.clear()

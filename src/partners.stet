@@ -44,6 +44,10 @@ pub fn load(file: Path) -> Partners { of_config(settings.json_file<Config>(file)
 
 // Every folder that's attached for anyone. A shared one is listed more than once.
 pub fn attached_folders(partners: Partners) -> List<List<Name>> {
+  claim every _, partner in partners {
+    every each in partner.tree.attachments { result.has(each.folder) }
+  }
+
   partners.values().flat_map(partner => partner.tree.attachments.map(each => each.folder))
 }
 

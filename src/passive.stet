@@ -15,8 +15,17 @@ pub data Ports { host: net.Host, first: net.Port, last: net.Port, public_address
 // The port closes when this is dropped.
 pub type Passive { socket: net.Conn, pub readonly port: net.Port, client: Addr }
 
+// Whether the system has said that the other end of `connection` is at `address`.
+spec fn comes_from(connection: net.Conn, address: Addr) -> Bool {
+  any Sockets.peer_address(asked) returned peer {
+    asked == connection and peer?.endpoint()?.address == address
+  }
+}
+
 // Starts at a random port, so that the next one is hard to guess.
 pub fn Ports.open(self, control: net.Conn) -> Passive fails Refusal {
+  claim if succeeds { comes_from(control, result.client) }
+
   client = peer_of(control) else fail :no_data_connection
   count = Int(@last) - Int(@first) + 1
   start = Random.below(count)
@@ -54,6 +63,9 @@ pub fn epsv_reply(port: net.Port) -> Reply {
 
 // Waits for the client. A connection from any other address is closed, and doesn't use up the port.
 pub fn Passive.accept(self) -> net.Conn fails Refusal {
+  // **Only my address.**
+  claim if succeeds { comes_from(result, @client) }
+
   tasks.limit_waits(connect_timeout, () => {
     loop {
       :ok(connection) = Net.accept(@socket) else fail Refusal.no_data_connection

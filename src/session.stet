@@ -35,6 +35,11 @@ pub fn run(edit connection: listener.Connection, partner: Partner, storage: Stor
   claim never uses Storage.item except [View.item, View.entries]
   claim never uses Storage.entries except [View.entries]
 
+  // **Only my address.** Each port is opened for this connection's client, and nothing else takes a
+  // connection there.
+  claim before Ports.open(_, opened_for) { opened_for == old connection.socket }
+  claim never uses Net.accept except [Passive.accept]
+
   // **Renames.** A rename happens only when the last two commands read were RNFR and then RNTO, and
   // it's given the names that those two had.
   claim before Session.rename(_, from, to) {
@@ -83,6 +88,15 @@ pub fn run(edit connection: listener.Connection, partner: Partner, storage: Stor
 }
 
 fn Session.carry_out(edit self, edit connection: listener.Connection, request: Request) -> Reply {
+  // Data only moves over a connection that a passive port accepted during this command.
+  claim before transfer.send(socket, _) {
+    any Passive.accept returned accepted { accepted == socket }
+  }
+
+  claim before transfer.receive(socket, _) {
+    any Passive.accept returned accepted { accepted == socket }
+  }
+
   match request {
     :show_folder => Reply(257, "{quoted(@folder)} is the current folder.")
     :change_folder(written) => {

@@ -31,6 +31,14 @@ spec fn parent_of(permit: Permit) -> [Name] { permit.location[..max(permit.locat
 
 // Creates the data folder and the attached folders, if they're missing.
 pub fn open(data: Path, attached: [List<Name>]) -> Storage {
+  // **Attached folders stay.** Each is pinned, with those above it, and nothing that's pinned is
+  // removed or renamed.
+  claim if succeeds {
+    every folder in attached {
+      every depth in 1..=folder.size { result.pinned.has(names.relative(folder[..depth])) }
+    }
+  }
+
   root = io.Folder.open_or_create(data)
   root.make_folders(drafts_name)
 
@@ -262,6 +270,7 @@ pub fn Storage.remove(self, permit: Permit, kind: Kind) fails Refusal {
   proved require permit.action is :change
   claim never uses files except [Storage.stat, io.Folder.remove]
   claim before io.Folder.remove(folder, path) { @is_at(folder, path, permit.location) }
+  claim before io.Folder.remove(_, path) { not @pinned.has(path) }
 
   location = @location_to_change(permit)
   {
@@ -287,6 +296,7 @@ pub fn Storage.check_movable(self, permit: Permit) fails Refusal {
 pub fn Storage.rename(self, from: Permit, to: Permit) fails Refusal {
   proved require from.action is :change and to.action is :change
   claim never uses files except [Storage.stat, Storage.prepare_parent, io.Folder.rename_new]
+  claim before io.Folder.rename_new(_, source) { not @pinned.has(source) }
   claim before io.Folder.rename_new(folder, source, destination, _, into) {
     @is_at(folder, source, from.location)
       and @is_at(folder, destination, to.location)

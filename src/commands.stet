@@ -7,6 +7,7 @@ pub type Command =
   | quit
   | answered(Reply)  // a command that changes nothing, and has the same reply in every session
   | refused(Refusal)
+  | refused_transfer(Refusal)  // It still uses up the passive port.
   | request(Request)
   | rename_from(Text)
   | rename_to(Text)
@@ -34,9 +35,7 @@ const features = "Features:\n EPSV\n MDTM\n PASV\n SIZE\n UTF8\nEnd"
 
 // The argument is all that follows the first space, since a file's name may have spaces anywhere.
 pub fn parse(line: [u8]) -> Command {
-  // Clients put Telnet's interrupt signals, which are bytes from 0xf0 up, before ABOR.
-  start = line.find_where(byte => byte < 0xf0) else line.size
-  text = line[start..].utf8() else return :refused(:not_text)
+  text = without_signals(line).utf8() else return refuse(line, :not_text)
   (verb, rest) = text.cut(' ')
   argument = rest else ""
   match verb.upper_ascii() {
@@ -56,8 +55,9 @@ pub fn parse(line: [u8]) -> Command {
     }
     "LIST" => :request(:list(:details, without_flags(argument)))
     "NLST" => :request(:list(:names, without_flags(argument)))
-    "RETR" => needing(argument, :download(argument))
-    "STOR" => needing(argument, :upload(argument))
+    "RETR" | "STOR" if argument.is_empty() => :refused_transfer(:bad_argument)
+    "RETR" => :request(:download(argument))
+    "STOR" => :request(:upload(argument))
     "ABOR" => :request(:abort)
     "MKD" | "XMKD" => needing(argument, :make_folder(argument))
     "RMD" | "XRMD" => needing(argument, :remove_folder(argument))
@@ -76,6 +76,19 @@ pub fn parse(line: [u8]) -> Command {
     "APPE" | "AUTH" | "MLSD" | "MLST" | "REST" | "SITE" | "STAT" | "STOU" => :refused(:unsupported)
     else => :refused(:unknown_command)
   }
+}
+
+// Refuses a line that can't be parsed. Only its start is needed.
+pub fn refuse(line: [u8], refusal: Refusal) -> Command {
+  match without_signals(line).cut(' ').0.utf8()?.upper_ascii() {
+    some("LIST" | "NLST" | "RETR" | "STOR") => :refused_transfer(refusal)
+    else => :refused(refusal)
+  }
+}
+
+// Clients put Telnet's interrupt signals, which are bytes from 0xf0 up, before ABOR.
+fn without_signals(line: [u8]) -> [u8] {
+  line[(line.find_where(byte => byte < 0xf0) else line.size)..]
 }
 
 fn needing(argument: Str, take request: Request) -> Command {

@@ -14,8 +14,9 @@ pub fn next_command(edit connection: listener.Connection) -> Command {
   connection.mark_idle()  // A shutdown doesn't wait for a client that's between commands.
   if skip_urgent_abort(edit connection) { return :request(:abort) }
   line = connection.read_line(max_line_bytes) catch :too_long {
+    refused = commands.refuse(connection.buffered(), :line_too_long)
     connection.skip_line()
-    return :refused(:line_too_long)
+    return refused
   }
 
   commands.parse(line)

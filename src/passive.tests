@@ -12,6 +12,42 @@ test "each transfer needs a port of its own" with scenarios {
   })
 }
 
+test "a transfer command that's refused uses up its port" with scenarios {
+  with_server(flags: ["--last-passive-port", "50000"], () => {
+    (ann, bo) = (sign_in("ann"), sign_in("bo"))
+    verb = each("LIST", "NLST", "RETR", "STOR")
+    var refusals: List<(List<u8>, Int)> = [
+      (concat([" /missing/a"]), 550),
+      (concat([" /shared/in/box/a/b"]), 550),
+      (concat([` a\b`]), 553),
+      (concat([" caf", [0xe9]]), 501),
+      (concat([" ", "x".repeat(9000)]), 500),
+    ]
+    if verb is "RETR" | "STOR" { refusals.push(([], 501)) }
+    for (argument, code) in refusals {
+      _ = bo.open_port()
+      expect write_bytes("bo", concat([verb, argument, "\r\n"]), 1s).bytes().starts_with("{code} ")
+      expect bo.ask("NLST") == Refusal.no_passive_port.reply().encode()
+
+      // There's only one port, so it must have been closed.
+      expect ann.fetch("NLST") is not none
+    }
+  })
+}
+
+test "any other command that's refused leaves the port open" with scenarios {
+  with_server(() => {
+    bo = sign_in("bo")
+    _ = bo.open_channel()
+    for line in ["REST 0", "MLSD", "SIZE", "SIZE missing", "DANCE", "SIZE {"x".repeat(9000)}"] {
+      expect bo.code(line) >= 500
+    }
+
+    expect write_bytes("bo", concat(["SIZE caf", [0xe9], "\r\n"]), 1s).bytes().starts_with("501 ")
+    expect bo.code("STOR home/new") == 150
+  })
+}
+
 test "PASV gives the address and the port as six numbers" with scenarios {
   with_server(flags: ["--public-address", "203.0.113.7", "--last-passive-port", "50000"], () => {
     expect sign_in("bo").ask("PASV") == "227 Entering Passive Mode (203,0,113,7,195,80).\r\n"

@@ -67,6 +67,10 @@ pub fn run(edit connection: listener.Connection, partner: Partner, storage: Stor
       :user(_) | :password(_) => Reply(503, "Already signed in.")
       :answered(answer) => answer
       :refused(refusal) => refusal.reply()
+      :refused_transfer(refusal) => {
+        session.passive = none
+        refusal.reply()
+      }
       :request(request) => session.carry_out(edit connection, request) catch Refusal(refusal) {
         refusal.reply()
       }
@@ -88,6 +92,9 @@ pub fn run(edit connection: listener.Connection, partner: Partner, storage: Stor
 }
 
 fn Session.carry_out(edit self, edit connection: listener.Connection, request: Request) -> Reply {
+  // A transfer leaves no port open, however it ends.
+  claim if request is :list(_, _) | :download(_) | :upload(_) { @passive is none }
+
   // Data only moves over a connection that a passive port accepted during this command.
   claim before transfer.send(socket, _) {
     any Passive.accept returned accepted { accepted == socket }

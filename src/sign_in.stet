@@ -46,7 +46,7 @@ pub fn sign_in(edit connection: listener.Connection, partners: Partners) -> read
         return none
       }
       :answered(answer) => answer
-      :refused(refusal) => refusal.reply()
+      :refused(refusal) | :refused_transfer(refusal) => refusal.reply()
       :request(_) | :rename_from(_) | :rename_to(_) => Refusal.not_signed_in.reply()
     }
 

@@ -1,4 +1,5 @@
-import server/scenarios { checkpoint, start_command, write_file }
+import net
+import server/scenarios { checkpoint, host, start_command, wait, write_file }
 import ./client { connect, with_server }
 import ./main
 
@@ -19,6 +20,65 @@ test "a wrong password or an unknown name gets the same answers, and is cut off"
     guest = connect("guest")
     expect guest.ask("USER {each("ann", "nobody", "anonymous")}") == "331 Send the password.\r\n"
     expect guest.last_code("PASS {each(client.password_of("bo"), "")}") == 530
+  })
+}
+
+// Tries to sign in from another machine, and returns the last reply's code.
+fn guess_from(machine: Str, name: Str, password: Str) -> Int {
+  host(machine).run_function(() => {
+    var replies = List<u8>()
+    {
+      socket = net.connect("server", 8090)
+      socket.add("USER {name}\r\nPASS {password}\r\nPWD\r\nQUIT\r\n")
+      while socket.next() is some(more) { replies.extend(more) }
+    } catch e {
+      panic("{e}")
+    }
+
+    client.code_of(replies.utf8_lossy().lines()[2])
+  })
+}
+
+test "wrong guesses at a name slow down their address, and no other" with scenarios {
+  with_server(flags: ["--host", "0.0.0.0"], () => {
+    password = client.password_of("ann")
+    for index in 0..5 { expect guess_from("thief", "ann", "guess {index}") == 530 }
+
+    // While it has to wait, the right password gets the same answer as a wrong one.
+    expect guess_from("thief", "ann", "one more") == 421
+    expect guess_from("thief", "ann", password) == 421
+    expect guess_from("office", "ann", password) == 230
+    wait(5s)
+    expect guess_from("thief", "ann", password) == 230
+  })
+}
+
+test "an address that keeps guessing at a name gets about 30 tries in a minute" with scenarios {
+  with_server(flags: ["--host", "0.0.0.0"], () => {
+    var codes = List<Int>()
+    for index in 0..120 {
+      codes.push(guess_from("thief", "ann", "guess {index}"))
+      wait(500ms)
+    }
+
+    // The library allows 30, and then one every 30 s.
+    expect codes.all(code => code is 530 | 421) and 30 <= codes.count(code => code == 530) <= 32
+  })
+}
+
+// A scene's machines have private addresses, which the library allows 200 and then eight a second.
+test "an address is slowed down even if it guesses at a new name each time" with scenarios {
+  with_server(flags: ["--host", "0.0.0.0"], () => {
+    began = Clock.now()
+    for index in 0..280 {
+      expect guess_from("thief", "name-{index}", "guess") == 530
+      if index == 100 { expect Clock.now() - began < 1s }
+    }
+
+    slowed = Clock.now()
+    expect slowed - began > 9s
+    expect guess_from("office", "ann", client.password_of("ann")) == 230
+    expect Clock.now() - slowed < 100ms
   })
 }
 

@@ -1,7 +1,7 @@
 import tasks
 import server/scenarios {
-  count_files_containing, kill, main_host, power_loss, read_file, set_disk_fault, start_command,
-  wait, write_bytes, write_file,
+  close, count_files_containing, kill, main_host, power_loss, read_file, set_disk_fault,
+  start_command, wait, write_bytes, write_file,
 }
 import ./client { code_of, sign_in, with_server }
 import ./main
@@ -90,6 +90,29 @@ test "uploads to one name at once leave one of them whole" with scenarios {
       simulate(only: [], () => tasks.map(uploads, ((who, path, text)) => who.upload(path, text)))
     expect codes == [226, 226]
     expect read_file("data/shared/project/plan") is some("ann's" | "bo")
+  })
+}
+
+test "of two uploads at once, the last to finish wins, whichever began first" with scenarios {
+  with_server(() => {
+    if each(true, false) { write_file("data/shared/project/plan", "old") }
+    uploads = [(sign_in("ann"), "project/plan"), (sign_in("bo"), "shared/project/plan")]
+    channels = uploads.map(((who, path)) => {
+      channel = who.open_channel()
+      expect who.code("STOR {path}") == 150
+      channel
+    })
+
+    for part in ["all of ", "this plan"] {
+      for channel in channels { _ = write_bytes(channel, "{channel}: {part}", 10ms) }
+    }
+
+    for index in each([0, 1], [1, 0]) {
+      channel = channels[index]
+      close(channel)
+      expect code_of(uploads[index].0.receive()) == 226
+      expect read_file("data/shared/project/plan") == "{channel}: all of {channel}: this plan"
+    }
   })
 }
 

@@ -17,7 +17,7 @@ SPEC.md is a short brief. These are the choices that its owner is most likely to
 7. The port that's opened for my transfer serves only my address.
 
 ## Other rules
-- A wrong password closes the connection, and so do 30 commands without signing in. Wrong guesses slow down their address.
+- A wrong password closes the connection, and so do 30 commands without signing in. Wrong guesses slow down their address. After five at one name, even the right password gets a 421 from there until it's time for another try.
 - A client may be silent for a minute before it signs in, and for five minutes afterward, not counting transfers. A line has a minute to arrive, and at most 8,192 bytes.
 - A partner has at most 50 sessions at once, and a session can't change to another partner.
 - A path is resolved by its spelling alone, and `..` at the root stays at the root.
@@ -26,7 +26,7 @@ SPEC.md is a short brief. These are the choices that its owner is most likely to
 - Each PASV or EPSV is good for one transfer command, even one that's refused. The client has 30 seconds to connect, and a transfer may stall for a minute.
 - A listing is sorted by name, has times in UTC, includes names that begin with a dot, and ignores flags such as `-la`. A pattern that matches nothing gives an empty listing.
 - An upload replaces a file of the same name. Of two at once, the last to finish wins.
-- FTP only marks an upload's end by closing the data connection. An upload counts as broken off if that connection is reset or stalls, or if the client has sent ABOR or hung up by 20 ms after the end. So a client has to wait for its 226.
+- FTP only marks an upload's end by closing the data connection. An upload counts as broken off if that connection is reset or stalls, or if the client has sent ABOR or hung up by 20 ms after the end. So a client has to wait for its 226. It also counts as broken off if over 60,000 bytes of commands are waiting by then, since an ABOR could be behind them.
 - Commands that are sent during a transfer are answered after it, in order.
 - Nobody can remove or rename a folder that's attached for anyone, or a folder above one.
 - Any line at all between RNFR and RNTO cancels the rename, and an RNTO that's refused uses it up. A rename may cross from one writable attached folder to another.

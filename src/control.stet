@@ -6,6 +6,9 @@ import ./replies { Reply }
 
 const max_line_bytes = 8192
 
+// A wait only reads 64 KB ahead, so an ABOR or a hang-up behind more than this might not be seen.
+const max_backlog_bytes = 60_000
+
 // Python's ftplib sends ABOR as urgent data, so the system drops the line's last byte.
 const urgent_abort = "ABOR\r"
 
@@ -42,6 +45,11 @@ pub fn has_given_up(edit connection: listener.Connection, time: Duration) -> Boo
     or connection.buffered()
       .split('\n')
       .any(line => commands.parse(line.cut('\r').0) is :request(:abort))
+}
+
+// Whether so many commands are waiting that `has_given_up` can't be trusted.
+pub fn is_backed_up(connection: listener.Connection) -> Bool {
+  connection.buffered_size() > max_backlog_bytes
 }
 
 // Flushes too, because the next command may wait for a client that's waiting for this reply.

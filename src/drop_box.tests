@@ -1,6 +1,6 @@
 import io
 import tasks
-import server/scenarios { count_files_containing, main_host, write_file }
+import server/scenarios { count_files_containing, main_host, power_loss, read_file, write_file }
 import ./client { Client, sign_in, with_server }
 
 fn names_in_box() -> List<Text> {
@@ -75,5 +75,17 @@ test "a name that's too long for its label is refused before the transfer" with 
     bo = sign_in("bo")
     expect bo.upload("shared/in/box/{"x".repeat(220)}", "") == 226
     expect bo.upload("shared/in/box/{"x".repeat(221)}", "") == 553
+  })
+}
+
+test "whatever fails, a file is left whole or not at all, and whole if it was confirmed"
+    with scenarios {
+  with_server(() => {
+    ann = sign_in("ann")
+    channel = ann.open_channel()
+    code = simulate(() => ann.upload_on(channel, "pub/inbox/order", "the whole order"))
+    power_loss()
+    left = names_in_box().map(name => read_file("data/shared/in/box/{name}") else "unreadable")
+    expect left == ["the whole order"] or (left.is_empty() and code != 226)
   })
 }

@@ -107,3 +107,17 @@ test "a stranger who gets to the port first is sent nothing" with scenarios {
     expect client.code_of(bo.receive()) == 226
   })
 }
+
+test "a stranger who gets to the port first can't send the file" with scenarios {
+  with_server(flags: ["--host", "0.0.0.0"], () => {
+    bo = sign_in("bo")
+    port = bo.open_port()
+    host("stranger").run_function(() => {
+      net.connect("server", port).add("forged") catch e { panic("{e}") }
+    })
+
+    connect_to("data", port)
+    expect bo.upload_on("data", "home/order", "genuine") == 226
+    expect bo.fetch("RETR home/order") == "genuine"
+  })
+}

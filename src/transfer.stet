@@ -51,9 +51,13 @@ fn attempt(passive: Passive, work: fn(net.Conn) fails Refusal) -> Refusal? {
 // A client that's killed closes its data connection just as one that has finished does. What tells
 // them apart is that its control connection closes at about the same time.
 pub fn check_client_stayed(edit connection: listener.Connection) fails Refusal {
-  claim if succeeds { last control.has_given_up returned false }
+  claim if succeeds {
+    last control.has_given_up returned false and not control.is_backed_up(connection)
+  }
 
-  if control.has_given_up(edit connection, hang_up_delay) { fail :broken_transfer }
+  if control.has_given_up(edit connection, hang_up_delay) or control.is_backed_up(connection) {
+    fail :broken_transfer
+  }
 }
 
 pub fn send(socket: net.Conn, bytes: [u8]) fails Refusal {

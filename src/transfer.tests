@@ -1,4 +1,6 @@
-import server/scenarios { close, read_file, send_sigterm, wait, write_bytes, write_file }
+import server/scenarios {
+  close, count_files_containing, read_file, send_sigterm, wait, write_bytes, write_file,
+}
 import ./client { code_of, sign_in, with_server }
 
 fn large_text() -> Text { "0123456789\r\n".repeat(30_000) }
@@ -64,6 +66,49 @@ test "an upload isn't saved if its client dies or aborts as the data ends" with 
     if each(true, false) { close("bo") } else { expect bo.code("ABOR") == 426 }
     wait(1s)
     expect read_file("data/home/bo/notes") == "old"
+  })
+}
+
+test "an upload isn't saved if its client gives up behind many other commands" with scenarios {
+  with_server(() => {
+    write_file("data/home/bo/notes", "old")
+    bo = sign_in("bo")
+    channel = bo.open_channel()
+    expect bo.code("STOR home/notes") == 150
+    _ = write_bytes(channel, "half", 10ms)
+    _ = write_bytes("bo", "NOOP\r\n".repeat(each(1, 9999, 12_000)), each(10ms, 1s))
+    if each(true, false) { close("bo") } else { _ = write_bytes("bo", "ABOR\r\n", 10ms) }
+    close(channel)
+    wait(1s)
+    expect read_file("data/home/bo/notes") == "old"
+  })
+}
+
+test "an upload may have 60,000 bytes of commands waiting behind it, and no more" with scenarios {
+  with_server(() => {
+    bo = sign_in("bo")
+    channel = bo.open_channel()
+    expect bo.code("STOR home/notes") == 150
+    (waiting, code, saved) = each((10_000, 226, true), (10_001, 426, false))
+    _ = write_bytes("bo", "NOOP\r\n".repeat(waiting), 1s)
+    close(channel)
+    expect code_of(bo.receive()) == code
+    expect (read_file("data/home/bo/notes") is not none) == saved
+  })
+}
+
+test "an upload isn't saved if its data connection is reset" with scenarios {
+  with_server(() => {
+    write_file("data/home/bo/notes", "old")
+    bo = sign_in("bo")
+    socket = net.connect("127.0.0.1", bo.open_port()) catch e { panic("{e}") }
+    expect bo.code("STOR {each("home/notes", "shared/in/box/order")}") == 150
+    socket.add("half") catch e { panic("{e}") }
+    wait(1s)
+    Net.reset_on_close(socket)
+    Net.close(socket)
+    expect code_of(bo.receive()) == 426
+    expect count_files_containing("half") == 0 and read_file("data/home/bo/notes") == "old"
   })
 }
 

@@ -8,6 +8,7 @@ import json
 import os
 import socket
 import subprocess
+import time
 from concurrent.futures import ThreadPoolExecutor
 
 PROGRAM, PORT = os.environ["PROGRAM"], int(os.environ["PORT"])
@@ -84,6 +85,17 @@ def check_client_that_dies(ftp):
     assert ftp.nlst() == ["inbox", "large", "whole"]
 
 
+def check_abort_behind_backlog():
+    for waiting in [9_000, 30_000]:
+        ftp = sign_in("ann")
+        with ftp.transfercmd("STOR half") as channel:
+            channel.sendall(b"half")
+            ftp.sock.sendall(b"NOOP\r\n" * waiting + b"ABOR\r\n")
+            time.sleep(0.5)  # so that the commands arrive well before the data ends
+        assert code_of_refusal(ftp.voidresp) == "426" and not os.path.exists("data/home/ann/half")
+        ftp.close()
+
+
 def check_links(ftp):
     os.symlink(os.path.abspath("."), "data/home/ann/door")
     os.symlink(os.path.abspath("partners.json"), "data/home/ann/window")
@@ -139,6 +151,7 @@ try:
     check_large_file(ann)
     check_abort(ann)
     check_client_that_dies(ann)
+    check_abort_behind_backlog()
     check_links(ann)
     check_stranger(ann)
     check_longest_path(ann)

@@ -1,8 +1,9 @@
 // An FTP client for scenes, which run the real main on a simulated network, disk and clock.
+import io
 import net
 import server/scenarios {
-  becomes_true, checkpoint, close, connect_to, run_command, start, write_bytes, write_bytes_until,
-  write_file,
+  becomes_true, checkpoint, close, connect_to, main_host, run_command, start, write_bytes,
+  write_bytes_until, write_file,
 }
 import ./main
 
@@ -50,6 +51,24 @@ pub fn write_config() {
   }
 
   write_file("partners.json", filled)
+}
+
+// Everything in the server's own folder, and not just in data/. Each path ends with a slash, and
+// has the file's contents, or "folder".
+pub fn whole_disk() -> Map<Text, Text> {
+  main_host().run_function(() => {
+    {
+      top = io.Folder.open_to_read(".")
+      Map.of(top.walk(enter: _ => true), entry => {
+        (
+          "{entry.name}/",
+          if entry.stat.kind is :folder { "folder" } else { top.read_text(entry.name) },
+        )
+      })
+    } catch e {
+      panic("{e}")
+    }
+  })
 }
 
 // One control connection.

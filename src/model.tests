@@ -1,7 +1,7 @@
 // Runs generated commands on the server and on a plain model, and compares every outcome. The model
 // is written from SPEC.md and NOTES.md, works on text, and calls none of the server's code.
-import server/scenarios { read_file, write_file }
-import ./client { Client, sign_in, with_server }
+import server/scenarios { write_file }
+import ./client { Client, sign_in, whole_disk, with_server }
 
 type Who = ann | bo
 
@@ -35,24 +35,27 @@ type Steps = List<Step> where it.size <= 30
 data Mount { who: Who, path: Text, folder: Text, access: Text }
 
 // The same as the config in client.tests. In the model, every path ends with a slash.
-const mounts: List<Mount> = [
-  Mount { who: :ann, path: "/", folder: "home/ann/", access: "write" },
-  Mount { who: :ann, path: "/pub/prices/", folder: "prices/", access: "read" },
-  Mount { who: :ann, path: "/pub/inbox/", folder: "shared/in/box/", access: "drop" },
-  Mount { who: :ann, path: "/project/", folder: "shared/project/", access: "write" },
-  Mount { who: :bo, path: "/home/", folder: "home/bo/", access: "write" },
-  Mount { who: :bo, path: "/pub/prices/", folder: "prices/", access: "read" },
-  Mount { who: :bo, path: "/shared/in/box/", folder: "shared/in/box/", access: "drop" },
-  Mount { who: :bo, path: "/shared/", folder: "shared/", access: "write" },
+const usual_mounts: List<Mount> = [
+  Mount { who: :ann, path: "/", folder: "home/ann/", access: "read_write" },
+  Mount { who: :ann, path: "/pub/prices/", folder: "prices/", access: "read_only" },
+  Mount { who: :ann, path: "/pub/inbox/", folder: "shared/in/box/", access: "drop_box" },
+  Mount { who: :ann, path: "/project/", folder: "shared/project/", access: "read_write" },
+  Mount { who: :bo, path: "/home/", folder: "home/bo/", access: "read_write" },
+  Mount { who: :bo, path: "/pub/prices/", folder: "prices/", access: "read_only" },
+  Mount { who: :bo, path: "/shared/in/box/", folder: "shared/in/box/", access: "drop_box" },
+  Mount { who: :bo, path: "/shared/", folder: "shared/", access: "read_write" },
 ]
 
 type Model {
-  disk: Map<Text, Text> = Map(),  // each file's contents, or "folder"
+  mounts: List<Mount>,
+  disk: Map<Text, Text>,  // as `whole_disk` gives it
   current: [Text; 2] = ["/", "/"],
   offered: [Text?; 2] = [none, none],
 }
 
 fn parent_of(path: Str) -> Text { "{path.trim_suffix("/").cut_last('/').0}/" }
+
+fn name_of(path: Str) -> Str { path.trim_suffix("/").cut_last('/').1 else "" }
 
 fn Model.path(self, who: Who, written: Str) -> Text {
   var path: Text = if written.starts_with("/") { "/" } else { @current[Int(who)] }
@@ -67,43 +70,65 @@ fn Model.path(self, who: Who, written: Str) -> Text {
   path
 }
 
-fn is_fixed(who: Who, path: Str) -> Bool {
-  mounts.any(each => each.who == who and each.path.starts_with(path))
+fn Model.is_fixed(self, who: Who, path: Str) -> Bool {
+  path == "/" or @mounts.any(each => each.who == who and each.path.starts_with(path))
+}
+
+fn Model.longest_match(self, who: Who, path: Str) -> Mount? {
+  @mounts
+    .filter(each => each.who == who and path.starts_with(each.path))
+    .max_by(each => each.path.size)
 }
 
 // Where a path leads, if the longest match has one of these kinds of access.
-fn location(who: Who, path: Str, accesses: [Str]) -> Text? {
-  mount = try mounts
-    .filter(each => each.who == who and path.starts_with(each.path))
-    .max_by(each => each.path.size)
+fn Model.location(self, who: Who, path: Str, accesses: [Str]) -> Text? {
+  mount = try @longest_match(who, path)
   if accesses.any(access => access == mount.access) {
-    mount.folder + path[mount.path.size..]
+    "data/{mount.folder}{path[mount.path.size..]}"
   } else {
     none
   }
 }
 
 fn Model.seen(self, who: Who, path: Str) -> Text? {
-  if is_fixed(who, path) { return "folder" }
-  copy try @disk.get(try location(who, path, ["read", "write"]))
+  if @is_fixed(who, path) { return "folder" }
+  copy try @disk.get(try @location(who, path, ["read_only", "read_write"]))
 }
 
-// The location of a path that may be changed, and is in a folder.
+// The location of a path that may be changed, and is in a folder. A fixed folder can't be written
+// to while a file on the disk is in its way.
 fn Model.changeable(self, who: Who, path: Str) -> Text? {
-  at = try location(who, path, ["write"])
-  is_attached = is_fixed(who, path) or mounts.any(each => each.folder.starts_with(at))
-  if is_attached or @seen(who, parent_of(path)) != "folder" { none } else { at }
+  at = try @location(who, path, ["read_write"])
+  is_attached = @is_fixed(who, path) or @mounts.any(each => "data/{each.folder}".starts_with(at))
+  is_blocked =
+    @disk.any((above, contents) => contents != "folder" and parent_of(at).starts_with(above))
+  if is_attached or is_blocked or @seen(who, parent_of(path)) != "folder" { none } else { at }
+}
+
+// The drop box that a file at this path would be left in.
+fn Model.drop_box(self, who: Who, path: Str) -> Text? {
+  if @is_fixed(who, path) or @longest_match(who, path)?.path != parent_of(path) { return none }
+  @location(who, parent_of(path), ["drop_box"])
 }
 
 fn Model.listed(self, who: Who, path: Str) -> List<Text> {
-  every_name: List<Text> = [
-    "a", "b", "box", "d", "home", "in", "inbox", "prices", "project", "pub", "shared",
-  ]
-  every_name.filter(name => @seen(who, "{path}{name}/") is not none)
+  var every_name = Set.of(@disk.keys().map(at => copy name_of(at)))
+  for mount in @mounts {
+    every_name.extend(mount.path.split('/').map(name => copy name))
+  }
+
+  every_name.keys().filter(name => name != "" and @seen(who, "{path}{name}/") is not none).sorted()
 }
 
-// Returns what the client should get: the data that was sent to it, "done" or "refused".
-fn Model.run(edit self, who: Who, verb: Verb, written: Str, contents: Str) -> Text {
+// Also makes the folders above it, since a fixed one may not be on the disk yet.
+fn Model.put(edit self, at: Str, contents: Str) {
+  if not @disk.has(parent_of(at)) { @put(parent_of(at), "folder") }
+  @disk[at] = contents
+}
+
+// Returns what the client should get: the data that was sent to it, "done" or "refused". `label` is
+// what the server put before the name, if it left a file in a drop box.
+fn Model.run(edit self, who: Who, verb: Verb, written: Str, contents: Str, label: Str) -> Text {
   offered = @offered[Int(who)].take()
   path = @path(who, written)
   seen = @seen(who, path)
@@ -111,12 +136,12 @@ fn Model.run(edit self, who: Who, verb: Verb, written: Str, contents: Str) -> Te
   match verb {
     :cwd if seen == "folder" => @current[Int(who)] = path
     :nlst if seen == "folder" =>
-      return @listed(who, path).map(name => "{written}/{name}\r\n").join("")
+      return @listed(who, path).map(name => "{written.trim_suffix("/")}/{name}\r\n").join("")
     :nlst if is_file and not written.ends_with("..") => return "{written}\r\n"
     :retr if is_file => return seen else panic("it's a file")
-    :stor if location(who, path, ["drop"]) is some(at) and parent_of(at) == "shared/in/box/" => {}
-    :stor if seen != "folder" => @disk[@changeable(who, path) else return "refused"] = contents
-    :mkd if seen is none => @disk[@changeable(who, path) else return "refused"] = "folder"
+    :stor if @drop_box(who, path) is some(box) => @put("{box}{label}-{name_of(path)}/", contents)
+    :stor if seen != "folder" => @put(@changeable(who, path) else return "refused", contents)
+    :mkd if seen is none => @put(@changeable(who, path) else return "refused", "folder")
     :dele if is_file => _ = @disk.swap_remove(@changeable(who, path) else return "refused")
     :rmd if seen == "folder" and @listed(who, path).is_empty() => {
       _ = @disk.swap_remove(@changeable(who, path) else return "refused")
@@ -126,6 +151,7 @@ fn Model.run(edit self, who: Who, verb: Verb, written: Str, contents: Str) -> Te
       from = @changeable(who, source) else return "refused"
       to = @changeable(who, path) else return "refused"
       if to.starts_with(from) { return "refused" }
+      @put(parent_of(to), "folder")
       @disk = Map.of(@disk.entry_list(), entry => {
         (entry.key.strip_prefix(from).map(rest => to + rest) else entry.key, entry.value)
       })
@@ -151,19 +177,25 @@ fn run_on_server(client: Client, verb: Verb, written: Str, contents: Str) -> Tex
   }
 }
 
+// Runs one command on both, and compares the outcomes and then the whole disks.
+fn Model.check(edit self, client: Client, who: Who, verb: Verb, written: Str, contents: Str) {
+  outcome = run_on_server(client, verb, written, contents)
+  disk = whole_disk()
+
+  // A label has a time and a random number, so the model has to be told it.
+  added = disk.keys().filter(at => not @disk.has(at)).map(at => copy name_of(at))
+  label = added.first_where(name => name.contains("-{who.name}-"))?.cut_last('-').0 else "no label"
+  expect outcome == @run(who, verb, written, contents, label)
+  expect disk == @disk
+}
+
 fn compare(steps: [Step]) {
   with_server(() => {
-    var model = Model {}
     for folder in ["home/ann", "home/bo", "prices", "shared/project", "shared/in/box"] {
-      for file in ["{folder}/a", "{folder}/d/a"] {
-        write_file("data/{file}", file)
-        model.disk["{file}/"] = file
-      }
-
-      model.disk["{folder}/d/"] = "folder"
+      for file in ["{folder}/a", "{folder}/d/a"] { write_file("data/{file}", file) }
     }
 
-    model.disk["shared/project/"] = "folder"
+    var model = Model { mounts: usual_mounts, disk: whole_disk() }
     clients = [sign_in("ann"), sign_in("bo")]
     for index, step in steps {
       commands: List<(Who, Verb, Spelling)> = match step {
@@ -172,13 +204,8 @@ fn compare(steps: [Step]) {
       }
 
       for (who, verb, path) in commands {
-        expect run_on_server(clients[Int(who)], verb, path.written, "upload {index}")
-          == model.run(who, verb, path.written, "upload {index}")
+        model.check(clients[Int(who)], who, verb, path.written, "upload {index}")
       }
-    }
-
-    for at, contents in model.disk {
-      if contents != "folder" { expect read_file("data/{at.trim_suffix("/")}") == contents }
     }
   })
 }

@@ -28,6 +28,10 @@ const config = """
 
 pub fn password_of(partner: Str) -> Text { "the secret of {partner}" }
 
+pub fn hash_of(partner: Str) -> Text {
+  run_command("hash", input: "{password_of(partner)}\n").stdout.trim()
+}
+
 pub fn with_server(flags: List<Text> = [], scene: fn()) {
   scenarios.run(main.main, autostart: false, () => {
     write_config()
@@ -46,8 +50,7 @@ pub fn start_server(flags: List<Text> = []) {
 pub fn write_config() {
   var filled = copy config
   for partner in ["ann", "bo"] {
-    hash = run_command("hash", input: "{password_of(partner)}\n").stdout.trim()
-    filled = filled.replace("HASH OF {partner}", hash)
+    filled = filled.replace("HASH OF {partner}", hash_of(partner))
   }
 
   write_file("partners.json", filled)

@@ -1,9 +1,10 @@
 // Runs generated commands on the server and on a plain model, and compares every outcome. The model
 // is written from SPEC.md and NOTES.md, works on text, and calls none of the server's code.
+import random
 import server/scenarios { write_file }
 import ./client { Client, sign_in, whole_disk, with_server }
-
-type Who = ann | bo
+import ./layouts { Mount, Who, pick, random_path }
+import ./main
 
 // Few enough that commands often meet, with some on each side of every attachment.
 table Spelling | written: Str {
@@ -31,8 +32,6 @@ type Verb = cwd | nlst | retr | stor | dele | mkd | rmd | rnfr | rnto
 // A whole rename is a step too, since RNFR and RNTO would seldom meet by chance.
 type Step = single(Who, Verb, Spelling) | rename(Who, Spelling, Spelling)
 type Steps = List<Step> where it.size <= 30
-
-data Mount { who: Who, path: Text, folder: Text, access: Text }
 
 // The same as the config in client.tests. In the model, every path ends with a slash.
 const usual_mounts: List<Mount> = [
@@ -122,7 +121,10 @@ fn Model.listed(self, who: Who, path: Str) -> List<Text> {
 
 // Also makes the folders above it, since a fixed one may not be on the disk yet.
 fn Model.put(edit self, at: Str, contents: Str) {
-  if not @disk.has(parent_of(at)) { @put(parent_of(at), "folder") }
+  for index, byte in parent_of(at).bytes {
+    if byte == '/' { @disk[at[..=index]] = "folder" }
+  }
+
   @disk[at] = contents
 }
 
@@ -223,4 +225,53 @@ test "the server agrees with the model on every command at every path" with scen
     :rnto => Step.rename(who, if who is :ann { :ann_plan } else { :bo_plan }, path)
     else => Step.single(who, verb, path)
   }))
+}
+
+// Runs random commands on a random config, and then looks at all that each partner can see.
+fn compare_on_random_config(seed: u64) {
+  var rng = random.new(seed)
+  mounts = layouts.random_mounts(edit rng)
+  files = layouts.random_files(edit rng, mounts)
+  var commands = List<(Who, Verb, Text)>()
+  for _ in 0..150 {
+    (who, verb) = (pick(edit rng, Who.all), pick(edit rng, Verb.all))
+    commands.push((who, verb, random_path(edit rng, mounts, who)))
+    if verb is :rnfr {
+      commands.push((who, :rnto, random_path(edit rng, mounts, who)))
+    }
+  }
+
+  scenarios.run(main.main, autostart: false, () => {
+    layouts.write_config(mounts)
+    for file in files { write_file("data/{file}", file) }
+    client.start_server()
+    var model = Model { mounts, disk: whole_disk() }
+    clients = [sign_in("ann"), sign_in("bo")]
+    for index, (who, verb, path) in commands {
+      model.check(clients[Int(who)], who, verb, path, "upload {index}")
+    }
+
+    for who in Who.all { model.check_all_below(clients[Int(who)], who, "/") }
+  })
+}
+
+fn Model.check_all_below(edit self, client: Client, who: Who, folder: Str) {
+  @check(client, who, :nlst, folder, "")
+  for name in @listed(who, folder) {
+    if @seen(who, "{folder}{name}/") == "folder" {
+      @check_all_below(client, who, "{folder}{name}/")
+    } else {
+      @check(client, who, :retr, "{folder}{name}", "")
+    }
+  }
+}
+
+test "the server agrees with the model on forty configs" with scenarios {
+  set_time_limit(120s)
+  compare_on_random_config(u64(each(0..40)))
+}
+
+test "the server agrees with the model on any config" (seed: u64) with scenarios {
+  set_time_limit(120s)
+  compare_on_random_config(seed)
 }

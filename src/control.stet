@@ -14,6 +14,12 @@ const urgent_abort = "ABOR\r"
 
 // Every line gives exactly one command, even a line that makes no sense.
 pub fn next_command(edit connection: listener.Connection) -> Command {
+  // It doesn't read on past a line, which could then come between RNFR and RNTO unnoticed.
+  claim listener.Connection.read_line.calls.size <= 1
+  claim if succeeds and listener.Connection.skip_line called {
+    result is :refused(_) | :refused_transfer(_)
+  }
+
   connection.mark_idle()  // A shutdown doesn't wait for a client that's between commands.
   if skip_urgent_abort(edit connection) { return :request(:abort) }
   line = connection.read_line(max_line_bytes) catch :too_long {

@@ -49,6 +49,8 @@ pub fn run(edit connection: listener.Connection, partner: Partner, storage: Stor
       and read[read.size - 1].result == :rename_to(to)
   }
 
+  claim never uses listener.Connection.read_line except [control.next_command]
+
   Log.line("{partner.name} signed in")
   connection.idle_timeout = idle_timeout
   connection.evict_when_full = :never

@@ -1,6 +1,6 @@
 import tasks
-import server/scenarios { read_file, write_file }
-import ./client { sign_in, with_server }
+import server/scenarios { read_file, write_bytes, write_file }
+import ./client { code_of, sign_in, with_server }
 
 test "a file or a folder is renamed, even into another attached folder" with scenarios {
   with_server(() => {
@@ -27,6 +27,26 @@ test "any line between RNFR and RNTO cancels the rename" with scenarios {
     }
 
     expect read_file("data/home/ann/old") == "tea"
+  })
+}
+
+test "a line cancels the rename even if it's unreadable, or all three arrive together"
+    with scenarios {
+  with_server(() => {
+    write_file("data/home/ann/old", "tea")
+    _ = sign_in("ann")
+    (between, expected): (List<u8>, List<Int>) = each(
+      ([], [350, 250]),
+      (concat(["\n"]), [350, 500, 503]),
+      (concat([[0xff, 0xf4], "\r\n"]), [350, 500, 503]),
+      (concat(["N", [0xff], "\r\n"]), [350, 501, 503]),
+      (concat(["RETR\r\n"]), [350, 501, 503]),
+      (concat(["LIST\r\n"]), [350, 425, 503]),
+      (concat(["ABOR\r"]), [350, 226, 503]),
+    )
+    replies = write_bytes("ann", concat(["RNFR old\r\n", between, "RNTO new\r\n"]), 1s)
+    expect replies.bytes().utf8_lossy().lines().map(line => code_of(line)) == expected
+    expect (read_file("data/home/ann/new") == "tea") == between.is_empty()
   })
 }
 

@@ -119,3 +119,6 @@ expect parse("TYPE E") == :refused(:unsupported_value)
 expect parse("TYPE") == :refused(:bad_argument)
 expect parse("") == :refused(:unknown_command)
 expect parse(['N', 0xff]) == :refused(:not_text)
+expect ["MODE S", "STRU F", "OPTS utf8 on"].all(line => parse(line) == :answered(Reply(200, "OK.")))
+expect ["REST 5", "APPE a"].all(line => parse(line) == :refused(:unsupported))
+expect parse("EPSV 3") == :refused(:bad_argument)

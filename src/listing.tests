@@ -36,6 +36,17 @@ test "a listing can be of one file, or of those that match a pattern" with scena
   })
 }
 
+test "a listing is sorted by its names' bytes, and has those that begin with a dot" with scenarios {
+  with_server(() => {
+    for name in ["é", "q", ".profile", "Z", "pub.txt", "pu"] {
+      write_file("data/home/ann/{name}", "")
+    }
+
+    expect sign_in("ann").list(each("", "-t", "*"))
+      == [".profile", "Z", "project", "pu", "pub", "pub.txt", "q", "é"]
+  })
+}
+
 test "a name on the disk can't add a line to a listing" with scenarios {
   with_server(() => {
     write_file("data/prices/a\r\nb", "")

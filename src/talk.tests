@@ -12,6 +12,14 @@ test "each line gets one reply, and QUIT closes the connection" with scenarios {
   })
 }
 
+test "a line has at most 8,192 bytes" with scenarios {
+  with_server(() => {
+    guest = connect("guest")
+    expect guest.code("NOOP ".pad_end(8192)) == 200
+    expect guest.code("NOOP ".pad_end(8193)) == 500
+  })
+}
+
 test "a shutdown doesn't wait for an idle client" with scenarios {
   with_server(() => {
     guest = connect("guest")

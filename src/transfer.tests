@@ -1,5 +1,6 @@
 import server/scenarios {
-  close, count_files_containing, read_file, send_sigterm, wait, write_bytes, write_file,
+  close, count_files_containing, read_file, send_sigterm, wait, write_bytes, write_bytes_until,
+  write_file,
 }
 import ./client { code_of, sign_in, with_server }
 
@@ -39,6 +40,29 @@ test "a download that stalls is broken off, and the session goes on" with scenar
     expect code_of(bo.receive()) == 426
     expect write_bytes(channel, "", 1s).bytes().size < large_text().size
     expect bo.code("NOOP") == 200
+  })
+}
+
+test "a download that's broken off ends in a reset, so a part can't look whole" with scenarios {
+  with_server(() => {
+    write_file("data/prices/large", large_text())
+    bo = sign_in("bo")
+    socket = net.connect("127.0.0.1", bo.open_port()) catch e { panic("{e}") }
+    expect bo.code("RETR pub/prices/large") == 150
+    expect bo.code("ABOR") == 426
+    expect receive(socket, _ => {}) fails :broken_transfer
+  })
+}
+
+test "a download keeps its contents while an upload replaces the file" with scenarios {
+  with_server(() => {
+    write_file("data/shared/project/plan", large_text())
+    bo = sign_in("bo")
+    channel = bo.open_channel()
+    expect bo.code("RETR shared/project/plan") == 150
+    expect sign_in("ann").upload("project/plan", "new") == 226
+    received = write_bytes_until(channel, "", 5s, reply => reply.is_closed())
+    expect received.bytes() == large_text().bytes and code_of(bo.receive()) == 226
   })
 }
 

@@ -107,6 +107,16 @@ def check_links(ftp):
     assert ftp.nlst() == ["inbox", "large", "whole"]
 
 
+def check_pipe(ftp):
+    os.mkfifo("data/home/ann/pipe")
+    for line in ["RETR pipe", "NLST pipe", "STOR pipe"]:
+        assert code_of_refusal(lambda: ftp.transfercmd(line)) == "550", line
+    for line in ["SIZE pipe", "DELE pipe", "MKD pipe", "RNFR pipe"]:
+        assert code_of_refusal(lambda: ftp.sendcmd(line)) == "550", line
+    assert code_of_refusal(lambda: ftp.rename("whole", "pipe")) == "550"
+    assert ftp.nlst() == ["inbox", "large", "whole"]
+
+
 def check_stranger(ftp):
     address = ftp.makepasv()
     with socket.create_connection(address, 60, ("127.0.0.2", 0)) as stranger:
@@ -153,6 +163,7 @@ try:
     check_client_that_dies(ann)
     check_abort_behind_backlog()
     check_links(ann)
+    check_pipe(ann)
     check_stranger(ann)
     check_longest_path(ann)
     check_large_folder(ann)

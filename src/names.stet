@@ -50,6 +50,8 @@ pub fn resolve(current: [Name], written: Str) -> List<Name> fails Refusal {
     spec done = steps.size - _rest.remaining().size
 
     invariant 0 <= done <= steps.size and _rest.remaining() == steps[done..]
+
+    // The path is where the steps so far lead.
     invariant as_bytes(path) == destination(start, steps[..done])
 
     match part {

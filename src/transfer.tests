@@ -1,6 +1,6 @@
 import server/scenarios {
-  close, count_files_containing, read_file, send_sigterm, wait, write_bytes, write_bytes_until,
-  write_file,
+  close, count_files_containing, kill, read_file, send_sigterm, wait, write_bytes,
+  write_bytes_until, write_file,
 }
 import ./client { code_of, sign_in, with_server }
 
@@ -49,8 +49,10 @@ test "a download that's broken off ends in a reset, so a part can't look whole" 
     bo = sign_in("bo")
     socket = net.connect("127.0.0.1", bo.open_port()) catch e { panic("{e}") }
     expect bo.code("RETR pub/prices/large") == 150
-    expect bo.code("ABOR") == 426
-    expect receive(socket, _ => {}) fails :broken_transfer
+    if each(true, false) { kill() } else { expect bo.code("ABOR") == 426 }
+    var received = List<u8>()
+    while Net.read(socket, edit received, chunk_bytes) is :ok(_) {}
+    expect Net.read(socket, edit received, chunk_bytes) is :malformed
   })
 }
 

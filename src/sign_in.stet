@@ -17,7 +17,7 @@ pub fn sign_in(edit connection: listener.Connection, partners: Partners) -> read
       and partners.get(caller.caller_id) == partner
   }
 
-  // That password and its name are the ones that the client sent.
+  // The name and password that are wrapped for the library are ones that the client sent.
   claim before credentials.wrap_password(name, password) {
     control.next_command returned :user(name)
       and last control.next_command returned :password(sent)

@@ -1,8 +1,8 @@
 import server/scenarios {
-  close, count_files_containing, kill, read_file, send_sigterm, wait, write_bytes,
+  close, connect_to, count_files_containing, kill, read_file, send_sigterm, wait, write_bytes,
   write_bytes_until, write_file,
 }
-import ./client { code_of, sign_in, with_server }
+import ./client { code_of, password_of, sign_in, with_server }
 
 fn large_text() -> Text { "0123456789\r\n".repeat(30_000) }
 
@@ -105,6 +105,24 @@ test "an upload isn't saved if its client gives up behind many other commands" w
     _ = write_bytes("bo", "NOOP\r\n".repeat(each(1, 9999, 12_000)), each(10ms, 1s))
     if each(true, false) { close("bo") } else { _ = write_bytes("bo", "ABOR\r\n", 10ms) }
     close(channel)
+    wait(1s)
+    expect read_file("data/home/bo/notes") == "old"
+  })
+}
+
+test "an upload isn't saved if its client hung up during the transfer before it" with scenarios {
+  with_server(["--first-passive-port", "50000", "--last-passive-port", "50000"], () => {
+    write_file("data/home/bo/notes", "old")
+    earlier = each("STOR home/other", "RETR home/notes", "NLST")
+    lines = ["USER bo", "PASS {password_of("bo")}", "EPSV", earlier, "EPSV", "STOR home/notes"]
+    socket = net.connect("127.0.0.1", 8090) catch e { panic("{e}") }
+    socket.add(lines.map(line => "{line}\r\n").join("")) catch e { panic("{e}") }
+    Net.shutdown(socket)
+    wait(5s)
+
+    connect_to("data", 50_000)
+    _ = write_bytes("data", "half", 10ms)
+    close("data")
     wait(1s)
     expect read_file("data/home/bo/notes") == "old"
   })

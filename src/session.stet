@@ -27,6 +27,9 @@ type Session {
   is_epsv_only: Bool = false,
 }
 
+// The library reports this only once.
+spec fn has_hung_up() -> Bool { listener.Connection.wait_for returned :peer_closed }
+
 pub fn run(edit connection: listener.Connection, partner: Partner, storage: Storage, ports: Ports) {
   // **Own tree.** Every permit in the session comes from this partner's tree.
   claim before Tree.permit(tree, _, _) { tree == partner.tree }
@@ -51,6 +54,11 @@ pub fn run(edit connection: listener.Connection, partner: Partner, storage: Stor
 
   claim never uses listener.Connection.read_line except [control.next_command]
 
+  // **Whole or not at all.** Once the client is seen to have hung up, during any command, no file
+  // gets a name.
+  claim before io.Folder.rename { not has_hung_up() }
+  claim before io.Folder.rename_new { not has_hung_up() }
+
   Log.line("{partner.name} signed in")
   connection.idle_timeout = idle_timeout
   connection.evict_when_full = :never
@@ -58,6 +66,7 @@ pub fn run(edit connection: listener.Connection, partner: Partner, storage: Stor
   var session = Session { partner, storage, ports }
   var rename_source: Text? = none
   loop {
+    invariant not has_hung_up()
     invariant if rename_source is some(source) {
       control.next_command.calls.last()?.result == :rename_from(source)
     }
@@ -96,6 +105,9 @@ pub fn run(edit connection: listener.Connection, partner: Partner, storage: Stor
 fn Session.carry_out(edit self, edit connection: listener.Connection, request: Request) -> Reply {
   // A transfer leaves no port open, however it ends.
   claim if request is :list(_, _) | :download(_) | :upload(_) { @passive is none }
+
+  // A hang-up ends the session.
+  claim if succeeds or fails Refusal(_) { not has_hung_up() }
 
   // Data only moves over a connection that a passive port accepted during this command.
   claim before transfer.send(socket, _) {

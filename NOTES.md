@@ -28,7 +28,7 @@ SPEC.md is a short brief. These are the choices that its owner is most likely to
 - An upload replaces a file of the same name. Of two at once, the last to finish wins.
 - FTP only marks an upload's end by closing the data connection. An upload counts as broken off if that connection is reset or stalls, or if the client has sent ABOR or hung up by 20 ms after the end. So a client has to wait for its 226. It also counts as broken off if over 60,000 bytes of commands are waiting by then, since an ABOR could be behind them.
 - A download or a listing that's broken off ends with a reset, and not a close.
-- Commands that are sent during a transfer are answered after it, in order.
+- Commands that are sent during a transfer are answered after it, in order. But once a transfer sees that the client has hung up, or has closed just its sending side, the session ends, and they aren't carried out.
 - Nobody can remove or rename a folder that's attached for anyone, or a folder above one.
 - Any line at all between RNFR and RNTO cancels the rename, and an RNTO that's refused uses it up. A rename may cross from one writable attached folder to another.
 - A drop box lists as empty, has no subfolders, and only takes STOR. A name that's left there has to fit in 255 bytes along with its label.

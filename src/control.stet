@@ -43,17 +43,18 @@ fn skip_urgent_abort(edit connection: listener.Connection) -> Bool {
   true
 }
 
-// Waits for `time`, and returns whether the client has hung up or sent ABOR. Its commands stay
-// unread, so they're answered in order after the transfer.
-pub fn has_given_up(edit connection: listener.Connection, time: Duration) -> Bool {
-  waited = connection.wait_for(tasks.Notify.new(), time, () => false) catch _ { return true }
-  waited is :peer_closed
-    or connection.buffered()
-      .split('\n')
-      .any(line => commands.parse(line.cut('\r').0) is :request(:abort))
+// Waits for `time`, and returns whether the client has sent ABOR. Its commands stay unread, so
+// they're answered in order after the transfer. A hang-up is only reported once, so it ends the
+// session.
+pub fn has_aborted(edit connection: listener.Connection, time: Duration) -> Bool
+    fails listener.EndReason {
+  if connection.wait_for(tasks.Notify.new(), time, () => false) is :peer_closed { fail :closed }
+  connection.buffered()
+    .split('\n')
+    .any(line => commands.parse(line.cut('\r').0) is :request(:abort))
 }
 
-// Whether so many commands are waiting that `has_given_up` can't be trusted.
+// Whether so many commands are waiting that `has_aborted` can't be trusted.
 pub fn is_backed_up(connection: listener.Connection) -> Bool {
   connection.buffered_size() > max_backlog_bytes
 }

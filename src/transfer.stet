@@ -12,29 +12,39 @@ const hang_up_delay = 20ms
 const chunk_bytes = 64 << 10
 
 // Tells the client to go ahead, and calls `work` with its data connection. The transfer is broken
-// off if the client sends ABOR or hangs up meanwhile.
+// off if the client sends ABOR meanwhile, and the whole session if it hangs up.
 pub fn run(
   edit connection: listener.Connection,
   passive: Passive,
   work: concurrent fn(net.Conn) fails Refusal,
 ) {
   control.send(edit connection, Reply(150, "Opening the data connection."))
-  (was_stopped, problem) = tasks.race(() => watch(edit connection), () => attempt(passive, work))
-  if was_stopped { fail Refusal.broken_transfer }
-  if problem is some(refusal) { fail refusal }
+  (watched, problem) = tasks.race(() => watch(edit connection), () => attempt(passive, work))
+  match watched {
+    :ended(reason) => fail reason
+    :aborted => fail Refusal.broken_transfer
+    :stayed => if problem is some(refusal) { fail refusal }
+  }
 }
 
-// Returns true if the client gave up, or false once this is canceled. It polls, since canceling a
-// wait on the connection would end the session.
-fn watch(edit connection: listener.Connection) -> Bool {
+type Watched = stayed | aborted | ended(listener.EndReason)
+
+// Returns once the client gives up, or this is canceled. It polls, since canceling a wait on the
+// connection would end the session.
+fn watch(edit connection: listener.Connection) -> Watched {
   while tasks.sleep(watch_interval) is :woke {
     // A poll that was canceled by the end of the transfer would look like a hang-up.
-    if tasks.uncanceled(stall_timeout, () => control.has_given_up(edit connection, 0s)) {
-      return true
+    has_aborted = tasks.uncanceled(
+      stall_timeout,
+      () => control.has_aborted(edit connection, 0s),
+    ) catch reason {
+      return :ended(reason)
     }
+
+    if has_aborted { return :aborted }
   }
 
-  false
+  :stayed
 }
 
 // Only the close marks the end of the data, so unless `work` succeeds the connection is reset, and
@@ -50,13 +60,14 @@ fn attempt(passive: Passive, work: fn(net.Conn) fails Refusal) -> Refusal? {
 
 // A client that's killed closes its data connection just as one that has finished does. What tells
 // them apart is that its control connection closes at about the same time.
-pub fn check_client_stayed(edit connection: listener.Connection) fails Refusal {
+pub fn check_client_stayed(edit connection: listener.Connection)
+    fails Refusal | listener.EndReason {
   claim if succeeds {
-    last control.has_given_up returned false and not control.is_backed_up(connection)
+    last control.has_aborted returned false and not control.is_backed_up(connection)
   }
 
-  if control.has_given_up(edit connection, hang_up_delay) or control.is_backed_up(connection) {
-    fail :broken_transfer
+  if control.has_aborted(edit connection, hang_up_delay) or control.is_backed_up(connection) {
+    fail Refusal.broken_transfer
   }
 }
 

@@ -161,11 +161,11 @@ test "a transfer that ends just as the watcher polls isn't taken for a hang-up" 
   with_server(() => {
     socket = net.connect("127.0.0.1", 8090) catch e { panic("{e}") }
     var connection = listener.wrap_outgoing(socket.id(), 1m)
-    (was_stopped, _) = simulate(only: [], () => {
+    (watched, _) = simulate(only: [], () => {
       tasks.race(() => watch(edit connection), () => tasks.sleep(watch_interval))
     })
 
-    expect not was_stopped
+    expect watched is :stayed
   })
 }
 

@@ -36,6 +36,13 @@ test "a listing can be of one file, or of those that match a pattern" with scena
   })
 }
 
+test "a name or a pattern that begins with a dash isn't taken for flags" with scenarios {
+  with_server(() => {
+    for name in ["-old.csv", "keep.csv"] { write_file("data/home/ann/{name}", "") }
+    expect sign_in("ann").list(each("-old*", "-old.csv", "-la -old*")) == ["-old.csv"]
+  })
+}
+
 test "a listing is sorted by its names' bytes, and has those that begin with a dot" with scenarios {
   with_server(() => {
     for name in ["é", "q", ".profile", "Z", "pub.txt", "pu"] {

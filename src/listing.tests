@@ -43,6 +43,24 @@ test "a name or a pattern that begins with a dash isn't taken for flags" with sc
   })
 }
 
+test "a listing selects the same with or without ./ in front, but for flags" with scenarios {
+  with_server(() => {
+    for name in ["-", "-.", "-a", "-é", "a", "a-", "--/a"] {
+      write_file("data/home/ann/{name}", "")
+    }
+
+    ann = sign_in("ann")
+    signs: List<Str> = ["", "-", "a", ".", "*", "/", "é"]
+    first = each("-", "a", ".", "*", "é")
+    for written in signs.flat_map(second => signs.map(third => "{first}{second}{third}")) {
+      is_flags = written is "-a" | "-aa"
+      expected = ann.fetch(if is_flags { "NLST ." } else { "NLST ./{written}" })
+      listed = ann.fetch("NLST {written}")
+      expect listed?.lines().map(line => "./{line}\r\n").join("") == expected
+    }
+  })
+}
+
 test "a listing is sorted by its names' bytes, and has those that begin with a dot" with scenarios {
   with_server(() => {
     for name in ["é", "q", ".profile", "Z", "pub.txt", "pu"] {

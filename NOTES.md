@@ -24,7 +24,7 @@ SPEC.md is a short brief. These are the choices that its owner is most likely to
 - A name is UTF-8, has at most 255 bytes, and has no control character or backslash. A path has at most 4,096 bytes.
 - Symbolic links, pipes and devices in an attached folder are treated as if they weren't there, except that their names are taken.
 - Each PASV or EPSV is good for one LIST, NLST, RETR or STOR, even one that's refused. The client has 30 seconds to connect, and a transfer may stall for a minute.
-- A listing is sorted by name, has times in UTC, includes names that begin with a dot, and ignores flags such as `-la`. A pattern that matches nothing gives an empty listing.
+- A listing is sorted by name, has times in UTC, includes names that begin with a dot, and ignores flags: words at the start that are a dash and then only ASCII letters and digits, such as `-la`. So a name such as `-old` has to be listed as `./-old`. A pattern that matches nothing gives an empty listing.
 - An upload replaces a file of the same name. Of two at once, the last to finish wins.
 - FTP only marks an upload's end by closing the data connection. An upload counts as broken off if that connection is reset or stalls, or if the client has sent ABOR or hung up by 20 ms after the end. So a client has to wait for its 226. It also counts as broken off if over 60,000 bytes of commands are waiting by then, since an ABOR could be behind them.
 - A download or a listing that's broken off ends with a reset, and not a close.

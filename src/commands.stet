@@ -98,8 +98,14 @@ fn needing(argument: Str, take request: Request) -> Command {
 // Many clients pass flags for `ls`, as in "LIST -la reports".
 fn without_flags(argument: Str) -> Str {
   var rest = argument
-  while rest.starts_with("-") { rest = rest.cut(' ').1 else "" }
+  while is_flags(rest.cut(' ').0) { rest = rest.cut(' ').1 else "" }
   rest
+}
+
+// Any other word that begins with a dash is a name or a pattern, such as -old.csv or -old*.
+fn is_flags(word: Str) -> Bool {
+  letters = word.strip_prefix("-") else return false
+  not letters.is_empty() and letters.bytes.all(byte => byte.is_letter() or byte.is_digit())
 }
 
 // The server only has one way to send files, so each accepted value means the same.

@@ -12,6 +12,14 @@ test "each line gets one reply, and QUIT closes the connection" with scenarios {
   })
 }
 
+test "an ABOR gets one reply, even if the end of its line comes late" with scenarios {
+  with_server(() => {
+    ann = client.sign_in("ann")
+    expect code_of(write_bytes("ann", "ABOR\r", 1s).bytes().utf8_lossy()) == 226
+    expect ann.ask("\nNOOP") == "200 OK.\r\n"
+  })
+}
+
 test "a line has at most 8,192 bytes" with scenarios {
   with_server(() => {
     guest = connect("guest")

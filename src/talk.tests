@@ -20,6 +20,17 @@ test "an ABOR gets one reply, even if the end of its line comes late" with scena
   })
 }
 
+test "the replies don't depend on where the network splits the commands" with scenarios {
+  with_server(() => {
+    _ = if each(true, false) { client.sign_in("ann") } else { connect("ann") }
+    lines: List<Str> = ["NOOP\r\n", "ABOR\r\n", "ABOR\r", "abor\n", "ABORT\r\n", "\r\n", "\n"]
+    sent = "{each(lines)}{each(lines)}SYST\r\n"
+    whole = write_bytes("ann", sent, 1s).bytes().utf8_lossy()
+    in_pieces = sent.bytes.map(byte => write_bytes("ann", [byte], 1s).bytes().utf8_lossy())
+    expect in_pieces.join("") == whole
+  })
+}
+
 test "a line has at most 8,192 bytes" with scenarios {
   with_server(() => {
     guest = connect("guest")

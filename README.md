@@ -45,7 +45,7 @@ These hold for every config and every command. Most say what can't happen, so th
 - **Longest match.** The attachment with the longest matching path decides where a path leads, what's permitted there, and what's seen. A listing has the folders that lead to attachments, and every other name that was read from the disk there, and nothing else (tree.stet, view.stet). Reading sizes and times, the order, patterns and the lines that are sent are only tested.
 - **Read-only.** Only looking is permitted through a read-only attachment, and such a permit changes nothing on the disk (tree.stet, storage.stet).
 - **Drop boxes.** By no path is a partner permitted to look at or change what's in one of their drop boxes, or to change a folder that holds one. A listing never shows a box's own entry on the disk, whose time would tell of a new file, and leaving a file never replaces one (tree.stet, view.stet, storage.stet). That a file gets a name that's new, and that no reply as a whole depends on what's in a box, are only tested.
-- **Renames.** A rename is only made when the last two commands that the session read were RNFR and then RNTO, and it's given their names. Only one function reads lines, and it reads one for each command (session.stet, control.stet). Parsing that line, and skipping an urgent ABOR, are only tested.
+- **Renames.** A rename is only made when the last two commands that the session read were RNFR and then RNTO, and it's given their names. Only one function reads lines, and it reads one for each command (session.stet, control.stet). Parsing that line, and reading an ABOR, which may lack the end of its line, are only tested.
 - **Attached folders stay.** The folders that the server is started with, and those above them, are never removed or renamed (storage.stet, partners.stet).
 - **Uploads.** A file gets its name only after its data connection was closed and not reset, every write succeeded, the client was checked for an ABOR or a hang-up, and the file was synced. An upload only succeeds once the name is durable too. Once a check has seen a hang-up, that session never gives a file a name again (session.stet, transfer.stet). That the bytes written are the bytes received, and that the check notices each ABOR and hang-up, are only tested.
 - **Passive ports.** A transfer only uses a connection that a port accepted, and a port only accepts the address of the session that opened it. LIST, NLST, RETR and STOR leave no port open, however they end (passive.stet, session.stet). That a malformed one uses up its port too is only tested.

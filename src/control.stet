@@ -12,8 +12,13 @@ const max_backlog_bytes = 60_000
 // Python's ftplib sends ABOR as urgent data, so the system drops the line's last byte.
 const urgent_abort = "ABOR\r"
 
+// An ABOR is answered as soon as its "\r" arrives. If it wasn't urgent, its "\n" is still to come.
+pub type Reader { may_owe_newline: Bool = false }
+
+pub fn Reader.new() -> Reader { Reader {} }
+
 // Every line gives exactly one command, even a line that makes no sense.
-pub fn next_command(edit connection: listener.Connection) -> Command {
+pub fn next_command(edit connection: listener.Connection, edit reader: Reader) -> Command {
   // It doesn't read on past a line, which could then come between RNFR and RNTO unnoticed.
   claim listener.Connection.read_line.calls.size <= 1
   claim if succeeds and listener.Connection.skip_line called {
@@ -21,7 +26,13 @@ pub fn next_command(edit connection: listener.Connection) -> Command {
   }
 
   connection.mark_idle()  // A shutdown doesn't wait for a client that's between commands.
-  if skip_urgent_abort(edit connection) { return :request(:abort) }
+  if reader.may_owe_newline and connection.peek(1) == "\n" {
+    connection.skip(1)
+    connection.mark_idle()
+  }
+
+  reader.may_owe_newline = skip_abort(edit connection)
+  if reader.may_owe_newline { return :request(:abort) }
   line = connection.read_line(max_line_bytes) catch :too_long {
     refused = commands.refuse(connection.buffered(), :line_too_long)
     connection.skip_line()
@@ -31,14 +42,13 @@ pub fn next_command(edit connection: listener.Connection) -> Command {
   commands.parse(line)
 }
 
-fn skip_urgent_abort(edit connection: listener.Connection) -> Bool {
+fn skip_abort(edit connection: listener.Connection) -> Bool {
   while connection.buffered_size() < urgent_abort.size
       and urgent_abort.starts_with(connection.buffered()) {
     connection.fill_buffer()
   }
 
-  rest = connection.buffered().strip_prefix(urgent_abort) else return false
-  if rest.starts_with("\n") { return false }
+  if not connection.buffered().starts_with(urgent_abort) { return false }
   connection.skip(urgent_abort.size)
   true
 }

@@ -64,6 +64,7 @@ pub fn run(edit connection: listener.Connection, partner: Partner, storage: Stor
   connection.evict_when_full = :never
   control.send(edit connection, Reply(230, "Signed in."))
   var session = Session { partner, storage, ports }
+  var reader = control.Reader.new()
   var rename_source: Text? = none
   loop {
     invariant not has_hung_up()
@@ -71,7 +72,7 @@ pub fn run(edit connection: listener.Connection, partner: Partner, storage: Stor
       control.next_command.calls.last()?.result == :rename_from(source)
     }
 
-    command = control.next_command(edit connection)
+    command = control.next_command(edit connection, edit reader)
     offered = rename_source.take()  // Whatever this command is, the next one is too late.
     reply = match command {
       :quit => return control.send(edit connection, replies.goodbye())

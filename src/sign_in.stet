@@ -27,11 +27,12 @@ pub fn sign_in(edit connection: listener.Connection, partners: Partners) -> read
   // Each connection gets one guess.
   claim account.authenticate_conn.calls.size <= 1
 
+  var reader = control.Reader.new()
   var name: Text? = none
   for _ in 0..max_commands {
     invariant if name is some(given) { control.next_command returned :user(given) }
 
-    reply = match control.next_command(edit connection) {
+    reply = match control.next_command(edit connection, edit reader) {
       :user(given) => {
         name = given
         Reply(331, "Send the password.")

@@ -42,7 +42,8 @@ test "a line has at most 8,192 bytes" with scenarios {
 test "a shutdown doesn't wait for an idle client" with scenarios {
   with_server(() => {
     guest = connect("guest")
-    expect guest.code("NOOP") == 200
+    (line, code) = each(("NOOP", 200), ("ABOR", 530))
+    expect guest.code(line) == code
     since = checkpoint()
     send_sigterm()
     expect since.exit_codes() == [0]
@@ -54,6 +55,7 @@ test "a shutdown doesn't wait for an idle client" with scenarios {
 test "a stranger may be silent for a minute, and a partner for five" with scenarios {
   with_server(() => {
     (guest, ann) = (connect("guest"), client.sign_in("ann"))
+    if each(true, false) { expect ann.code("ABOR") == 226 }
     wait(61s)
     expect code_of(guest.receive()) == 421
     wait(230s)

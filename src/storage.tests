@@ -159,6 +159,18 @@ test "folders are made one at a time, and removed only when empty" with scenario
   })
 }
 
+test "of two partners who make one folder at once, just one is told that it was made"
+    with scenarios {
+  with_server(() => {
+    (ann, bo) = (sign_in("ann"), sign_in("bo"))
+    codes = simulate(only: [], () => {
+      tasks.all(() => ann.code("MKD project/lock"), () => bo.code("MKD shared/project/lock"))
+    })
+
+    expect codes is (257, 550) | (550, 257)
+  })
+}
+
 test "nothing is made or removed in a read-only folder" with scenarios {
   with_server(() => {
     write_file("data/prices/list", "old")

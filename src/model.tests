@@ -1,8 +1,9 @@
 // Runs generated commands on the server and on a plain model, and compares every outcome. The model
 // is written from SPEC.md and NOTES.md, works on text, and calls none of the server's code.
 import random
-import server/scenarios { write_file }
-import ./client { Client, sign_in, whole_disk, with_server }
+import tasks
+import server/scenarios { close, write_bytes, write_file }
+import ./client { Client, code_of, sign_in, whole_disk, with_server }
 import ./layouts { Mount, Who, pick, random_path }
 import ./main
 
@@ -172,6 +173,10 @@ fn run_on_server(client: Client, verb: Verb, written: Str, contents: Str) -> Tex
     else => client.code(line)
   }
 
+  outcome_of(code)
+}
+
+fn outcome_of(code: Int) -> Text {
   match code {
     226 | 250 | 257 | 350 => "done"
     503 | 550 => "refused"
@@ -274,4 +279,76 @@ test "the server agrees with the model on forty configs" with scenarios {
 test "the server agrees with the model on any config" (seed: u64) with scenarios {
   set_time_limit(120s)
   compare_on_random_config(seed)
+}
+
+// Changes in the folder that ann and bo share, which holds just `file` and the empty `folder`.
+table Change    | verb: Verb | path: Str    | source: Str {
+  make          | :mkd       | "new"        | ""
+  make_inside   | :mkd       | "folder/new" | ""
+  remove_folder | :rmd       | "folder"     | ""
+  remove_file   | :dele      | "file"       | ""
+  move_folder   | :rnto      | "new"        | "folder"
+  move_file     | :rnto      | "new"        | "file"
+  move_inside   | :rnto      | "folder/new" | "file"
+  upload        | :stor      | "new"        | ""
+  upload_inside | :stor      | "folder/new" | ""
+  replace       | :stor      | "file"       | ""
+}
+
+// Does all of a change but its last step, which is the one that takes effect.
+fn Model.begin(edit self, client: Client, who: Who, project: Str, change: Change) {
+  expect client.code("CWD {project}") == 250 and @run(who, :cwd, project, "", "") == "done"
+  if change.verb is :rnto {
+    expect client.code("RNFR {change.source}") == 350
+    expect @run(who, :rnfr, change.source, "", "") == "done"
+  }
+
+  if change.verb is :stor {
+    channel = client.open_channel()
+    expect client.code("STOR {change.path}") == 150
+    _ = write_bytes(channel, who.name, 10ms)
+  }
+}
+
+fn finish(client: Client, change: Change, delay: Duration) -> Text {
+  if change.verb is :stor {
+    close("{client.connection}-data")
+    return outcome_of(code_of(write_bytes(client.connection, "", 1m).bytes().utf8_lossy()))
+  }
+
+  _ = tasks.sleep(delay)
+  run_on_server(client, change.verb, change.path, "")
+}
+
+test "two changes at once end as if one had come after the other" with scenarios {
+  set_time_limit(120s)
+  with_server(() => {
+    write_file("data/shared/project/file", "old")
+    (ann, bo) = (sign_in("ann"), sign_in("bo"))
+    expect ann.code("MKD project/folder") == 257
+    var model = Model { mounts: usual_mounts, disk: whole_disk() }
+    changes = [each(Change.all), each(Change.all)]
+    model.begin(ann, :ann, "/project", changes[0])
+    model.begin(bo, :bo, "/shared/project", changes[1])
+
+    // The server waits this long after an upload's end, in case its client hangs up.
+    delay = if changes.any(change => change.verb is :stor) { 20ms } else { 0s }
+    (anns, bos) = simulate(only: [], () => {
+      tasks.all(() => finish(ann, changes[0], delay), () => finish(bo, changes[1], delay))
+    })
+
+    orders: List<List<Who>> = [[:ann, :bo], [:bo, :ann]]
+    allowed = orders.map(order => {
+      var after = copy model
+      var outcomes: List<Text> = ["", ""]
+      for who in order {
+        change = changes[Int(who)]
+        outcomes[Int(who)] = after.run(who, change.verb, change.path, who.name, "")
+      }
+
+      (outcomes, after.disk)
+    })
+
+    expect allowed.has(([anns, bos], whole_disk()))
+  })
 }

@@ -21,9 +21,14 @@ claim never uses files except [partners.load, storage.open, talk.handle_connecti
 claim never uses session.Session.rename except [session.run]
 claim never uses storage.Storage.rename except [session.Session.rename]
 
-// Only an upload also renames, to give its draft a name.
+// Only an upload and a new folder also rename, to give their drafts a name.
 claim never uses io.Folder.rename except [storage.Storage.save]
-claim never uses io.Folder.rename_new except [storage.Storage.rename, storage.Storage.leave]
+
+claim never uses io.Folder.rename_new except [
+  storage.Storage.rename,
+  storage.Storage.leave,
+  storage.Storage.make_folder,
+]
 
 const max_password_line_bytes = 8192
 

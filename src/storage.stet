@@ -12,7 +12,8 @@ import ./names { Name }
 import ./replies { Refusal }
 import ./tree { Permit }
 
-// Uploads wait here until they're whole. No partner can have this folder attached.
+// Uploads wait here until they're whole, and new folders until they have a name. No partner can
+// have this folder attached.
 const drafts_name = ".uploads"
 
 pub type Storage {
@@ -236,33 +237,59 @@ fn Storage.with_draft<E>(
 
   claim before io.Folder.remove(folder, _) { identical(folder, @drafts) } except [fill, publish]
 
-  name = codec.hex(Random.bytes(16))
+  name = draft_name()
   {
     draft = Draft { file: @drafts.create_new(name, replacing: location, replacing_in: @root) }
     fill(draft)
     draft.file.sync()
     publish(name)
   } catch e {
-    @drafts.remove(name, durable: false) catch left { Log.line("disk: {left}") }
+    @discard(name)
     fail e
   }
 }
 
+// The folder starts as a draft, because `make_folders` succeeds even if someone else has just taken
+// the name, and `rename_new` doesn't.
 pub fn Storage.make_folder(self, permit: Permit) fails Refusal {
   proved require permit.action is :change
-  claim never uses files except [Storage.stat, Storage.prepare_parent, io.Folder.make_folders]
+  claim never uses files except [
+    Storage.prepare_parent,
+    io.Folder.make_folders,
+    io.Folder.rename_new,
+    Storage.discard,
+  ]
   claim before io.Folder.make_folders(folder, path) {
-    @is_at(folder, path, permit.location) or @is_at(folder, path, parent_of(permit))
+    identical(folder, @drafts) or @is_at(folder, path, parent_of(permit))
+  }
+
+  claim before io.Folder.rename_new(folder, name, path, _, into) {
+    identical(folder, @drafts)
+      and last io.Folder.make_folders(_, made) returned _
+      and made == name
+      and into is some(target)
+      and @is_at(target, path, permit.location)
   }
 
   location = @location_to_change(permit)
+  name = draft_name()
   {
     @prepare_parent(permit)
-    if @stat(permit) is not none { fail Refusal.name_taken }
-    @root.make_folders(location)
+    @drafts.make_folders(name, durable: false)
+    @drafts.rename_new(name, location, into: @root)
   } catch io.Error(e) {
+    @discard(name)
     fail refusal_for(e)
   }
+}
+
+fn draft_name() -> Text { codec.hex(Random.bytes(16)) }
+
+fn Storage.discard(self, draft: Str) {
+  claim never uses files except [io.Folder.remove]
+  claim before io.Folder.remove(folder, _) { identical(folder, @drafts) }
+
+  @drafts.remove(draft, durable: false) catch e { Log.line("disk: {e}") }
 }
 
 // Removes a file or an empty folder.

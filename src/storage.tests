@@ -3,7 +3,7 @@ import server/scenarios {
   close, count_files_containing, kill, main_host, power_loss, read_file, set_disk_fault,
   start_command, wait, write_bytes, write_file,
 }
-import ./client { code_of, sign_in, with_server }
+import ./client { code_of, sign_in, whole_disk, with_server }
 import ./main
 
 test "an upload is on the disk once it's confirmed, and replaces the old file" with scenarios {
@@ -156,6 +156,18 @@ test "folders are made one at a time, and removed only when empty" with scenario
     expect ann.code("DELE a") == 550
     expect ann.code("RMD a") == 250
     expect ann.list("") == ["project", "pub"]
+  })
+}
+
+test "whatever fails, a folder is there if it was confirmed, and leaves no draft" with scenarios {
+  with_server(() => {
+    _ = sign_in("ann")
+    reply = simulate(() => write_bytes("ann", "MKD new\r\n", 1m).bytes())
+    power_loss()
+    client.start_server()
+    disk = whole_disk()
+    expect disk.get("data/home/ann/new/") == "folder" or not reply.starts_with("257")
+    expect disk.keys().filter(path => path.starts_with("data/.uploads/")) == ["data/.uploads/"]
   })
 }
 

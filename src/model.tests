@@ -327,7 +327,8 @@ test "two changes at once end as if one had come after the other" with scenarios
     (ann, bo) = (sign_in("ann"), sign_in("bo"))
     expect ann.code("MKD project/folder") == 257
     var model = Model { mounts: usual_mounts, disk: whole_disk() }
-    changes = [each(Change.all), each(Change.all)]
+    first = each(Change.all)
+    changes = [first, each(Change.all[Int(first)..])]  // The partners have the same rights here.
     model.begin(ann, :ann, "/project", changes[0])
     model.begin(bo, :bo, "/shared/project", changes[1])
 

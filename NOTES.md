@@ -6,6 +6,10 @@ SPEC.md is a short brief. These are the choices that its owner is most likely to
 - **Should a partner see their own files in a drop box?** They don't, so they can't upload under a temporary name and then rename. They needn't, since a file only appears once it's whole.
 - **Should ASCII mode convert line endings?** It doesn't. `TYPE A` is accepted and the bytes are left alone, so a script that forgets `binary` spoils nothing.
 - **Is plain FTP enough?** The brief doesn't ask for TLS, so passwords and files cross the network in the clear.
+- **Do any partners share an address, behind one NAT or proxy?** A passive port can only tell clients apart by address. So anyone at a partner's address can scan the ports, and take their download or supply their upload. Only TLS, or an address for each partner, would stop that.
+- **Is 20 ms long enough to wait for a dying client's hang-up?** If its control connection closes later than that after its data connection, as when a packet is lost, the part that arrived is saved as the whole file. A longer wait would catch more, and would add that time to every upload.
+- **Should a file that's named `*.csv` hide the others from `NLST *.csv`?** It does, since a name that's there wins over a pattern. Otherwise such a file couldn't be listed alone.
+- **Should each partner have a quota?** None has, so one can fill the disk for all, and learn from the room that's left how much others have sent.
 
 ## Rules that must always hold
 1. No path that I send reaches outside my own tree, and I have no tree until I've signed in.
@@ -25,6 +29,7 @@ SPEC.md is a short brief. These are the choices that its owner is most likely to
 - Symbolic links, pipes and devices in an attached folder are treated as if they weren't there, except that their names are taken.
 - Each PASV or EPSV is good for one LIST, NLST, RETR or STOR, even one that's refused. The client has 30 seconds to connect, and a transfer may stall for a minute.
 - A listing is sorted by name, has times in UTC, includes names that begin with a dot, and ignores flags: words at the start that are a dash and then only ASCII letters and digits, such as `-la`. So a name such as `-old` has to be listed as `./-old`. A pattern that matches nothing gives an empty listing.
+- Of two MKDs of one name at once, just one succeeds, so a script can use a folder as a lock.
 - An upload replaces a file of the same name. Of two at once, the last to finish wins.
 - FTP only marks an upload's end by closing the data connection. An upload counts as broken off if that connection is reset or stalls, or if the client has sent ABOR or hung up by 20 ms after the end. So a client has to wait for its 226. It also counts as broken off if over 60,000 bytes of commands are waiting by then, since an ABOR could be behind them.
 - A download or a listing that's broken off ends with a reset, and not a close.

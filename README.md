@@ -41,13 +41,13 @@ These hold for every config and every command. Most say what can't happen, so th
 
 - **Signing in.** There's no permit and no disk outside a session. A session is for the partner whose hash the password was checked against, and every permit in it comes from that partner's tree. Each partner has just the hash and the folders that the config lists (talk.stet, sign_in.stet, session.stet, partners.stet). Reading the config's JSON, and handing it to the listener, are only tested.
 - **Own tree.** A written path resolves to where its steps lead, and no name in it is empty, `.` or `..`, or has a slash. A path that no attachment matches is refused. Any that's permitted leads into a folder that's attached to the tree, which is never the whole data folder or that of the unfinished uploads (names.stet, tree.stet, partners.stet).
-- **The disk.** A session touches the disk only at a permit's location, spelled name for name, and among the unfinished uploads. A write may also look at the folder that holds its location, and create that and those above it. A file that's left in a drop box goes directly in that box (storage.stet, talk.stet). That each command asks for the path that the client wrote is only tested.
+- **The disk.** A session touches the disk only at a permit's location, spelled name for name, and among the unfinished uploads, where a new folder starts too. A write may also look at the folder that holds its location, and create that and those above it. A file that's left in a drop box goes directly in that box (storage.stet, talk.stet). That each command asks for the path that the client wrote is only tested.
 - **Longest match.** The attachment with the longest matching path decides where a path leads, what's permitted there, and what's seen. A listing has the folders that lead to attachments, and every other name that was read from the disk there, and nothing else (tree.stet, view.stet). Reading sizes and times, the order, patterns and the lines that are sent are only tested.
 - **Read-only.** Only looking is permitted through a read-only attachment, and such a permit changes nothing on the disk (tree.stet, storage.stet).
 - **Drop boxes.** By no path is a partner permitted to look at or change what's in one of their drop boxes, or to change a folder that holds one. A listing never shows a box's own entry on the disk, whose time would tell of a new file, and leaving a file never replaces one (tree.stet, view.stet, storage.stet). That a file gets a name that's new, and that no reply as a whole depends on what's in a box, are only tested.
 - **Renames.** A rename is only made when the last two commands that the session read were RNFR and then RNTO, and it's given their names. Only one function reads lines, and it reads one for each command (session.stet, control.stet). Parsing that line, and reading an ABOR, which may lack the end of its line, are only tested.
 - **Attached folders stay.** The folders that the server is started with, and those above them, are never removed or renamed (storage.stet, partners.stet).
-- **Uploads.** A file gets its name only after its data connection was closed and not reset, every write succeeded, the client was checked for an ABOR or a hang-up, and the file was synced. An upload only succeeds once the name is durable too. Once a check has seen a hang-up, that session never gives a file a name again (session.stet, transfer.stet). That the bytes written are the bytes received, and that the check notices each ABOR and hang-up, are only tested.
+- **Uploads.** A file gets its name only after its data connection was closed and not reset, every write succeeded, the client was checked for an ABOR or a hang-up, and the file was synced. An upload only succeeds once the name is durable too. Once a check has seen a hang-up, that session never gives a file a name again (session.stet, transfer.stet). That the bytes written are the bytes received, and that the check notices each ABOR and hang-up, are only tested. A hang-up that arrives over 20 ms after the data's end is missed.
 - **Passive ports.** A transfer only uses a connection that a port accepted, and a port only accepts the address of the session that opened it. LIST, NLST, RETR and STOR leave no port open, however they end (passive.stet, session.stet). That a malformed one uses up its port too is only tested.
 
 ## How the rest is tested
@@ -55,6 +55,6 @@ The tests run the real server on a simulated network and disk.
 
 - **A plain model** (src/model.tests) runs the same commands as the server, on one fixed config and on random ones. After each command, the outcome and every file and folder in the server's own folder have to agree.
 - **Two worlds** (src/secrecy.tests) differ only in what's in a partner's drop boxes. On eight random configs, every command is tried in and around each of that partner's attachments, and has to get the same bytes in both. Nothing checks how long a reply takes, and a partner who fills the disk could learn how much room was left.
-- **Faults and races.** Uploads go through crashes, power cuts, a full disk and resets. Sessions upload, rename and ask for ports at the same time.
-- **Examples** cover parsing, sign-in, the slowing of wrong guesses, time limits, listings, symbolic links and strangers at a passive port.
+- **Faults and races.** Uploads go through crashes, power cuts, a full disk and resets. Sessions upload, rename and ask for ports at the same time. Each pair of ten changes to a shared folder is made at once, and has to end as it does in the model in one order or the other.
+- **Examples** cover parsing, commands that arrive in pieces, sign-in, the slowing of wrong guesses, time limits, listings, symbolic links and strangers at a passive port.
 - **test/run.py** drives the built program with Python's FTP client, for real sockets, hashes, links, pipes and sizes.

@@ -1,15 +1,7 @@
 # Notes
 
 ## Open questions
-SPEC.md is a short brief. These are the choices that its owner is most likely to want otherwise.
-- **Should a rename replace a file that has the new name?** It doesn't. A script that wants that has to delete the old file first.
-- **Should a partner see their own files in a drop box?** They don't, so they can't upload under a temporary name and then rename. They needn't, since a file only appears once it's whole.
-- **Should ASCII mode convert line endings?** It doesn't. `TYPE A` is accepted and the bytes are left alone, so a script that forgets `binary` spoils nothing.
-- **Is plain FTP enough?** The brief doesn't ask for TLS, so passwords and files cross the network in the clear.
-- **Do any partners share an address, behind one NAT or proxy?** A passive port can only tell clients apart by address. So anyone at a partner's address can scan the ports, and take their download or supply their upload. Only TLS, or an address for each partner, would stop that.
-- **Is 20 ms long enough to wait for a dying client's hang-up?** If its control connection closes later than that after its data connection, as when a packet is lost, the part that arrived is saved as the whole file. A longer wait would catch more, and would add that time to every upload.
 - **Should a file that's named `*.csv` hide the others from `NLST *.csv`?** It does, since a name that's there wins over a pattern. Otherwise such a file couldn't be listed alone.
-- **Should each partner have a quota?** None has, so one can fill the disk for all, and learn from the room that's left how much others have sent.
 
 ## Rules that must always hold
 1. No path that I send reaches outside my own tree, and I have no tree until I've signed in.
@@ -19,6 +11,8 @@ SPEC.md is a short brief. These are the choices that its owner is most likely to
 5. Nothing changes through a folder that's attached for reading only.
 6. A file that I'm told is saved is on the disk, whole. One that was broken off never appears, and never harms the file that it would have replaced.
 7. The port that's opened for my transfer serves only my address.
+8. While a rename replaces a file, that name always has the whole old file or the whole new one, even across a crash. A rename that got its 250 survives a power cut.
+9. A rename never destroys anything but the one ordinary file that I named, in a folder where I may write.
 
 ## Other rules
 - A wrong password closes the connection, and so do 30 commands without signing in. Wrong guesses slow down their address. After five at one name, even the right password gets a 421 from there until it's time for another try.
@@ -31,10 +25,12 @@ SPEC.md is a short brief. These are the choices that its owner is most likely to
 - A listing is sorted by name, has times in UTC, includes names that begin with a dot, and ignores flags: words at the start that are a dash and then only ASCII letters and digits, such as `-la`. So a name such as `-old` has to be listed as `./-old`. A pattern that matches nothing gives an empty listing.
 - Of two MKDs of one name at once, just one succeeds, so a script can use a folder as a lock.
 - An upload replaces a file of the same name. Of two at once, the last to finish wins.
+- `TYPE A` is accepted, and the bytes are left alone, so a script that forgets `binary` spoils nothing.
 - FTP only marks an upload's end by closing the data connection. An upload counts as broken off if that connection is reset or stalls, or if the client has sent ABOR or hung up by 20 ms after the end. So a client has to wait for its 226. It also counts as broken off if over 60,000 bytes of commands are waiting by then, since an ABOR could be behind them.
 - A download or a listing that's broken off ends with a reset, and not a close.
 - Commands that are sent during a transfer are answered after it, in order. But once a transfer sees that the client has hung up, or has closed just its sending side, the session ends, and they aren't carried out.
 - Nobody can remove or rename a folder that's attached for anyone, or a folder above one.
 - Any line at all between RNFR and RNTO cancels the rename, and an RNTO that's refused uses it up. A rename may cross from one writable attached folder to another.
-- A drop box lists as empty, has no subfolders, and only takes STOR. A name that's left there has to fit in 255 bytes along with its label.
+- A rename of an ordinary file onto another replaces it in one step, and a download that's under way finishes with the old contents. Any other taken name gets a 550: a folder onto anything, a file onto a folder, a link, a pipe or a device, and a file onto itself by any path, which includes a hard link.
+- A drop box lists as empty, even to the partner who left a file there. It has no subfolders, and only takes STOR. A name that's left there has to fit in 255 bytes along with its label.
 - The server won't start if a partner could see into one of their drop boxes through another of their folders.

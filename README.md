@@ -1,8 +1,10 @@
 # Partner Folder FTP Server
 
-A passive-mode FTP server. Each partner signs in and sees a private tree, assembled from folders that an administrator has attached at chosen paths. Some are drop boxes, where a partner can leave a file without seeing what others have left. NOTES.md has the rules and the open questions.
+A passive-mode FTP server. Each partner signs in and sees a private tree, assembled from folders that an administrator has attached at chosen paths. Some are drop boxes, where a partner can leave a file without seeing what others have left. NOTES.md has the rules.
 
 **It has no TLS,** so passwords and files cross the network in the clear. Use it over a VPN or a network that you trust.
+
+**Partners who share an address aren't safe from each other,** as behind one NAT or proxy. A passive port can only tell clients apart by address, so anyone at a partner's address can scan the ports, and take their download or supply their upload. Give each partner an address of their own.
 
 ## Running it
 Build it with `stet build`, which writes tmp/main. Then list the partners in partners.json, and start it:
@@ -31,7 +33,9 @@ curl -u 'acme:a long password' -T SPEC.md ftp://127.0.0.1:2121/inbox/
 - `path` is where the partner sees a folder, and `folder` is where it is below `--data`. To share one, attach it for several partners. Missing folders are created. Restart the server after you edit the file.
 - A file that's left in a drop box gets a name of its own, such as `20270106093000-acme-5f0c2b7e91d4a386-SPEC.md`, with the time in UTC and the sender. Collect it from the disk, or attach that folder as `read_write` for whoever collects.
 - It listens on 127.0.0.1 unless you pass `--host 0.0.0.0`. Transfers use ports 50000 to 50999, which `--first-passive-port` and `--last-passive-port` change. Behind NAT, pass `--public-address`.
-- The data folder has to be on one disk, which tells upper case from lower. What the server creates is private to the user who runs it. There's no quota, so a partner who can upload can fill that disk.
+- The data folder has to be on one disk, which tells upper case from lower. What the server creates is private to the user who runs it.
+- There's no quota. A partner who can upload can fill the disk for all, and learn from the room that's left how much others have sent.
+- The server waits 20 ms after an upload's end, in case its client has died. If the hang-up arrives later than that, as when a packet is lost, the part that arrived is saved as the whole file.
 - Sign-ins, transfers of files, removals and renames are logged to standard error. SIGTERM gives transfers ten seconds to finish.
 
 The commands are USER, PASS, PWD, CWD, CDUP, PASV, EPSV, LIST, NLST, SIZE, MDTM, RETR, STOR, ABOR, DELE, MKD, RMD, RNFR, RNTO, TYPE, MODE, STRU, OPTS, ALLO, FEAT, SYST, NOOP and QUIT. LIST and NLST take `*` and `?` in the last name. Active mode, resuming and appending aren't supported.

@@ -1,9 +1,10 @@
-// Random configs for two partners, with disks and paths to match. They all use the same few names,
-// so attachments often overlap, both in a tree and on the disk.
+// Configs for two partners, with disks and paths to match. The random ones all use the same few
+// names, so attachments often overlap, both in a tree and on the disk.
 import json
 import random { Rng }
 import server/scenarios { write_file }
 import ./client { hash_of }
+import ./main
 
 pub type Who = ann | bo
 
@@ -63,6 +64,25 @@ pub fn write_config(mounts: [Mount]) {
   })
 
   write_file("partners.json", "\{\"partners\": [{partners.join(",")}]}")
+}
+
+// A plain config in which the partners share /s, which holds a.csv and b.csv. Ann also has that
+// folder at /again.
+pub fn with_shared_folder(scene: fn()) {
+  scenarios.run(main.main, autostart: false, () => {
+    write_config([
+      Mount { who: :ann, path: "/", folder: "ann/", access: "read_write" },
+      Mount { who: :ann, path: "/s/", folder: "s/", access: "read_write" },
+      Mount { who: :ann, path: "/again/", folder: "s/", access: "read_write" },
+      Mount { who: :ann, path: "/pub/", folder: "pub/", access: "read_only" },
+      Mount { who: :ann, path: "/in/", folder: "in/", access: "drop_box" },
+      Mount { who: :bo, path: "/", folder: "bo/", access: "read_write" },
+      Mount { who: :bo, path: "/s/", folder: "s/", access: "read_write" },
+    ])
+    for file in ["s/a.csv", "s/b.csv", "pub/p.csv"] { write_file("data/{file}", file) }
+    client.start_server()
+    scene()
+  })
 }
 
 // Files for some of the folders, whether they're attached or not. A file may have the name of a

@@ -1,5 +1,6 @@
 import server/scenarios { write_file }
 import ./client { sign_in, with_server }
+import ./layouts { with_shared_folder }
 
 test "a listing merges the disk's entries with the folders that are attached there" with scenarios {
   with_server(() => {
@@ -33,6 +34,27 @@ test "a listing can be of one file, or of those that match a pattern" with scena
     for missing in ["prices/d.csv", "nowhere/*", "*/a.csv", "prices/c.txt/"] {
       expect ann.fetch("NLST {missing}") is none
     }
+  })
+}
+
+test "a file that's named like a pattern is one match among the others" with scenarios {
+  with_shared_folder(() => {
+    expect sign_in("ann").upload("/s/*.csv", "odd") == 226
+    bo = sign_in("bo")
+    expect bo.list("/s/*.csv") == ["/s/*.csv", "/s/a.csv", "/s/b.csv"]
+    expect bo.fetch("LIST /s/*.csv")?.lines().size == 3
+    expect bo.code("DELE /s/*.csv") == 250
+    expect bo.list("/s") == ["/s/a.csv", "/s/b.csv"]
+  })
+}
+
+test "a folder that's named like a pattern is only listed with a slash after it" with scenarios {
+  with_shared_folder(() => {
+    (ann, bo) = (sign_in("ann"), sign_in("bo"))
+    expect ann.code("MKD /s/*") == 257 and ann.upload("/s/*/z", "") == 226
+    expect bo.list("/s/*") == ["/s/*", "/s/a.csv", "/s/b.csv"]
+    expect bo.list("/s/*/") == ["/s/*/z"]
+    expect bo.code("CWD /s/*") == 250 and bo.list("") == ["z"]
   })
 }
 

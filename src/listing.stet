@@ -12,6 +12,17 @@ pub data Listing { prefix: Text, entries: List<Entry> }
 
 // `written` names a folder or a file, or else ends in a pattern such as *.csv.
 pub fn select(view: View, current: [Name], written: Str) -> Listing fails Refusal {
+  // **Patterns.** A pattern selects just the entries of its folder that match it, whatever else is
+  // there.
+  spec name_at = (written.find_last('/') else -1) + 1
+  spec pattern = written[name_at..]
+  claim if succeeds and (pattern.has('*') or pattern.has('?')) {
+    any View.entries(_, listed) returned seen {
+      listed == names.resolve(current, written[..name_at])
+        and result.entries == seen.filter(entry => glob.matches_wildcard(pattern, entry.name.bytes))
+    }
+  }
+
   path = names.resolve(current, written)
   name_start = (written.find_last('/') else -1) + 1
   (parent, last) = (written[..name_start], written[name_start..])

@@ -13,6 +13,8 @@ table Spelling | written: Str {
   folder       | "d"
   inner        | "d/a"
   unused       | "b"
+  star         | "*"
+  in_star      | "*/?"
   up           | ".."
   escape       | "../../../home/bo/a"
   public       | "/pub"
@@ -120,6 +122,27 @@ fn Model.listed(self, who: Who, path: Str) -> List<Text> {
   every_name.keys().filter(name => name != "" and @seen(who, "{path}{name}/") is not none).sorted()
 }
 
+// Tries every way to share the name out among the pattern's characters.
+fn matches(pattern: [Char], name: [Char]) -> Bool {
+  first = pattern.first() else return name.is_empty()
+  if first == '*' and matches(pattern[1..], name) { return true }
+  next = name.first() else return false
+  match first {
+    '*' => matches(pattern, name[1..])
+    else => (first == '?' or first == next) and matches(pattern[1..], name[1..])
+  }
+}
+
+// What NLST sends for a pattern, which may follow a folder and a slash.
+fn Model.matching(self, who: Who, folder: Str, pattern: Str) -> Text {
+  path = @path(who, folder)
+  if @seen(who, path) != "folder" { return "refused" }
+  @listed(who, path)
+    .filter(name => matches(pattern.char_list(), name.char_list()))
+    .map(name => "{folder}{name}\r\n")
+    .join("")
+}
+
 // Also makes the folders above it, since a fixed one may not be on the disk yet.
 fn Model.put(edit self, at: Str, contents: Str) {
   for index, byte in parent_of(at).bytes {
@@ -136,11 +159,14 @@ fn Model.run(edit self, who: Who, verb: Verb, written: Str, contents: Str, label
   path = @path(who, written)
   seen = @seen(who, path)
   is_file = seen is not none and seen != "folder"
+  last = written.cut_last('/').1 else written
   match verb {
+    :nlst if last.has('*') or last.has('?') =>
+      return @matching(who, written.trim_suffix(last), last)
     :cwd if seen == "folder" => @current[Int(who)] = path
     :nlst if seen == "folder" =>
       return @listed(who, path).map(name => "{written.trim_suffix("/")}/{name}\r\n").join("")
-    :nlst if is_file and not written.ends_with("..") => return "{written}\r\n"
+    :nlst if is_file and last is not "" | "." | ".." => return "{written}\r\n"
     :retr if is_file => return seen else panic("it's a file")
     :stor if @drop_box(who, path) is some(box) => @put("{box}{label}-{name_of(path)}/", contents)
     :stor if seen != "folder" => @put(@changeable(who, path) else return "refused", contents)
@@ -230,6 +256,32 @@ test "the server agrees with the model on every command at every path" with scen
     :rnto => Step.rename(who, if who is :ann { :ann_plan } else { :bo_plan }, path)
     else => Step.single(who, verb, path)
   }))
+}
+
+// Every name of one to three characters, of which at least one is a wildcard.
+fn short_patterns() -> List<Text> {
+  signs: List<Str> = ["", "a", "é", "*", "?"]
+  written =
+    signs.flat_map(first => signs.flat_map(second => signs.map(third => "{first}{second}{third}")))
+  Set.of(written.filter(name => name.has('*') or name.has('?'))).keys()
+}
+
+test "a pattern lists what the model does, when every pattern is also a name" with scenarios {
+  set_time_limit(120s)
+  with_server(() => {
+    ending = each("", "/inner")  // They're all files, or all folders.
+    for name in short_patterns() + ["a", "é", "aé", "aaa"] {
+      write_file("data/home/ann/{name}{ending}", "")
+    }
+
+    var model = Model { mounts: usual_mounts, disk: whole_disk() }
+    ann = sign_in("ann")
+    (before, after) = each(("", ""), ("/", ""), ("", "/"), ("", "/*"))
+    for pattern in short_patterns() {
+      written = "{before}{pattern}{after}"
+      expect run_on_server(ann, :nlst, written, "") == model.run(:ann, :nlst, written, "", "")
+    }
+  })
 }
 
 // Runs random commands on a random config, and then looks at all that each partner can see.

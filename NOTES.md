@@ -1,7 +1,7 @@
 # Notes
 
 ## Open questions
-- **Should a file that's named `*.csv` hide the others from `NLST *.csv`?** It does, since a name that's there wins over a pattern. Otherwise such a file couldn't be listed alone.
+None.
 
 ## Rules that must always hold
 1. No path that I send reaches outside my own tree, and I have no tree until I've signed in.
@@ -13,6 +13,7 @@
 7. The port that's opened for my transfer serves only my address.
 8. While a rename replaces a file, that name always has the whole old file or the whole new one, even across a crash. A rename that got its 250 survives a power cut.
 9. A rename never destroys anything but the one ordinary file that I named, in a folder where I may write.
+10. A pattern lists every name that I can see and that matches it, whatever else is in the folder.
 
 ## Other rules
 - A wrong password closes the connection, and so do 30 commands without signing in. Wrong guesses slow down their address. After five at one name, even the right password gets a 421 from there until it's time for another try.
@@ -22,7 +23,8 @@
 - A name is UTF-8, has at most 255 bytes, and has no control character or backslash. A path has at most 4,096 bytes.
 - Symbolic links, pipes and devices in an attached folder are treated as if they weren't there, except that their names are taken.
 - Each PASV or EPSV is good for one LIST, NLST, RETR or STOR, even one that's refused. The client has 30 seconds to connect, and a transfer may stall for a minute.
-- A listing is sorted by name, has times in UTC, includes names that begin with a dot, and ignores flags: words at the start that are a dash and then only ASCII letters and digits, such as `-la`. So a name such as `-old` has to be listed as `./-old`. A pattern that matches nothing gives an empty listing.
+- A listing is sorted by name, has times in UTC, includes names that begin with a dot, and ignores flags: words at the start that are a dash and then only ASCII letters and digits, such as `-la`. So a name such as `-old` has to be listed as `./-old`.
+- In LIST and NLST, a last name that has `*` or `?` is always a pattern, and one that matches nothing gives an empty listing. An entry with that very name is one match among the others, and a folder named `*` can be listed as `*/`. Every other command takes names literally.
 - Of two MKDs of one name at once, just one succeeds, so a script can use a folder as a lock.
 - An upload replaces a file of the same name. Of two at once, the last to finish wins.
 - `TYPE A` is accepted, and the bytes are left alone, so a script that forgets `binary` spoils nothing.

@@ -10,7 +10,7 @@ import ./view { View }
 // `prefix` is the folder as the client wrote it, so that it can pass a line of NLST to RETR.
 pub data Listing { prefix: Text, entries: List<Entry> }
 
-// `written` names a folder or a file, or else ends in a pattern such as *.csv.
+// `written` ends in a pattern such as *.csv, or else names a folder or a file.
 pub fn select(view: View, current: [Name], written: Str) -> Listing fails Refusal {
   // **Patterns.** A pattern selects just the entries of its folder that match it, whatever else is
   // there.
@@ -23,26 +23,26 @@ pub fn select(view: View, current: [Name], written: Str) -> Listing fails Refusa
     }
   }
 
-  path = names.resolve(current, written)
+  path = names.resolve(current, written)  // A pattern has to be a valid name too.
   name_start = (written.find_last('/') else -1) + 1
   (parent, last) = (written[..name_start], written[name_start..])
-  if view.item(path) is some(item) {
-    if item.kind is :folder {
-      prefix = if last.is_empty() { copy written } else { "{written}/" }
-      return Listing { prefix, entries: view.entries(path) }
-    }
-
-    // A slash or a dot after a file's name says that it's a folder.
-    name = Name.of(last) else fail :not_a_folder
-    return Listing { prefix: parent, entries: [Entry { name, item }] }
+  if last.has('*') or last.has('?') {
+    folder = names.resolve(current, parent)
+    view.check_folder(folder)
+    var entries = view.entries(folder)
+    entries.retain(entry => glob.matches_wildcard(last, entry.name.bytes))
+    return Listing { prefix: parent, entries }
   }
 
-  if not last.has('*') and not last.has('?') { fail :not_found }
-  folder = names.resolve(current, parent)
-  view.check_folder(folder)
-  var entries = view.entries(folder)
-  entries.retain(entry => glob.matches_wildcard(last, entry.name.bytes))
-  Listing { prefix: parent, entries }
+  item = view.existing(path)
+  if item.kind is :folder {
+    prefix = if last.is_empty() { copy written } else { "{written}/" }
+    return Listing { prefix, entries: view.entries(path) }
+  }
+
+  // A slash or a dot after a file's name says that it's a folder.
+  name = Name.of(last) else fail :not_a_folder
+  Listing { prefix: parent, entries: [Entry { name, item }] }
 }
 
 pub fn Listing.line(self, entry: Entry, style: ListStyle, now: Moment) -> Text {

@@ -1,11 +1,14 @@
 import server/scenarios { read_file, start_command, write_file }
-import ./client { sign_in }
+import ./client { hash_of, sign_in }
 import ./main
+
+const sample_hash =
+  "$argon2id$v=19$m=7168,t=5,p=1$75C/Xyd5zqXx3lmag8Obww$Q5e5Sm08TzPFpLe7qXyTrWw1/CsEFcn3WvM2WMW84Xo"
 
 fn ann_with(path: Str, folder: Str) -> PartnerEntry {
   PartnerEntry {
     name: "ann",
-    password_hash: "$argon2id$",
+    password_hash: sample_hash,
     folders: [FolderEntry { path, folder, access: :read_only }],
   }
 }
@@ -57,4 +60,36 @@ test "the server doesn't start with a damaged hash, and says whose it is" with s
     client.start_server()
     _ = sign_in("bo")
   })
+}
+
+// Goes through the JSON, since a message could also come from reading that.
+fn problem_with_hash(hash: Str) -> Text? {
+  ann = json.object()
+    .put("name", "ann")
+    .put("password_hash", hash)
+    .put("folders", List<Text>())
+    .finish()
+  problem_with(json.decode<Config>("\{\"partners\": [{ann}]}").partners) catch e { "{e}" }
+}
+
+test "whatever `hash` prints is accepted" with scenarios {
+  scenarios.run(main.main, autostart: false, () => {
+    for index in 0..100 { expect problem_with_hash(hash_of("partner {index}")) is none }
+  })
+}
+
+test "a hash that's cut, or has a character too few, too many or out of place, is refused" {
+  var damaged = List<Text>()
+  for at in 0..=sample_hash.size {
+    (start, rest) = (sample_hash[..at], sample_hash[at..])
+    for extra in ["A", "1", "=", "$", " ", "\n", "é"] { damaged.push("{start}{extra}{rest}") }
+    if rest.is_empty() { continue }
+    damaged.append([copy start, copy rest[1..], "{start}{rest[1..]}"])
+    for wrong in ["-", "_", ".", " ", "\n", "é"] { damaged.push("{start}{wrong}{rest[1..]}") }
+  }
+
+  // The message is always the same, so it can't show any of the hash.
+  message = problem_with_hash("") else panic("an empty hash was accepted")
+  for hash in damaged { expect (hash, problem_with_hash(hash)) == (hash, message) }
+  expect message.contains("the partner ann ")
 }

@@ -31,6 +31,7 @@ curl -u 'acme:a long password' -T SPEC.md ftp://127.0.0.1:2121/inbox/
 ```
 
 - `path` is where the partner sees a folder, and `folder` is where it is below `--data`. To share one, attach it for several partners. Missing folders are created. Restart the server after you edit the file.
+- The server refuses to start, with exit code 2 and the partner's name, unless each `password_hash` has the form that `hash` prints, at full length and with nothing after it. A wrong letter that leaves the form intact can't be detected, and that partner then gets a 530 for the right password.
 - A file that's left in a drop box gets a name of its own, such as `20270106093000-acme-5f0c2b7e91d4a386-SPEC.md`, with the time in UTC and the sender. Collect it from the disk, or attach that folder as `read_write` for whoever collects.
 - It listens on 127.0.0.1 unless you pass `--host 0.0.0.0`. Transfers use ports 50000 to 50999, which `--first-passive-port` and `--last-passive-port` change. Behind NAT, pass `--public-address`.
 - The data folder has to be on one disk, which tells upper case from lower. What the server creates is private to the user who runs it.

@@ -1,4 +1,5 @@
 // The administrator's file, which lists the partners and the folders that are attached for each.
+import codec
 import json { Json }
 import settings
 import ./names { Name }
@@ -16,13 +17,28 @@ fn is_partner_name(text: Str) -> Bool {
     and text.bytes.all(byte => byte is 'a'..='z' | '0'..='9' | '.' | '_' | '-')
 }
 
-type PasswordHash = Text where it.starts_with("$argon2"), "must be what `hash` printed"
+// `hash` prints these settings, a salt, a dollar sign and a digest.
+const hash_settings = "$argon2id$v=19$m=7168,t=5,p=1$"
+const salt_bytes = 16
+const digest_bytes = 32
+
+pub type PasswordHash = Text where is_password_hash(it)
+
+fn is_password_hash(text: Str) -> Bool {
+  rest = text.strip_prefix(hash_settings) else return false
+  (salt, some(digest)) = rest.cut('$') else return false
+  decoded_size(salt) == salt_bytes and decoded_size(digest) == digest_bytes
+}
+
+fn decoded_size(base64: Str) -> Int? {
+  codec.from_base64_exact(base64, codec.Base64Options { url: false, padded: false })?.size
+}
 
 data FolderEntry is Json { path: Text, folder: Text, access: Access }
 
 data PartnerEntry is Json {
   name: PartnerName,
-  password_hash: PasswordHash,
+  password_hash: Text,  // It's checked later, so that the message can name the partner.
   folders: List<FolderEntry>,
 }
 
@@ -30,7 +46,7 @@ data Config is Json { partners: List<PartnerEntry> }
 
 pub type Partner {
   pub readonly name: PartnerName,
-  pub readonly password_hash: Text,
+  pub readonly password_hash: PasswordHash,
   pub readonly tree: Tree,
 }
   // No tree holds the whole data folder, or a hidden one such as that of the unfinished uploads.
@@ -84,6 +100,8 @@ fn of_config(config: Config) -> Partners {
   var partners = Partners()
   for entry in config.partners {
     if partners.has(entry.name) { fail invalid(entry, "is listed twice") }
+    password_hash = PasswordHash.of(entry.password_hash)
+      else fail invalid(entry, "has a password_hash that isn't just what `hash` printed")
     attachments = entry.folders.map(folder => attachment_of(entry, folder))
     tree = Tree.new(attachments) catch conflict {
       fail match conflict {
@@ -95,7 +113,7 @@ fn of_config(config: Config) -> Partners {
       }
     }
 
-    partners[entry.name] = Partner { name: entry.name, password_hash: entry.password_hash, tree }
+    partners[entry.name] = Partner { name: entry.name, password_hash, tree }
   }
 
   partners

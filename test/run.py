@@ -16,8 +16,7 @@ PASSWORD = "correct horse battery"
 MEGABYTE = 1 << 20
 
 
-def start_server():
-    hashed = subprocess.check_output([PROGRAM, "hash"], input=PASSWORD + "\n", text=True).strip()
+def write_config(hashed):
     partners = [
         {
             "name": name,
@@ -31,6 +30,18 @@ def start_server():
     ]
     with open("partners.json", "w") as file:
         json.dump({"partners": partners}, file)
+
+
+def check_damaged_hashes(hashed):
+    for damaged in [hashed[:-1], hashed[:-4], hashed[:-10], hashed + " ", "$argon2"]:
+        write_config(damaged)
+        ran = subprocess.run([PROGRAM, "--port", str(PORT)], capture_output=True, text=True, timeout=60)
+        assert ran.returncode == 2 and ran.stdout == "" and "the partner ann " in ran.stderr
+        assert not any(part in ran.stderr for part in damaged[1:].split("$"))
+
+
+def start_server(hashed):
+    write_config(hashed)
     server = subprocess.Popen([PROGRAM, "--port", str(PORT)], stdout=subprocess.PIPE)
     assert server.stdout.readline().startswith(b"listening")
     return server
@@ -154,7 +165,9 @@ def check_many_sessions():
     assert sorted(left) == list(range(100))
 
 
-server = start_server()
+hashed = subprocess.check_output([PROGRAM, "hash"], input=PASSWORD + "\n", text=True).strip()
+check_damaged_hashes(hashed)
+server = start_server(hashed)
 try:
     check_passwords()
     ann = sign_in("ann")

@@ -1,6 +1,7 @@
 import tasks
-import server/scenarios { read_file, write_bytes, write_file }
+import server/scenarios { power_loss, read_file, write_bytes, write_file }
 import ./client { code_of, sign_in, with_server }
+import ./layouts { with_shared_folder }
 
 test "a file or a folder is renamed, even into another attached folder" with scenarios {
   with_server(() => {
@@ -98,5 +99,17 @@ test "of two renames at once, to one name or from one, just one happens" with sc
     expect (first, second) is (250, 550) | (550, 250)
     contents = ann.list("project").map(path => ann.fetch("RETR {path}") else "gone")
     expect contents.sorted() == ["a", "b"]
+  })
+}
+
+test "a rename that was confirmed survives a power cut" with scenarios {
+  with_shared_folder(() => {
+    ann = sign_in("ann")
+    expect ann.upload("/t", "x") == 226
+    expect ann.rename("/t", "/u") == 250
+    power_loss()
+    client.start_server()
+    after = sign_in("ann", "after")
+    expect after.fetch("RETR /u") == "x" and after.code("SIZE /t") == 550
   })
 }

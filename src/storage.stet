@@ -330,6 +330,10 @@ pub fn Storage.rename(self, from: Permit, to: Permit) fails Refusal {
       and into is none
   }
 
+  // It's only confirmed once it would survive a power cut.
+  claim before io.Folder.rename_new(_, _, _, durable) { durable }
+  claim if succeeds { io.Folder.rename_new returned _ }
+
   @check_movable(from)
   destination = @location_to_change(to)
   if to.location == from.location { fail :name_taken }

@@ -57,7 +57,7 @@ pub fn write_config() {
 }
 
 // Everything in the server's own folder, and not just in data/. Each path ends with a slash, and
-// has the file's contents, or "folder".
+// has the file's contents, or else its kind, such as "folder".
 pub fn whole_disk() -> Map<Text, Text> {
   main_host().run_function(() => {
     {
@@ -65,7 +65,7 @@ pub fn whole_disk() -> Map<Text, Text> {
       Map.of(top.walk(enter: _ => true), entry => {
         (
           "{entry.name}/",
-          if entry.stat.kind is :folder { "folder" } else { top.read_text(entry.name) },
+          if entry.stat.kind is :file { top.read_text(entry.name) } else { entry.stat.kind.name },
         )
       })
     } catch e {

@@ -22,7 +22,7 @@ claim never uses session.Session.rename except [session.run]
 claim never uses storage.Storage.rename except [session.Session.rename]
 
 // Only an upload and a new folder also rename, to give their drafts a name.
-claim never uses io.Folder.rename except [storage.Storage.save]
+claim never uses io.Folder.rename except [storage.Storage.rename, storage.Storage.save]
 
 claim never uses io.Folder.rename_new except [
   storage.Storage.rename,

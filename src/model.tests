@@ -176,10 +176,12 @@ fn Model.run(edit self, who: Who, verb: Verb, written: Str, contents: Str, label
       _ = @disk.swap_remove(@changeable(who, path) else return "refused")
     }
     :rnfr if seen is not none and @changeable(who, path) is not none => @offered[Int(who)] = path
-    :rnto if seen is none and offered is some(source) and @seen(who, source) is not none => {
+    :rnto if offered is some(source) and @seen(who, source) is some(moved) => {
+      if seen is not none and (seen == "folder" or moved == "folder") { return "refused" }
       from = @changeable(who, source) else return "refused"
       to = @changeable(who, path) else return "refused"
       if to.starts_with(from) { return "refused" }
+      _ = @disk.swap_remove(to)
       @put(parent_of(to), "folder")
       @disk = Map.of(@disk.entry_list(), entry => {
         (entry.key.strip_prefix(from).map(rest => to + rest) else entry.key, entry.value)

@@ -1,6 +1,9 @@
+import file_details
 import tasks
-import server/scenarios { power_loss, read_file, write_bytes, write_file }
-import ./client { code_of, sign_in, with_server }
+import server/scenarios {
+  main_host, power_loss, read_file, write_bytes, write_bytes_until, write_file,
+}
+import ./client { code_of, sign_in, whole_disk, with_server }
 import ./layouts { with_shared_folder }
 
 test "a file or a folder is renamed, even into another attached folder" with scenarios {
@@ -64,14 +67,14 @@ test "RNTO goes with the latest RNFR of its own session, once" with scenarios {
   })
 }
 
-test "a rename can't replace anything, or touch what's read-only or attached" with scenarios {
+test "a rename can't replace a folder, or touch what's read-only or attached" with scenarios {
   with_server(() => {
     for path in ["home/ann/a", "home/ann/b", "home/ann/folder/c", "prices/list"] {
       write_file("data/{path}", path)
     }
 
     ann = sign_in("ann")
-    for to in ["a", "b", "folder", "missing/a", "b/a", "pub", "project", "pub/prices/a"] {
+    for to in ["a", "folder", "missing/a", "b/a", "pub", "project", "pub/prices/a"] {
       expect ann.rename("a", to) == 550
     }
 
@@ -86,30 +89,126 @@ test "a rename can't replace anything, or touch what's read-only or attached" wi
   })
 }
 
-test "of two renames at once, to one name or from one, just one happens" with scenarios {
-  with_server(() => {
-    for name in ["a", "b"] { write_file("data/shared/project/{name}", name) }
+test "a file replaces another, even in another attached folder" with scenarios {
+  with_shared_folder(() => {
+    ann = sign_in("ann")
+    for day in ["day1", "day2"] {
+      expect ann.upload("/orders.tmp", day) == 226
+      expect ann.rename("/orders.tmp", "/orders.csv") == 250
+      expect ann.fetch("RETR /orders.csv") == day and ann.code("SIZE /orders.tmp") == 550
+    }
+
+    expect ann.upload("/n", "new") == 226
+    expect ann.rename("/n", "/s/a.csv") == 250
+    expect sign_in("bo").fetch("RETR /s/a.csv") == "new"
+  })
+}
+
+test "any other name that's taken is refused, and nothing changes" with scenarios {
+  with_shared_folder(() => {
+    ann = sign_in("ann")
+    expect ann.upload("/orders.csv", "day2") == 226
+    expect ann.code("MKD /d") == 257 and ann.code("MKD /e") == 257
+    main_host().run_function(() => {
+      {
+        file_details.make_symlink("../s/b.csv", "data/ann/ln")
+        file_details.make_symlink("nowhere", "data/ann/dangling")
+        file_details.make_pipe("data/ann/pipe", 0o600)
+        file_details.make_hard_link("data/ann/orders.csv", "data/ann/twin")
+      } catch e {
+        panic("{e}")
+      }
+    })
+
+    before = whole_disk()
+    for to in ["/d", "/ln", "/dangling", "/pipe", "/pub/p.csv", "/in/x", "/orders.csv", "/twin"] {
+      expect ann.rename("/orders.csv", to) == 550
+    }
+
+    for to in ["/orders.csv", "/e", "/ln"] { expect ann.rename("/d", to) == 550 }
+    expect ann.rename("/s/a.csv", "/again/a.csv") == 550
+    expect whole_disk() == before
+  })
+}
+
+test "nothing is replaced if a line came between RNFR and RNTO" with scenarios {
+  with_shared_folder(() => {
+    ann = sign_in("ann")
+    expect ann.upload("/orders.csv", "day2") == 226 and ann.upload("/t", "x") == 226
+    expect ["RNFR /t", "NOOP", "RNTO /orders.csv"].map(line => ann.code(line)) == [350, 200, 503]
+    expect ann.fetch("RETR /orders.csv") == "day2" and ann.fetch("RETR /t") == "x"
+  })
+}
+
+test "a download that's under way finishes with the contents that were replaced" with scenarios {
+  with_shared_folder(() => {
+    old_contents = "old ".repeat(250_000)  // too much to be sent until the client reads
+    write_file("data/s/a.csv", old_contents)
     (ann, bo) = (sign_in("ann"), sign_in("bo"))
-    (from, to) = each(("b", "c"), ("a", "d"))
+    channel = bo.open_channel()
+    expect bo.code("RETR /s/a.csv") == 150
+    expect ann.upload("/n", "new") == 226 and ann.rename("/n", "/s/a.csv") == 250
+    expect bo.receive() == ""
+    received = write_bytes_until(channel, "", 5s, reply => reply.is_closed())
+    expect received.bytes() == old_contents.bytes and code_of(bo.receive()) == 226
+  })
+}
+
+test "of two renames at once, from one name or of folders to one, just one happens" with scenarios {
+  with_server(() => {
+    (inside, from, to) = each(("/file", "b", "c"), ("/file", "a", "d"), ("", "a", "d"))
+    for name in ["a", "b"] { write_file("data/shared/project/{name}{inside}", name) }
+    (ann, bo) = (sign_in("ann"), sign_in("bo"))
     expect ann.code("RNFR project/a") == 350 and bo.code("RNFR shared/project/{from}") == 350
     (first, second) = simulate(only: [], () => {
       tasks.all(() => ann.code("RNTO project/c"), () => bo.code("RNTO shared/project/{to}"))
     })
 
     expect (first, second) is (250, 550) | (550, 250)
-    contents = ann.list("project").map(path => ann.fetch("RETR {path}") else "gone")
+    contents = ann.list("project").map(path => ann.fetch("RETR {path}{inside}") else "gone")
     expect contents.sorted() == ["a", "b"]
   })
 }
 
-test "a rename that was confirmed survives a power cut" with scenarios {
+test "of two files that are renamed to one name at once, one replaces the other" with scenarios {
+  with_shared_folder(() => {
+    (ann, bo) = (sign_in("ann"), sign_in("bo"))
+    expect ann.code("RNFR /s/a.csv") == 350 and bo.code("RNFR /s/b.csv") == 350
+    codes = simulate(only: [], () => tasks.map([ann, bo], who => who.code("RNTO /s/c")))
+    expect codes == [250, 250] and ann.list("/s") == ["/s/c"]
+    expect ann.fetch("RETR /s/c") is some("s/a.csv" | "s/b.csv")
+  })
+}
+
+test "a rename that was confirmed survives a power cut, whether or not it replaced a file"
+    with scenarios {
+  with_shared_folder(() => {
+    var ann = sign_in("ann")
+    expect ann.upload("/orders.csv", "day2") == 226 and ann.upload("/t", "x") == 226
+    for (from, to) in [("/t", "/u"), ("/u", "/orders.csv"), ("/orders.csv", "/s/a.csv")] {
+      expect ann.rename(from, to) == 250
+      power_loss()
+      client.start_server()
+      ann = sign_in("ann", "after {to}")
+      expect ann.fetch("RETR {to}") == "x" and ann.code("SIZE {from}") == 550
+    }
+  })
+}
+
+test "whatever fails, a replaced file is old or new, and new if the rename was confirmed"
+    with scenarios {
   with_shared_folder(() => {
     ann = sign_in("ann")
-    expect ann.upload("/t", "x") == 226
-    expect ann.rename("/t", "/u") == 250
+    (to, stored) = each(("/orders.csv", "data/ann/orders.csv"), ("/s/a.csv", "data/s/a.csv"))
+    expect ann.upload(to, "old") == 226 and ann.upload("/t", "the new one") == 226
+    expect ann.code("RNFR /t") == 350
+    reply = simulate(() => write_bytes("ann", "RNTO {to}\r\n", 1m).bytes())
     power_loss()
-    client.start_server()
-    after = sign_in("ann", "after")
-    expect after.fetch("RETR /u") == "x" and after.code("SIZE /t") == 550
+    (source, destination) = (read_file("data/ann/t"), read_file(stored))
+    if reply.starts_with("250") {
+      expect destination == "the new one" and source is none
+    } else {
+      expect destination == "the new one" or (destination == "old" and source == "the new one")
+    }
   })
 }

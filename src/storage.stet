@@ -319,10 +319,15 @@ pub fn Storage.check_movable(self, permit: Permit) fails Refusal {
   _ = @kind_at(permit) catch io.Error(e) { fail refusal_for(e) }
 }
 
-// Never replaces anything.
+// A file may replace another file. Any other name that's taken is refused.
 pub fn Storage.rename(self, from: Permit, to: Permit) fails Refusal {
   proved require from.action is :change and to.action is :change
-  claim never uses files except [Storage.stat, Storage.prepare_parent, io.Folder.rename_new]
+  claim never uses files except [
+    Storage.stat,
+    Storage.prepare_parent,
+    io.Folder.rename_new,
+    io.Folder.rename,
+  ]
   claim before io.Folder.rename_new(_, source) { not @pinned.has(source) }
   claim before io.Folder.rename_new(folder, source, destination, _, into) {
     @is_at(folder, source, from.location)
@@ -330,9 +335,22 @@ pub fn Storage.rename(self, from: Permit, to: Permit) fails Refusal {
       and into is none
   }
 
+  claim before io.Folder.rename(_, source, destination) {
+    not @pinned.has(source) and not @pinned.has(destination)
+  }
+
+  claim before io.Folder.rename(folder, source, destination, _, into) {
+    @is_at(folder, source, from.location)
+      and @is_at(folder, destination, to.location)
+      and into is none
+  }
+
   // It's only confirmed once it would survive a power cut.
   claim before io.Folder.rename_new(_, _, _, durable) { durable }
-  claim if succeeds { io.Folder.rename_new returned _ }
+  claim before io.Folder.rename(_, _, _, durable) { durable }
+  claim if succeeds {
+    io.Folder.rename_new returned _ or io.Folder.rename returned _
+  }
 
   @check_movable(from)
   destination = @location_to_change(to)
@@ -340,10 +358,41 @@ pub fn Storage.rename(self, from: Permit, to: Permit) fails Refusal {
   if to.location.starts_with(from.location) { fail :into_itself }
   {
     @prepare_parent(to)
-    @root.rename_new(location_of(from), destination)
+    @root.rename_new(location_of(from), destination) catch io.Error { reason: :exists, .. } {
+      @replace_file(from, to)
+    }
   } catch io.Error(e) {
     fail refusal_for(e)
   }
+}
+
+fn Storage.replace_file(self, from: Permit, to: Permit) {
+  proved require from.action is :change and to.action is :change
+
+  // **Only a file is replaced.** It has just seen an ordinary file at the source, and another one,
+  // or nothing, at the destination.
+  claim before io.Folder.rename(_, source, destination) {
+    any io.Folder.stat(_, path) returned some(moved) {
+      path == source and moved.kind is :file and any io.Folder.stat(_, other) returned found {
+        other == destination
+          and (found is none
+            or found is some(replaced)
+              and replaced.kind is :file
+              and not replaced.is_same_file(moved))
+      }
+    }
+  }
+
+  moved = @stat(from) else fail Refusal.not_found
+  if moved.kind is not :file { fail Refusal.name_taken }
+
+  // The name may be free again by now. Given two hard links to one file, the system would report a
+  // rename and do nothing.
+  if @stat(to) is some(replaced) and (replaced.kind is not :file or replaced.is_same_file(moved)) {
+    fail Refusal.name_taken
+  }
+
+  @root.rename(location_of(from), location_of(to))
 }
 
 // A permit to leave a file never looks at the name that the partner chose.

@@ -114,7 +114,8 @@ def check_links(ftp):
         assert code_of_refusal(lambda: ftp.transfercmd(line)) == "550", line
     for line in ["MKD door/x", "DELE door/partners.json", "RNFR door/partners.json", "RNFR door"]:
         assert code_of_refusal(lambda: ftp.sendcmd(line)) == "550", line
-    assert code_of_refusal(lambda: ftp.rename("whole", "door/x")) == "550"
+    for name in ["door/x", "door/partners.json", "door", "window"]:
+        assert code_of_refusal(lambda: ftp.rename("whole", name)) == "550", name
     assert ftp.nlst() == ["inbox", "large", "whole"]
 
 
@@ -126,6 +127,18 @@ def check_pipe(ftp):
         assert code_of_refusal(lambda: ftp.sendcmd(line)) == "550", line
     assert code_of_refusal(lambda: ftp.rename("whole", "pipe")) == "550"
     assert ftp.nlst() == ["inbox", "large", "whole"]
+
+
+def check_replacing(ftp):
+    os.link("data/home/ann/large", "data/home/ann/twin")
+    assert code_of_refusal(lambda: ftp.rename("twin", "large")) == "550"
+    reader = sign_in("ann")
+    with reader.transfercmd("RETR large") as channel, open("data/home/ann/twin", "rb") as old:
+        ftp.storbinary("STOR large.tmp", io.BytesIO(b"small"))
+        ftp.rename("large.tmp", "large")
+        assert channel.makefile("rb").read() == old.read()
+    reader.voidresp()
+    assert ftp.size("large") == 5 and ftp.nlst() == ["inbox", "large", "twin", "whole"]
 
 
 def check_stranger(ftp):
@@ -177,6 +190,7 @@ try:
     check_abort_behind_backlog()
     check_links(ann)
     check_pipe(ann)
+    check_replacing(ann)
     check_stranger(ann)
     check_longest_path(ann)
     check_large_folder(ann)

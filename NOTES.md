@@ -34,5 +34,6 @@ None.
 - Nobody can remove or rename a folder that's attached for anyone, or a folder above one.
 - Any line at all between RNFR and RNTO cancels the rename, and an RNTO that's refused uses it up. A rename may cross from one writable attached folder to another.
 - A rename of an ordinary file onto another replaces it in one step, and a download that's under way finishes with the old contents. Any other taken name gets a 550: a folder onto anything, a file onto a folder, a link, a pipe or a device, and a file onto itself by any path, which includes a hard link.
+- Renames that replace a file happen one at a time, and meanwhile other renames and anything that makes a folder wait.
 - A drop box lists as empty, even to the partner who left a file there. It has no subfolders, and only takes STOR. A name that's left there has to fit in 255 bytes along with its label.
 - The server won't start if a partner could see into one of their drop boxes through another of their folders.

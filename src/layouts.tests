@@ -68,19 +68,23 @@ pub fn write_config(mounts: [Mount]) {
 
 // A plain config in which the partners share /s, which holds a.csv and b.csv. Ann also has that
 // folder at /again.
+pub fn start_with_shared_folder() {
+  write_config([
+    Mount { who: :ann, path: "/", folder: "ann/", access: "read_write" },
+    Mount { who: :ann, path: "/s/", folder: "s/", access: "read_write" },
+    Mount { who: :ann, path: "/again/", folder: "s/", access: "read_write" },
+    Mount { who: :ann, path: "/pub/", folder: "pub/", access: "read_only" },
+    Mount { who: :ann, path: "/in/", folder: "in/", access: "drop_box" },
+    Mount { who: :bo, path: "/", folder: "bo/", access: "read_write" },
+    Mount { who: :bo, path: "/s/", folder: "s/", access: "read_write" },
+  ])
+  for file in ["s/a.csv", "s/b.csv", "pub/p.csv"] { write_file("data/{file}", file) }
+  client.start_server()
+}
+
 pub fn with_shared_folder(scene: fn()) {
   scenarios.run(main.main, autostart: false, () => {
-    write_config([
-      Mount { who: :ann, path: "/", folder: "ann/", access: "read_write" },
-      Mount { who: :ann, path: "/s/", folder: "s/", access: "read_write" },
-      Mount { who: :ann, path: "/again/", folder: "s/", access: "read_write" },
-      Mount { who: :ann, path: "/pub/", folder: "pub/", access: "read_only" },
-      Mount { who: :ann, path: "/in/", folder: "in/", access: "drop_box" },
-      Mount { who: :bo, path: "/", folder: "bo/", access: "read_write" },
-      Mount { who: :bo, path: "/s/", folder: "s/", access: "read_write" },
-    ])
-    for file in ["s/a.csv", "s/b.csv", "pub/p.csv"] { write_file("data/{file}", file) }
-    client.start_server()
+    start_with_shared_folder()
     scene()
   })
 }

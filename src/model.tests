@@ -335,7 +335,8 @@ test "the server agrees with the model on any config" (seed: u64) with scenarios
   compare_on_random_config(seed)
 }
 
-// Changes in the folder that ann and bo share, which holds just `file` and the empty `folder`.
+// Changes in the folder that ann and bo share, which holds just `file`, `other` and the empty
+// `folder`.
 table Change    | verb: Verb | path: Str    | source: Str {
   make          | :mkd       | "new"        | ""
   make_inside   | :mkd       | "folder/new" | ""
@@ -344,6 +345,8 @@ table Change    | verb: Verb | path: Str    | source: Str {
   move_folder   | :rnto      | "new"        | "folder"
   move_file     | :rnto      | "new"        | "file"
   move_inside   | :rnto      | "folder/new" | "file"
+  move_onto     | :rnto      | "other"      | "file"
+  move_back     | :rnto      | "file"       | "other"
   upload        | :stor      | "new"        | ""
   upload_inside | :stor      | "folder/new" | ""
   replace       | :stor      | "file"       | ""
@@ -377,7 +380,7 @@ fn finish(client: Client, change: Change, delay: Duration) -> Text {
 test "two changes at once end as if one had come after the other" with scenarios {
   set_time_limit(120s)
   with_server(() => {
-    write_file("data/shared/project/file", "old")
+    for name in ["file", "other"] { write_file("data/shared/project/{name}", "old {name}") }
     (ann, bo) = (sign_in("ann"), sign_in("bo"))
     expect ann.code("MKD project/folder") == 257
     var model = Model { mounts: usual_mounts, disk: whole_disk() }

@@ -7,6 +7,7 @@ import codec
 import io
 import tasks
 import server/config
+import server/slots
 import ./dates { timestamp }
 import ./names { Name }
 import ./replies { Refusal }
@@ -57,15 +58,11 @@ pub fn open(data: Path, attached: [List<Name>]) -> Storage {
 
   var pinned = Set<Text>()
   for folder in attached {
-    make_if_missing(root, folder)
+    if not is_folder(root, folder) { root.make_folders(names.relative(folder)) }
     for depth in 1..=folder.size { _ = pinned.add(names.relative(folder[..depth])) }
   }
 
   Storage { root, drafts, lock, pinned }
-}
-
-fn make_if_missing(root: io.Folder, folder: [Name]) {
-  if not is_folder(root, folder) { root.make_folders(names.relative(folder)) }
 }
 
 fn is_folder(root: io.Folder, location: [Name]) -> Bool {
@@ -275,8 +272,10 @@ pub fn Storage.make_folder(self, permit: Permit) fails Refusal {
   name = draft_name()
   {
     @prepare_parent(permit)
-    @drafts.make_folders(name, durable: false)
-    @drafts.rename_new(name, location, into: @root)
+    take_turn(:shared, () => {
+      @drafts.make_folders(name, durable: false)
+      @drafts.rename_new(name, location, into: @root)
+    })
   } catch io.Error(e) {
     @discard(name)
     fail refusal_for(e)
@@ -358,8 +357,11 @@ pub fn Storage.rename(self, from: Permit, to: Permit) fails Refusal {
   if to.location.starts_with(from.location) { fail :into_itself }
   {
     @prepare_parent(to)
-    @root.rename_new(location_of(from), destination) catch io.Error { reason: :exists, .. } {
-      @replace_file(from, to)
+    take_turn(
+      :shared,
+      () => @root.rename_new(location_of(from), destination),
+    ) catch io.Error { reason: :exists, .. } {
+      take_turn(:alone, () => @replace_file(from, to))
     }
   } catch io.Error(e) {
     fail refusal_for(e)
@@ -393,6 +395,19 @@ fn Storage.replace_file(self, from: Permit, to: Permit) {
   }
 
   @root.rename(location_of(from), location_of(to))
+}
+
+type Turn = shared | alone
+
+// A rename that replaces waits for the disk between its look and its move. If a folder could be
+// made or moved meanwhile, it might destroy that, or a file that has left its partner's tree. So it
+// takes its turn alone, and whatever may make or move a folder shares one. Turns mustn't be nested.
+fn take_turn<E>(turn: Turn, work: fn() fails E) fails E | Refusal {
+  everyone = 1 << 32  // more than there can be sessions
+  share = if turn is :alone { everyone } else { 1 }
+  if slots.run_when_free_by_size("folders", share, everyone, forever, work) is none {
+    fail Refusal.broken_transfer  // The session was canceled.
+  }
 }
 
 // A permit to leave a file never looks at the name that the partner chose.
@@ -430,7 +445,10 @@ fn Storage.prepare_parent(self, permit: Permit) {
   claim before io.Folder.make_folders(folder, path) { @is_at(folder, path, parent_of(permit)) }
 
   parent = permit.location[..permit.location.size - 1]
-  if permit.is_in_fixed_folder { make_if_missing(@root, parent) }
+  if permit.is_in_fixed_folder and not is_folder(@root, parent) {
+    take_turn(:shared, () => @root.make_folders(names.relative(parent)))
+  }
+
   if not is_folder(@root, parent) { fail Refusal.not_found }
 }
 

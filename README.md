@@ -39,18 +39,20 @@ curl -u 'acme:a long password' -T SPEC.md ftp://127.0.0.1:2121/inbox/
 - The server waits 20 ms after an upload's end, in case its client has died. If the hang-up arrives later than that, as when a packet is lost, the part that arrived is saved as the whole file.
 - Sign-ins, transfers of files, removals and renames are logged to standard error. SIGTERM gives transfers ten seconds to finish.
 
-The commands are USER, PASS, PWD, CWD, CDUP, PASV, EPSV, LIST, NLST, SIZE, MDTM, RETR, STOR, ABOR, DELE, MKD, RMD, RNFR, RNTO, TYPE, MODE, STRU, OPTS, ALLO, FEAT, SYST, NOOP and QUIT. LIST and NLST take `*` and `?` in the last name. Active mode, resuming and appending aren't supported.
+The commands are USER, PASS, PWD, CWD, CDUP, PASV, EPSV, LIST, NLST, SIZE, MDTM, RETR, STOR, ABOR, DELE, MKD, RMD, RNFR, RNTO, TYPE, MODE, STRU, OPTS, ALLO, FEAT, SYST, NOOP and QUIT. LIST and NLST take `*` and `?` in the last name. RNTO replaces a file with a file in one step, so a script can upload orders.tmp and rename it to orders.csv each day. Active mode, resuming and appending aren't supported.
 
 ## What's proved
 These hold for every config and every command. Most say what can't happen, so that a fair request is carried out is tested. The proofs assume that Stet's libraries do what they say: that a file call acts at the path that it's given and follows no symbolic link, that a sync lasts, and that a password is only accepted if it matches its hash.
 
-- **Signing in.** There's no permit and no disk outside a session. A session is for the partner whose hash the password was checked against, and every permit in it comes from that partner's tree. Each partner has just the hash and the folders that the config lists (talk.stet, sign_in.stet, session.stet, partners.stet). Reading the config's JSON, and handing it to the listener, are only tested.
+- **Signing in.** There's no permit and no disk outside a session. A session is for the partner whose hash the password was checked against, and every permit in it comes from that partner's tree. Each partner has just the hash and the folders that the config lists (talk.stet, sign_in.stet, session.stet, partners.stet). Reading the config's JSON, refusing a damaged hash, and handing the config to the listener are only tested.
 - **Own tree.** A written path resolves to where its steps lead, and no name in it is empty, `.` or `..`, or has a slash. A path that no attachment matches is refused. Any that's permitted leads into a folder that's attached to the tree, which is never the whole data folder or that of the unfinished uploads (names.stet, tree.stet, partners.stet).
 - **The disk.** A session touches the disk only at a permit's location, spelled name for name, and among the unfinished uploads, where a new folder starts too. A write may also look at the folder that holds its location, and create that and those above it. A file that's left in a drop box goes directly in that box (storage.stet, talk.stet). That each command asks for the path that the client wrote is only tested.
-- **Longest match.** The attachment with the longest matching path decides where a path leads, what's permitted there, and what's seen. A listing has the folders that lead to attachments, and every other name that was read from the disk there, and nothing else (tree.stet, view.stet). Reading sizes and times, the order, patterns and the lines that are sent are only tested.
+- **Longest match.** The attachment with the longest matching path decides where a path leads, what's permitted there, and what's seen. A listing has the folders that lead to attachments, and every other name that was read from the disk there, and nothing else (tree.stet, view.stet). Reading sizes and times, the order and the lines that are sent are only tested.
+- **Patterns.** If a listing's last name has `*` or `?` and it isn't refused, it selects just the entries of that folder that the library's matcher accepts, whatever else is there (listing.stet). That it isn't refused, and what matches, are only tested.
 - **Read-only.** Only looking is permitted through a read-only attachment, and such a permit changes nothing on the disk (tree.stet, storage.stet).
 - **Drop boxes.** By no path is a partner permitted to look at or change what's in one of their drop boxes, or to change a folder that holds one. A listing never shows a box's own entry on the disk, whose time would tell of a new file, and leaving a file never replaces one (tree.stet, view.stet, storage.stet). That a file gets a name that's new, and that no reply as a whole depends on what's in a box, are only tested.
 - **Renames.** A rename is only made when the last two commands that the session read were RNFR and then RNTO, and it's given their names. Only one function reads lines, and it reads one for each command (session.stet, control.stet). Parsing that line, and reading an ABOR, which may lack the end of its line, are only tested.
+- **What a rename replaces.** A rename only acts at its two permits' locations, both for writing, and only succeeds once a durable rename has. It only makes the call that can replace after it has seen an ordinary file at the source, and a different one or nothing at the destination (storage.stet). That other sessions can't spoil that look before the move, and that a crash leaves the old file or the new, are only tested. Another program that changes those names at that moment isn't kept out.
 - **Attached folders stay.** The folders that the server is started with, and those above them, are never removed or renamed (storage.stet, partners.stet).
 - **Uploads.** A file gets its name only after its data connection was closed and not reset, every write succeeded, the client was checked for an ABOR or a hang-up, and the file was synced. An upload only succeeds once the name is durable too. Once a check has seen a hang-up, that session never gives a file a name again (session.stet, transfer.stet). That the bytes written are the bytes received, and that the check notices each ABOR and hang-up, are only tested. A hang-up that arrives over 20 ms after the data's end is missed.
 - **Passive ports.** A transfer only uses a connection that a port accepted, and a port only accepts the address of the session that opened it. LIST, NLST, RETR and STOR leave no port open, however they end (passive.stet, session.stet). That a malformed one uses up its port too is only tested.
@@ -58,8 +60,8 @@ These hold for every config and every command. Most say what can't happen, so th
 ## How the rest is tested
 The tests run the real server on a simulated network and disk.
 
-- **A plain model** (src/model.tests) runs the same commands as the server, on one fixed config and on random ones. After each command, the outcome and every file and folder in the server's own folder have to agree.
+- **A plain model** (src/model.tests) runs the same commands as the server, on one fixed config and on random ones. After each command, the outcome and every file and folder in the server's own folder have to agree. It also lists every short pattern, in a folder where each of them is a name too.
 - **Two worlds** (src/secrecy.tests) differ only in what's in a partner's drop boxes. On eight random configs, every command is tried in and around each of that partner's attachments, and has to get the same bytes in both. Nothing checks how long a reply takes, and a partner who fills the disk could learn how much room was left.
-- **Faults and races.** Uploads go through crashes, power cuts, a full disk and resets. Sessions upload, rename and ask for ports at the same time. Each pair of ten changes to a shared folder is made at once, and has to end as it does in the model in one order or the other.
-- **Examples** cover parsing, commands that arrive in pieces, sign-in, the slowing of wrong guesses, time limits, listings, symbolic links and strangers at a passive port.
+- **Faults and races.** Uploads and renames go through crashes, power cuts and a full disk, and uploads through resets. Sessions upload, rename and ask for ports at the same time. Each pair of twelve changes to a shared folder is made at once, and has to end as it does in the model in one order or the other. Folders are made and moved while a rename waits for a slow disk (src/slow_disk.tests).
+- **Examples** cover parsing, commands that arrive in pieces, damaged hashes, sign-in, the slowing of wrong guesses, time limits, listings, symbolic links and strangers at a passive port.
 - **test/run.py** drives the built program with Python's FTP client, for real sockets, hashes, links, pipes and sizes.

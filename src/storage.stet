@@ -327,6 +327,7 @@ pub fn Storage.rename(self, from: Permit, to: Permit) fails Refusal {
     io.Folder.rename_new,
     io.Folder.rename,
   ]
+  claim never uses io.Folder.rename except [Storage.replace_file]
   claim before io.Folder.rename_new(_, source) { not @pinned.has(source) }
   claim before io.Folder.rename_new(folder, source, destination, _, into) {
     @is_at(folder, source, from.location)

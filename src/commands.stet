@@ -7,7 +7,7 @@ pub type Command =
   | quit
   | answered(Reply)  // a command that changes nothing, and has the same reply in every session
   | refused(Refusal)
-  | refused_transfer(Refusal)  // It still uses up the passive port.
+  | refused_transfer(Refusal)  // It still uses up the passive port and the offset.
   | request(Request)
   | rename_from(Text)
   | rename_to(Text)
@@ -22,6 +22,7 @@ pub type Request =
   | extended_passive
   | only_extended_passive
   | list(ListStyle, Text)
+  | restart(offset: Int)
   | download(Text)
   | upload(Text)
   | abort
@@ -31,7 +32,8 @@ pub type Request =
 
 pub type ListStyle = details | names
 
-const features = "Features:\n EPSV\n MDTM\n PASV\n SIZE\n UTF8\nEnd"
+const features = "Features:\n EPSV\n MDTM\n PASV\n REST STREAM\n SIZE\n UTF8\nEnd"
+const max_offset_digits = 18
 
 // The argument is all that follows the first space, since a file's name may have spaces anywhere.
 pub fn parse(line: [u8]) -> Command {
@@ -55,6 +57,10 @@ pub fn parse(line: [u8]) -> Command {
     }
     "LIST" => :request(:list(:details, without_flags(argument)))
     "NLST" => :request(:list(:names, without_flags(argument)))
+    "REST" => match argument.parse_digits(10) {
+      some(offset) if argument.size <= max_offset_digits => :request(:restart(offset))
+      else => :refused(:bad_argument)
+    }
     "RETR" | "STOR" if argument.is_empty() => :refused_transfer(:bad_argument)
     "RETR" => :request(:download(argument))
     "STOR" => :request(:upload(argument))
@@ -73,7 +79,7 @@ pub fn parse(line: [u8]) -> Command {
     "STRU" => setting(argument, ["F"])
     "OPTS" => setting(argument, ["UTF8 ON"])
     "PORT" | "EPRT" => :refused(:passive_only)
-    "APPE" | "AUTH" | "MLSD" | "MLST" | "REST" | "SITE" | "STAT" | "STOU" => :refused(:unsupported)
+    "APPE" | "AUTH" | "MLSD" | "MLST" | "SITE" | "STAT" | "STOU" => :refused(:unsupported)
     else => :refused(:unknown_command)
   }
 }
@@ -126,5 +132,11 @@ expect parse("TYPE") == :refused(:bad_argument)
 expect parse("") == :refused(:unknown_command)
 expect parse(['N', 0xff]) == :refused(:not_text)
 expect ["MODE S", "STRU F", "OPTS utf8 on"].all(line => parse(line) == :answered(Reply(200, "OK.")))
-expect ["REST 5", "APPE a"].all(line => parse(line) == :refused(:unsupported))
+expect ["MLSD", "APPE a"].all(line => parse(line) == :refused(:unsupported))
 expect parse("EPSV 3") == :refused(:bad_argument)
+expect parse("rest 007") == :request(:restart(7))
+expect parse("REST 999999999999999999") == :request(:restart(999_999_999_999_999_999))
+
+expect ["", " -1", " +1", " 1x", " 1 ", "  1", " 1_0", " 0000000000000000001"].all(
+  argument => parse("REST{argument}") == :refused(:bad_argument)
+)

@@ -39,7 +39,7 @@ test "any other command that's refused leaves the port open" with scenarios {
   with_server(() => {
     bo = sign_in("bo")
     _ = bo.open_channel()
-    for line in ["REST 0", "MLSD", "SIZE", "SIZE missing", "DANCE", "SIZE {"x".repeat(9000)}"] {
+    for line in ["REST x", "MLSD", "SIZE", "SIZE missing", "DANCE", "SIZE {"x".repeat(9000)}"] {
       expect bo.code(line) >= 500
     }
 

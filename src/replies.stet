@@ -42,6 +42,8 @@ pub table Refusal    | code: Int | message: Str {
   not_empty          | 550       | "That folder isn't empty."
   no_rename_source   | 503       | "RNTO has to come straight after RNFR."
   into_itself        | 550       | "A folder can't be moved into itself."
+  beyond_end         | 554       | "That offset is beyond the end of the file."
+  cannot_continue    | 554       | "There's no unfinished upload to continue from there."
 }
 
 pub fn Refusal.reply(self) -> Reply { Reply(@code, @message) }

@@ -24,6 +24,7 @@ type Session {
   ports: read Ports,
   folder: List<Name> = [],
   passive: Passive? = none,  // the port for the next transfer
+  offset: Int = 0,           // where the next transfer starts
   is_epsv_only: Bool = false,
 }
 
@@ -81,6 +82,7 @@ pub fn run(edit connection: listener.Connection, partner: Partner, storage: Stor
       :refused(refusal) => refusal.reply()
       :refused_transfer(refusal) => {
         session.passive = none
+        session.offset = 0
         refusal.reply()
       }
       :request(request) => session.carry_out(edit connection, request) catch Refusal(refusal) {
@@ -104,8 +106,8 @@ pub fn run(edit connection: listener.Connection, partner: Partner, storage: Stor
 }
 
 fn Session.carry_out(edit self, edit connection: listener.Connection, request: Request) -> Reply {
-  // A transfer leaves no port open, however it ends.
-  claim if request is :list(_, _) | :download(_) | :upload(_) { @passive is none }
+  // A transfer leaves no port open and no offset, however it ends.
+  claim if request is :list(_, _) | :download(_) | :upload(_) { @passive is none and @offset == 0 }
 
   // A hang-up ends the session.
   claim if succeeds or fails Refusal(_) { not has_hung_up() }
@@ -139,6 +141,10 @@ fn Session.carry_out(edit self, edit connection: listener.Connection, request: R
       @is_epsv_only = true
       Reply(200, "OK.")
     }
+    :restart(offset) => {
+      @offset = offset
+      Reply(350, "Send RETR or STOR next.")
+    }
     :list(style, written) => @list(edit connection, style, written)
     :download(written) => @download(edit connection, written)
     :upload(written) => @upload(edit connection, written)
@@ -164,8 +170,11 @@ fn Session.open_port(edit self, connection: listener.Connection) -> net.Port {
   port
 }
 
-// A transfer uses up the port, even if it's refused.
-fn Session.take_port(edit self) -> Passive { @passive.take() else fail Refusal.no_passive_port }
+// A transfer uses up the port and the offset, even if it's refused.
+fn Session.take_port_and_offset(edit self) -> (Passive, Int) {
+  offset = replace(edit @offset, 0)
+  (@passive.take() else fail Refusal.no_passive_port, offset)
+}
 
 fn Session.list(
   edit self,
@@ -173,7 +182,7 @@ fn Session.list(
   style: ListStyle,
   written: Str,
 ) -> Reply {
-  port = @take_port()
+  (port, _) = @take_port_and_offset()
   selected = listing.select(@view(), @folder, written)
   now = Clock.now()
   transfer.run(edit connection, port, socket => {
@@ -186,10 +195,10 @@ fn Session.list(
 }
 
 fn Session.download(edit self, edit connection: listener.Connection, written: Str) -> Reply {
-  port = @take_port()
+  (port, offset) = @take_port_and_offset()
   path = @path(written)
   _ = @view().file(path)
-  file = @storage.download(@partner.tree.permit(:look, path))
+  file = @storage.download(@partner.tree.permit(:look, path), offset)
   transfer.run(
     edit connection,
     port,
@@ -219,7 +228,8 @@ fn Session.upload(edit self, edit connection: listener.Connection, written: Str)
     io.Folder.rename returned _ or io.Folder.rename_new returned _
   }
 
-  port = @take_port()
+  (port, offset) = @take_port_and_offset()
+  if offset > 0 { fail Refusal.cannot_continue }
   path = @path(written)
   tree = @partner.tree
   if tree.is_in_drop_box(path) {

@@ -119,20 +119,26 @@ pub fn Storage.entries(self, permit: Permit) -> List<Entry> fails Refusal {
 }
 
 // A file that's open for reading. It keeps its contents even if an upload then replaces it.
-pub type Download { file: io.File }
+pub type Download { file: io.File, offset: Size }
 
-pub fn Storage.download(self, permit: Permit) -> Download fails Refusal {
+pub fn Storage.download(self, permit: Permit, offset: Int) -> Download fails Refusal {
   proved require permit.action is :look
-  claim never uses files except [io.Folder.open]
+  claim never uses files except [io.Folder.open, io.File.size]
   claim before io.Folder.open(folder, path) { @is_at(folder, path, permit.location) }
 
-  Download { file: @root.open(location_of(permit)) catch e { fail refusal_for(e) } }
+  {
+    file = @root.open(location_of(permit))
+    if offset > file.size() { fail Refusal.beyond_end }
+    Download { file, offset }
+  } catch io.Error(e) {
+    fail refusal_for(e)
+  }
 }
 
 pub fn Download.each_chunk(self, send: fn([u8]) fails Refusal) fails Refusal {
   claim never uses files except [io.File.read_with]
 
-  @file.read_with(chunk => send(chunk)) catch io.Error(e) { fail refusal_for(e) }
+  @file.read_with(at: @offset, chunk => send(chunk)) catch io.Error(e) { fail refusal_for(e) }
 }
 
 // A file that's being uploaded, where no partner can see it.

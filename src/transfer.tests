@@ -3,6 +3,7 @@ import server/scenarios {
   write_bytes_until, write_file,
 }
 import ./client { code_of, password_of, sign_in, with_server }
+import ./layouts
 
 fn large_text() -> Text { "0123456789\r\n".repeat(30_000) }
 
@@ -16,6 +17,40 @@ test "a download has exactly the file's bytes, in either mode" with scenarios {
     expect bo.fetch("RETR pub/prices/large") == large_text()
     expect bo.fetch("RETR pub/prices/mixed") == "a\nb\r\nc\r"
     expect bo.fetch("RETR pub/prices/empty") == ""
+  })
+}
+
+test "a download starts at the offset, which is good for one transfer" with scenarios {
+  layouts.with_shared_folder(() => {
+    write_file("data/s/ten", "0123456789")
+    ann = sign_in("ann")
+    expect ann.ask("FEAT").contains("\r\n REST STREAM\r\n")
+    expect ann.code("REST 4") == 350 and ann.fetch("RETR /s/ten") == "456789"
+    expect ann.fetch("RETR /s/ten") == "0123456789"
+    expect ann.code("REST 10") == 350 and ann.fetch("RETR /s/ten") == ""
+    for beyond in ["11", "999999999999999999"] {
+      _ = ann.open_port()
+      expect ann.code("REST {beyond}") == 350 and ann.code("RETR /s/ten") == 554
+    }
+
+    expect ann.code("REST 4") == 350 and ann.list("/s/t*") == ["/s/ten"]
+    expect ann.fetch("RETR /s/ten") == "0123456789"
+    expect ann.code("REST 4") == 350
+    for line in ["REST", "REST -1", "REST 1x"] { expect ann.code(line) == 501 }
+    expect ann.fetch("RETR /s/ten") == "456789"
+  })
+}
+
+test "a transfer command that's refused uses up the offset" with scenarios {
+  with_server(() => {
+    write_file("data/home/ann/ten", "0123456789")
+    ann = sign_in("ann")
+    verb = each("LIST", "NLST", "RETR", "STOR")
+    for (has_port, argument) in [(false, "ten"), (true, "missing/a"), (true, "x".repeat(9000))] {
+      if has_port { _ = ann.open_port() }
+      expect ann.code("REST 4") == 350 and ann.code("{verb} {argument}") >= 400
+      expect ann.fetch("RETR ten") == "0123456789"
+    }
   })
 }
 

@@ -2,7 +2,7 @@
 import io
 import net
 import server/scenarios {
-  becomes_true, checkpoint, close, connect_to, main_host, run_command, start, write_bytes,
+  becomes_true, checkpoint, close, connect_to, main_host, run_command, start, wait, write_bytes,
   write_bytes_until, write_file,
 }
 import ./main
@@ -150,6 +150,44 @@ pub fn Client.upload_on(self, channel: Str, path: Str, contents: Str) -> Int? {
   _ = write_bytes(channel, contents, 10ms)
   close(channel)
   write_bytes(@connection, "", 1m).bytes().first_items(3).to_int()
+}
+
+// Sends an upload's command, which has to be accepted, and then `contents`. Returns the data
+// connection, which is still open.
+pub fn Client.begin(self, line: Str, contents: Str) -> net.Conn {
+  socket = net.connect("127.0.0.1", @open_port()) catch e { panic("{e}") }
+  expect @code(line) == 150
+  send_on(socket, contents)
+  socket
+}
+
+// Returns once they've arrived.
+pub fn send_on(socket: net.Conn, contents: Str) {
+  socket.add(contents) catch e { panic("{e}") }
+  wait(50ms)
+}
+
+pub fn Client.reset(self, socket: net.Conn) {
+  Net.reset_on_close(socket)
+  Net.close(socket)
+  expect code_of(write_bytes(@connection, "", 1m).bytes().utf8_lossy()) == 426
+}
+
+pub fn Client.cut_off(self, line: Str, contents: Str) { @reset(@begin(line, contents)) }
+
+// Returns none if SIZE gets a 550.
+pub fn Client.size(self, path: Str) -> Int? {
+  reply = @ask("SIZE {path}")
+  if code_of(reply) == 550 { return none }
+  reply.strip_prefix("213 ")?.trim().to_int() else panic("SIZE got {reply}")
+}
+
+// The contents of the files in a folder below data/.
+pub fn contents_of(folder: Str) -> List<Text> {
+  whole_disk()
+    .filter((path, contents) => path.starts_with("data/{folder}/") and contents != "folder")
+    .values()
+    .sorted()
 }
 
 // Returns the code that RNTO gets, or else the one with which RNFR was refused.

@@ -66,8 +66,8 @@ pub fn write_config(mounts: [Mount]) {
   write_file("partners.json", "\{\"partners\": [{partners.join(",")}]}")
 }
 
-// A plain config in which the partners share /s, which holds a.csv and b.csv. Ann also has that
-// folder at /again.
+// A plain config in which the partners share /s, which holds a.csv and b.csv, and the drop box /in.
+// Ann also has /s at /again.
 pub fn start_with_shared_folder() {
   write_config([
     Mount { who: :ann, path: "/", folder: "ann/", access: "read_write" },
@@ -77,6 +77,7 @@ pub fn start_with_shared_folder() {
     Mount { who: :ann, path: "/in/", folder: "in/", access: "drop_box" },
     Mount { who: :bo, path: "/", folder: "bo/", access: "read_write" },
     Mount { who: :bo, path: "/s/", folder: "s/", access: "read_write" },
+    Mount { who: :bo, path: "/in/", folder: "in/", access: "drop_box" },
   ])
   for file in ["s/a.csv", "s/b.csv", "pub/p.csv"] { write_file("data/{file}", file) }
   client.start_server()

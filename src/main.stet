@@ -8,6 +8,7 @@ import system
 import tasks
 import server/account
 import server/listener
+import ./ledger { Ledger, Uploads }
 import ./partners
 import ./passive
 import ./session
@@ -21,12 +22,13 @@ claim never uses files except [partners.load, storage.open, talk.handle_connecti
 claim never uses session.Session.rename except [session.run]
 claim never uses storage.Storage.rename except [session.Session.rename]
 
-// Only an upload and a new folder also rename, to give their drafts a name.
+// Only an upload and a new folder also rename, to give their drafts a name or set them aside.
 claim never uses io.Folder.rename except [storage.Storage.rename, storage.Storage.save]
 
 claim never uses io.Folder.rename_new except [
   storage.Storage.rename,
   storage.Storage.leave,
+  storage.Storage.keep,
   storage.Storage.make_folder,
 ]
 
@@ -58,7 +60,7 @@ pub fn main() {
   options = cli.read<Options>("partner-ftp")
   match options.subcommand {
     some(:hash) => print_hash()
-    none => serve(options)
+    none => with Uploads = Ledger.new() { serve(options) }
   }
 }
 

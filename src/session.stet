@@ -5,6 +5,7 @@ import server/listener
 import ./commands { ListStyle, Request }
 import ./control
 import ./dates { timestamp }
+import ./ledger { Upload }
 import ./listing
 import ./names { Name }
 import ./partners { Partner }
@@ -12,7 +13,7 @@ import ./passive { Passive, Ports }
 import ./replies { Refusal, Reply }
 import ./storage { Draft, Kind, Storage }
 import ./transfer
-import ./tree { Tree }
+import ./tree { Permit, Tree }
 import ./view { View }
 
 const idle_timeout = 5m
@@ -129,7 +130,7 @@ fn Session.carry_out(edit self, edit connection: listener.Connection, request: R
       @folder = path
       Reply(250, "The current folder is {quoted(@folder)}.")
     }
-    :size(written) => Reply(213, "{@view().file(@path(written)).size}")
+    :size(written) => @size(written)
     :modified(written) => Reply(213, timestamp(@view().file(@path(written)).modified))
     :passive => {
       if @is_epsv_only { fail Refusal.epsv_only }
@@ -159,6 +160,24 @@ fn Session.carry_out(edit self, edit connection: listener.Connection, request: R
     }
     :remove_folder(written) => @remove(written, :folder)
     :remove_file(written) => @remove(written, :file)
+  }
+}
+
+fn Session.size(self, written: Str) -> Reply {
+  path = @path(written)
+  file = @view().file(path) catch :not_found {
+    upload = @unfinished(path) else fail Refusal.not_found
+    return Reply(213, "{upload.kept()}")
+  }
+
+  Reply(213, "{file.size}")
+}
+
+// Returns none if the partner may no longer upload there.
+fn Session.unfinished(self, path: [Name]) -> Upload? {
+  @storage.unfinished(@upload_permit(path), @partner.name) catch refusal {
+    if refusal is :disk_failed { fail refusal }
+    none
   }
 }
 
@@ -231,17 +250,20 @@ fn Session.upload(edit self, edit connection: listener.Connection, written: Str)
   (port, offset) = @take_port_and_offset()
   if offset > 0 { fail Refusal.cannot_continue }
   path = @path(written)
-  tree = @partner.tree
-  if tree.is_in_drop_box(path) {
-    permit = tree.permit(:leave, path)
+  permit = @upload_permit(path)
+  if permit.action is :leave {
     name = @storage.leave(permit, @partner.name, draft => receive(edit connection, port, draft))
     Log.line("{@partner.name} left {names.absolute(path)} as {name}")
   } else {
-    @storage.save(tree.permit(:change, path), draft => receive(edit connection, port, draft))
+    @storage.save(permit, @partner.name, draft => receive(edit connection, port, draft))
     Log.line("{@partner.name} uploaded {names.absolute(path)}")
   }
 
   transfer.complete()
+}
+
+fn Session.upload_permit(self, path: [Name]) -> Permit {
+  @partner.tree.permit(if @partner.tree.is_in_drop_box(path) { :leave } else { :change }, path)
 }
 
 fn receive(edit connection: listener.Connection, port: Passive, draft: Draft) {

@@ -3,12 +3,16 @@
 //
 // talk.stet lists the functions that may touch the disk. Each of them claims which calls it makes,
 // and where.
+part unfinished
+
 import codec
 import io
+import sha256
 import tasks
 import server/config
 import server/slots
 import ./dates { timestamp }
+import ./ledger { Place, Upload, Uploads }
 import ./names { Name }
 import ./replies { Refusal }
 import ./tree { Permit }
@@ -54,7 +58,7 @@ pub fn open(data: Path, attached: [List<Name>]) -> Storage {
     fail config.exit_error(3, "another server is using the data folder")
   }
 
-  for leftover in drafts.list_names() { drafts.remove(leftover, durable: false) }
+  recover(drafts)
 
   var pinned = Set<Text>()
   for folder in attached {
@@ -142,7 +146,8 @@ pub fn Download.each_chunk(self, send: fn([u8]) fails Refusal) fails Refusal {
 }
 
 // A file that's being uploaded, where no partner can see it.
-pub type Draft { file: io.File }
+pub unique type Draft { file: io.File, place: Place, name: Text }
+  cleanup Uploads.release(place, name)
 
 pub spec fn Draft.is_in(self, file: io.File) -> Bool { identical(@file, file) }
 
@@ -152,11 +157,24 @@ pub fn Draft.add(self, bytes: [u8]) fails Refusal {
     any io.File.add(file, added) returned _ { @is_in(file) and added == bytes }
   }
 
-  @file.add(bytes) catch e { fail refusal_for(e) }
+  @file.add(bytes) catch e { fail @refused_by_disk(e) }
+  Uploads.count(@place, @name, bytes.size)
+}
+
+// A shutdown doesn't interrupt the sync, since the draft may yet be kept.
+fn Draft.sync(self) fails Refusal {
+  tasks.uncanceled(forever, () => @file.sync()) catch e { fail @refused_by_disk(e) }
+}
+
+// An upload that the disk refused isn't kept.
+fn Draft.refused_by_disk(self, error: io.Error) -> Refusal {
+  if error.reason is not :canceled { Uploads.release(@place, @name) }
+  refusal_for(error)
 }
 
 // Saves the bytes that `fill` adds, in place of any file that's there.
-pub fn Storage.save<E>(self, permit: Permit, fill: fn(Draft) fails E) fails E | Refusal {
+pub fn Storage.save<E>(self, permit: Permit, sender: Str, fill: fn(Draft) fails E)
+    fails E | Refusal {
   proved require permit.action is :change
   claim never uses files except [
     Storage.stat,
@@ -173,11 +191,25 @@ pub fn Storage.save<E>(self, permit: Permit, fill: fn(Draft) fails E) fails E | 
   location = @location_to_change(permit)
   {
     @prepare_parent(permit)
-    if @stat(permit) is some(stat) and stat.kind is not :file { fail Refusal.name_taken }
-    @with_draft(location, draft => fill(draft), name => @drafts.rename(name, location, into: @root))
+    _ = @has_file(permit)
+    @with_draft(
+      location,
+      place_of(sender, permit),
+      draft => fill(draft),
+      name => @drafts.rename(name, location, into: @root),
+    )
   } catch io.Error(e) {
     fail refusal_for(e)
   }
+}
+
+// Fails if the name is taken by anything but a file, which is all that an upload may replace.
+fn Storage.has_file(self, permit: Permit) -> Bool {
+  proved require permit.action is :change
+
+  stat = @stat(permit) else return false
+  if stat.kind is not :file { fail Refusal.name_taken }
+  true
 }
 
 // Saves the bytes that `fill` adds in a drop box, and returns the file's name there. The name is
@@ -201,14 +233,13 @@ pub fn Storage.leave<E>(self, permit: Permit, sender: Str, fill: fn(Draft) fails
       and any name: Name { @is_at(target, path, parent_of(permit) + [name]) }
   }
 
-  last = permit.location.size - 1
-  label = "{timestamp(Clock.now())}-{sender}-{codec.hex(Random.bytes(8))}"
-  unique_name = Name.of("{label}-{permit.location[last]}") else fail Refusal.bad_name
-  location = names.relative(permit.location[..last] + [unique_name])
+  unique_name = labeled_name(permit, sender)
+  location = names.relative(permit.location[..permit.location.size - 1] + [unique_name])
   {
     @prepare_parent(permit)
     @with_draft(
       location,
+      place_of(sender, permit),
       draft => fill(draft),
       name => @drafts.rename_new(name, location, into: @root),
     )
@@ -219,18 +250,29 @@ pub fn Storage.leave<E>(self, permit: Permit, sender: Str, fill: fn(Draft) fails
   unique_name
 }
 
-// Calls `publish` with the name of a draft for `location`, once that's whole and durable. If
-// anything fails, the draft is removed.
+fn labeled_name(permit: Permit, sender: Str) -> Name fails Refusal {
+  proved require permit.action is :leave
+
+  label = "{timestamp(Clock.now())}-{sender}-{codec.hex(Random.bytes(8))}"
+  Name.of("{label}-{permit.location[permit.location.size - 1]}") else fail :bad_name
+}
+
+// Calls `publish` with the name of a draft for `location`, once that's whole and durable. One
+// that's broken off is kept as an unfinished upload. If anything else fails, it's removed.
 fn Storage.with_draft<E>(
   self,
   location: Str,
+  place: Place,
   fill: fn(Draft) fails E,
   publish: fn(Str) fails io.Error,
-) fails E | io.Error {
+) fails E | io.Error | Refusal {
   claim never uses files except [
     io.Folder.create_new,
+    io.File.resize,
     io.File.sync,
+    io.Folder.rename_new,
     io.Folder.remove,
+    io.Folder.sync,
     fill,
     publish,
   ]
@@ -240,14 +282,18 @@ fn Storage.with_draft<E>(
 
   claim before io.Folder.remove(folder, _) { identical(folder, @drafts) } except [fill, publish]
 
-  name = draft_name()
+  draft = @start_afresh(place, location)
   {
-    draft = Draft { file: @drafts.create_new(name, replacing: location, replacing_in: @root) }
     fill(draft)
-    draft.file.sync()
-    publish(name)
+    draft.sync()
+    if tasks.is_canceled() { fail Refusal.broken_transfer }
   } catch e {
-    @discard(name)
+    @set_aside(draft)
+    fail e
+  }
+
+  publish(draft.name) catch e {
+    @discard(draft.name)
     fail e
   }
 }

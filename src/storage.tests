@@ -43,7 +43,7 @@ test "a fixed folder takes uploads, though it wasn't on the disk" with scenarios
   })
 }
 
-test "an unfinished upload can't be seen, and leaves nothing behind" with scenarios {
+test "an unfinished upload can't be seen, and a crash leaves nothing of it" with scenarios {
   with_server(() => {
     write_file("data/shared/project/plan", "old")
     ann = sign_in("ann")
@@ -55,7 +55,8 @@ test "an unfinished upload can't be seen, and leaves nothing behind" with scenar
     expect bo.list("shared/project") == ["shared/project/plan"]
     expect bo.fetch("RETR shared/project/plan") == "old"
 
-    if each(true, false) {
+    has_crashed = each(true, false)
+    if has_crashed {
       kill()
       client.start_server()
     } else {
@@ -63,7 +64,8 @@ test "an unfinished upload can't be seen, and leaves nothing behind" with scenar
       expect code_of(ann.receive()) == 426
     }
 
-    expect count_files_containing("half") == 0
+    expect count_files_containing("half") == client.contents_of(".uploads").size
+    expect count_files_containing("half") == if has_crashed { 0 } else { 1 }
     expect read_file("data/shared/project/plan") == "old"
   })
 }

@@ -52,6 +52,7 @@ pub fn handle_connection(
     Draft.add,
     Storage.save,
     Storage.leave,
+    Storage.unfinished,
     Storage.make_folder,
     Storage.remove,
     Storage.rename,

@@ -188,6 +188,7 @@ test "an upload isn't saved if its data connection is reset" with scenarios {
     Net.close(socket)
     expect code_of(bo.receive()) == 426
     expect count_files_containing("half") == 0 and read_file("data/home/bo/notes") == "old"
+    expect client.contents_of("shared").is_empty()
   })
 }
 

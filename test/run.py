@@ -197,6 +197,6 @@ try:
     check_many_sessions()
     server.terminate()
     assert server.wait(20) == 0
-    assert os.listdir("data/.uploads") == []
+    assert [name.split("+")[0] for name in os.listdir("data/.uploads")] == ["ann"]  # her /half
 finally:
     server.kill()

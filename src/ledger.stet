@@ -1,0 +1,63 @@
+// Each partner's unfinished uploads, in memory. unfinished.stet keeps the disk in step.
+
+// A panic while the ledger is being edited would end the server.
+must only panic explicitly
+
+pub shared port Uploads = Ledger { get, put, remove, count, stop, release }
+
+// Whose upload it is, and a digest of its location, which fits in a file's name.
+pub data Place { partner: Text, digest: Text }
+
+pub type Stage = running(draft: Text) | broken(at: Moment)
+
+pub data Upload {
+  stage: Stage,
+  start: Size = 0,    // the bytes from earlier transfers
+  brought: Size = 0,  // the bytes from the one that's running
+}
+
+// The last byte that a transfer brought isn't kept, because a client that finds every byte there
+// reports success, and never finishes the file.
+pub fn Upload.kept(self) -> Int { @start + max(@brought - 1, 0) }
+
+pub fn Upload.is_running_in(self, draft: Str) -> Bool { @stage is :running(name) and name == draft }
+
+pub type Ledger { partners: Map<Text, Map<Text, Upload>> = Map() }
+
+pub fn Ledger.new() -> Ledger { Ledger {} }
+
+fn Ledger.get(self, place: Place) -> Upload? {
+  copy try @partners.get(place.partner)?.get(place.digest)
+}
+
+fn Ledger.put(edit self, place: Place, upload: Upload) {
+  @partners.get_or_insert(place.partner, Map()).put(place.digest, upload)
+}
+
+fn Ledger.remove(edit self, place: Place) {
+  if edit @partners.get(place.partner) is some(uploads) { _ = uploads.swap_remove(place.digest) }
+}
+
+// A transfer names its draft in the calls below. They do nothing once it has lost its place.
+fn Ledger.running(self, place: Place, draft: Str) -> Upload? {
+  upload = try @get(place)
+  if upload.is_running_in(draft) { upload } else { none }
+}
+
+fn Ledger.count(edit self, place: Place, draft: Str, bytes: Size) {
+  upload = @running(place, draft) else return
+  brought = Size.of(upload.brought + bytes) else panic("no disk holds that much")
+  @put(place, Upload { ..upload, brought })
+}
+
+// Returns whether the upload is to be kept.
+fn Ledger.stop(edit self, place: Place, draft: Str, at: Moment) -> Bool {
+  upload = @running(place, draft) else return false
+  @put(place, Upload { ..upload, stage: :broken(at) })
+  true
+}
+
+// The transfer is over, and there's nothing to keep.
+fn Ledger.release(edit self, place: Place, draft: Str) {
+  if @running(place, draft) is not none { @remove(place) }
+}

@@ -1,0 +1,122 @@
+// Unfinished uploads on the disk. They all lie among the drafts.
+//
+// A running one has a draft's random name, so a crash discards it. Once it has broken off and been
+// synced, it's renamed for its place and that time, and it isn't written under such a name. Every
+// file with such a name is in the ledger, so it can be removed for good before its place is reused.
+part of storage
+
+fn place_of(partner: Str, permit: Permit) -> Place {
+  Place { partner, digest: codec.hex(sha256.sha256(location_of(permit))) }
+}
+
+fn kept_name(place: Place, broken_at: Moment) -> Text {
+  "{place.partner}+{place.digest}+{broken_at.micros()}"
+}
+
+fn parse_kept_name(name: Str) -> (Place, Moment)? {
+  [partner, digest, micros] = name.split('+').list() else return none
+  (Place { partner, digest }, try Moment.checked_from_micros(try micros.to_int()))
+}
+
+// Enters what an earlier run kept in the ledger, and removes its other drafts.
+fn recover(drafts: io.Folder) {
+  for entry in drafts.list() {
+    if parse_kept_name(entry.name) is some((place, at)) {
+      Uploads.put(place, Upload { stage: :broken(at), start: entry.stat.size })
+    } else {
+      drafts.remove(entry.name, durable: false)
+    }
+  }
+
+  drafts.sync()  // That run may have been killed before it had synced a removal.
+}
+
+// The partner's unfinished upload at the permit's location, unless a finished file comes first.
+// It's refused wherever an upload would be, but changes nothing.
+pub fn Storage.unfinished(self, permit: Permit, partner: Str) -> Upload? fails Refusal {
+  proved require permit.action is not :look
+
+  {
+    if permit.action is :leave {
+      _ = labeled_name(permit, partner)
+      @check_parent(permit)
+    } else {
+      _ = @location_to_change(permit)
+      @check_parent(permit)
+      if @has_file(permit) { return none }
+    }
+  } catch io.Error(e) {
+    fail refusal_for(e)
+  }
+
+  Uploads.get(place_of(partner, permit))
+}
+
+// Fails where `prepare_parent` would.
+fn Storage.check_parent(self, permit: Permit) {
+  proved require permit.action is not :look
+
+  _ = @root.subfolder(names.relative(permit.location[..permit.location.size - 1])) catch e {
+    if e.reason is :missing and permit.is_in_fixed_folder { return }
+    fail e
+  }
+}
+
+// Starts an empty draft for `location`, which takes the place of any unfinished upload there.
+fn Storage.start_afresh(self, place: Place, location: Str) -> Draft {
+  name = draft_name()
+  {
+    file = @drafts.create_new(name, replacing: location, replacing_in: @root)
+    draft = Draft { file, place, name }
+    in_turn_at(place, () => {
+      @forget(place)
+      Uploads.put(place, Upload { stage: :running(name) })
+    })
+
+    draft
+  } catch e {
+    @discard(name)
+    fail e
+  }
+}
+
+// Keeps a draft that has broken off, or removes it if it has lost its place or can't be saved.
+fn Storage.set_aside(self, draft: Draft) {
+  tasks.uncanceled(forever, () => {  // A shutdown waits for this.
+    @keep(draft) catch e { Log.line("can't keep an unfinished upload: {e}") }
+    @discard(draft.name)
+  })
+}
+
+fn Storage.keep(self, draft: Draft) {
+  (place, now) = (draft.place, Clock.now())
+  upload = Uploads.get(place) else return
+  if not upload.is_running_in(draft.name) { return }
+  draft.file.resize(upload.kept())
+  draft.file.sync()
+  in_turn_at(place, () => {
+    if not Uploads.stop(place, draft.name, now) { return }
+    @drafts.rename_new(draft.name, kept_name(place, now)) catch e {
+      @forget(place)
+      fail e
+    }
+  })
+}
+
+// Discards any unfinished upload at the place, whose turn the caller has. A transfer that's running
+// goes on, and sees to its own draft.
+fn Storage.forget(self, place: Place) {
+  if Uploads.get(place)?.stage is some(:broken(at)) {
+    // If a power cut brought it back, the rest of a newer file could be added to it.
+    @drafts.remove(kept_name(place, at), durable: false)
+    @drafts.sync()
+  }
+
+  Uploads.remove(place)
+}
+
+// Changes to the disk wait, so those for one place take turns. Turns mustn't be nested.
+fn in_turn_at<R, E>(place: Place, work: fn() -> R fails E) -> R fails E | Refusal {
+  slots.run_when_free("upload {place.partner} {place.digest}", () => 1, forever, work)
+    else fail Refusal.broken_transfer  // The session was canceled.
+}

@@ -175,6 +175,26 @@ pub fn Client.reset(self, socket: net.Conn) {
 
 pub fn Client.cut_off(self, line: Str, contents: Str) { @reset(@begin(line, contents)) }
 
+// Closes the data connection, and returns the reply's code.
+pub fn Client.finish(self, socket: net.Conn) -> Int {
+  Net.close(socket)
+  code_of(write_bytes(@connection, "", 1m).bytes().utf8_lossy())
+}
+
+// Like `upload`, for any command.
+pub fn Client.send(self, line: Str, contents: Str) -> Int {
+  socket = net.connect("127.0.0.1", @open_port()) catch e { panic("{e}") }
+  first = @code(line)
+  if first != 150 { return first }
+  send_on(socket, contents)
+  @finish(socket)
+}
+
+pub fn Client.resume(self, offset: Int, path: Str, contents: Str) -> Int {
+  expect @code("REST {offset}") == 350
+  @send("STOR {path}", contents)
+}
+
 // Returns none if SIZE gets a 550.
 pub fn Client.size(self, path: Str) -> Int? {
   reply = @ask("SIZE {path}")

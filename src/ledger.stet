@@ -1,9 +1,12 @@
 // Each partner's unfinished uploads, in memory. unfinished.stet keeps the disk in step.
+import tasks
 
 // A panic while the ledger is being edited would end the server.
 must only panic explicitly
 
-pub shared port Uploads = Ledger { get, put, remove, count, stop, release }
+pub shared port Uploads = Ledger { get, put, remove, ask_for, count, stop, release }
+
+const changed = tasks.Notify.new()
 
 // Whose upload it is, and a digest of its location, which fits in a file's name.
 pub data Place { partner: Text, digest: Text }
@@ -12,8 +15,9 @@ pub type Stage = running(draft: Text) | broken(at: Moment)
 
 pub data Upload {
   stage: Stage,
-  start: Size = 0,    // the bytes from earlier transfers
-  brought: Size = 0,  // the bytes from the one that's running
+  start: Size = 0,          // the bytes from earlier transfers
+  brought: Size = 0,        // the bytes from the one that's running
+  is_wanted: Bool = false,  // Another session is waiting to continue it.
 }
 
 // The last byte that a transfer brought isn't kept, because a client that finds every byte there
@@ -21,6 +25,18 @@ pub data Upload {
 pub fn Upload.kept(self) -> Int { @start + max(@brought - 1, 0) }
 
 pub fn Upload.is_running_in(self, draft: Str) -> Bool { @stage is :running(name) and name == draft }
+
+// A request to go on from the first `offset` bytes.
+pub data Resume { offset: Int }
+
+pub fn Upload.allows(self, resume: Resume) -> Bool { 0 <= resume.offset <= @kept() }
+
+// Waits until no transfer at the place has still to give way. Returns false if it's canceled.
+pub fn wait_for_handover(place: Place) -> Bool {
+  changed.wait_until(forever, () => {
+    Uploads.get(place) is not some(Upload { stage: :running(_), is_wanted: true, .. })
+  })
+}
 
 pub type Ledger { partners: Map<Text, Map<Text, Upload>> = Map() }
 
@@ -32,10 +48,20 @@ fn Ledger.get(self, place: Place) -> Upload? {
 
 fn Ledger.put(edit self, place: Place, upload: Upload) {
   @partners.get_or_insert(place.partner, Map()).put(place.digest, upload)
+  changed.wake_all()
 }
 
 fn Ledger.remove(edit self, place: Place) {
   if edit @partners.get(place.partner) is some(uploads) { _ = uploads.swap_remove(place.digest) }
+  changed.wake_all()
+}
+
+// Returns the upload if it can be continued like that, and then asks any transfer to give way.
+fn Ledger.ask_for(edit self, place: Place, resume: Resume) -> Upload? {
+  upload = try @get(place)
+  if not upload.allows(resume) { return none }
+  if upload.stage is :running(_) { @put(place, Upload { ..upload, is_wanted: true }) }
+  upload
 }
 
 // A transfer names its draft in the calls below. They do nothing once it has lost its place.
@@ -45,9 +71,11 @@ fn Ledger.running(self, place: Place, draft: Str) -> Upload? {
 }
 
 fn Ledger.count(edit self, place: Place, draft: Str, bytes: Size) {
-  upload = @running(place, draft) else return
-  brought = Size.of(upload.brought + bytes) else panic("no disk holds that much")
-  @put(place, Upload { ..upload, brought })
+  edit uploads = @partners.get(place.partner) else return
+  edit upload = uploads.get(place.digest) else return
+  if upload.is_running_in(draft) {
+    upload.brought = Size.of(upload.brought + bytes) else panic("no disk holds that much")
+  }
 }
 
 // Returns whether the upload is to be kept.

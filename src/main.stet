@@ -22,13 +22,14 @@ claim never uses files except [partners.load, storage.open, talk.handle_connecti
 claim never uses session.Session.rename except [session.run]
 claim never uses storage.Storage.rename except [session.Session.rename]
 
-// Only an upload and a new folder also rename, to give their drafts a name or set them aside.
+// Only an upload and a new folder also rename, to give their drafts a name or move them about.
 claim never uses io.Folder.rename except [storage.Storage.rename, storage.Storage.save]
 
 claim never uses io.Folder.rename_new except [
   storage.Storage.rename,
   storage.Storage.leave,
   storage.Storage.keep,
+  storage.Storage.reopen,
   storage.Storage.make_folder,
 ]
 

@@ -5,7 +5,7 @@ import server/listener
 import ./commands { ListStyle, Request }
 import ./control
 import ./dates { timestamp }
-import ./ledger { Upload }
+import ./ledger { Resume, Upload }
 import ./listing
 import ./names { Name }
 import ./partners { Partner }
@@ -248,14 +248,19 @@ fn Session.upload(edit self, edit connection: listener.Connection, written: Str)
   }
 
   (port, offset) = @take_port_and_offset()
-  if offset > 0 { fail Refusal.cannot_continue }
+  resume = if offset > 0 { Resume { offset } } else { none }
   path = @path(written)
   permit = @upload_permit(path)
+  if resume is some(point) and @storage.unfinished(permit, @partner.name)?.allows(point) != true {
+    fail Refusal.cannot_continue
+  }
+
   if permit.action is :leave {
-    name = @storage.leave(permit, @partner.name, draft => receive(edit connection, port, draft))
+    name =
+      @storage.leave(permit, @partner.name, resume, draft => receive(edit connection, port, draft))
     Log.line("{@partner.name} left {names.absolute(path)} as {name}")
   } else {
-    @storage.save(permit, @partner.name, draft => receive(edit connection, port, draft))
+    @storage.save(permit, @partner.name, resume, draft => receive(edit connection, port, draft))
     Log.line("{@partner.name} uploaded {names.absolute(path)}")
   }
 
@@ -273,7 +278,12 @@ fn receive(edit connection: listener.Connection, port: Passive, draft: Draft) {
   claim if succeeds { transfer.check_client_stayed returned _ }
   claim before transfer.check_client_stayed { transfer.receive returned _ }
 
-  transfer.run(edit connection, port, socket => transfer.receive(socket, chunk => draft.add(chunk)))
+  transfer.run(
+    edit connection,
+    port,
+    must_stop: () => draft.is_wanted(),
+    socket => transfer.receive(socket, chunk => draft.add(chunk)),
+  )
   transfer.check_client_stayed(edit connection)
 }
 

@@ -12,7 +12,7 @@ import tasks
 import server/config
 import server/slots
 import ./dates { timestamp }
-import ./ledger { Place, Upload, Uploads }
+import ./ledger { Place, Resume, Upload, Uploads }
 import ./names { Name }
 import ./replies { Refusal }
 import ./tree { Permit }
@@ -161,6 +161,11 @@ pub fn Draft.add(self, bytes: [u8]) fails Refusal {
   Uploads.count(@place, @name, bytes.size)
 }
 
+// Whether another session is waiting to continue this upload.
+pub fn Draft.is_wanted(self) -> Bool {
+  Uploads.get(@place) is some(upload) and upload.is_running_in(@name) and upload.is_wanted
+}
+
 // A shutdown doesn't interrupt the sync, since the draft may yet be kept.
 fn Draft.sync(self) fails Refusal {
   tasks.uncanceled(forever, () => @file.sync()) catch e { fail @refused_by_disk(e) }
@@ -172,8 +177,9 @@ fn Draft.refused_by_disk(self, error: io.Error) -> Refusal {
   refusal_for(error)
 }
 
-// Saves the bytes that `fill` adds, in place of any file that's there.
-pub fn Storage.save<E>(self, permit: Permit, sender: Str, fill: fn(Draft) fails E)
+// Saves the bytes that `fill` adds, after any that `resume` takes up, in place of any file that's
+// there.
+pub fn Storage.save<E>(self, permit: Permit, sender: Str, resume: Resume?, fill: fn(Draft) fails E)
     fails E | Refusal {
   proved require permit.action is :change
   claim never uses files except [
@@ -195,6 +201,7 @@ pub fn Storage.save<E>(self, permit: Permit, sender: Str, fill: fn(Draft) fails 
     @with_draft(
       location,
       place_of(sender, permit),
+      resume,
       draft => fill(draft),
       name => @drafts.rename(name, location, into: @root),
     )
@@ -214,8 +221,13 @@ fn Storage.has_file(self, permit: Permit) -> Bool {
 
 // Saves the bytes that `fill` adds in a drop box, and returns the file's name there. The name is
 // always new, so the outcome says nothing about what others have left.
-pub fn Storage.leave<E>(self, permit: Permit, sender: Str, fill: fn(Draft) fails E) -> Name
-    fails E | Refusal {
+pub fn Storage.leave<E>(
+  self,
+  permit: Permit,
+  sender: Str,
+  resume: Resume?,
+  fill: fn(Draft) fails E,
+) -> Name fails E | Refusal {
   proved require permit.action is :leave
   claim never uses files except [
     Storage.prepare_parent,
@@ -240,6 +252,7 @@ pub fn Storage.leave<E>(self, permit: Permit, sender: Str, fill: fn(Draft) fails
     @with_draft(
       location,
       place_of(sender, permit),
+      resume,
       draft => fill(draft),
       name => @drafts.rename_new(name, location, into: @root),
     )
@@ -263,11 +276,13 @@ fn Storage.with_draft<E>(
   self,
   location: Str,
   place: Place,
+  resume: Resume?,
   fill: fn(Draft) fails E,
   publish: fn(Str) fails io.Error,
 ) fails E | io.Error | Refusal {
   claim never uses files except [
     io.Folder.create_new,
+    io.Folder.open_to_write,
     io.File.resize,
     io.File.sync,
     io.Folder.rename_new,
@@ -282,11 +297,16 @@ fn Storage.with_draft<E>(
 
   claim before io.Folder.remove(folder, _) { identical(folder, @drafts) } except [fill, publish]
 
-  draft = @start_afresh(place, location)
+  draft = if resume is some(point) {
+    @take_up(place, point)
+  } else {
+    @start_afresh(place, location)
+  }
+
   {
     fill(draft)
     draft.sync()
-    if tasks.is_canceled() { fail Refusal.broken_transfer }
+    if tasks.is_canceled() or draft.is_wanted() { fail Refusal.broken_transfer }
   } catch e {
     @set_aside(draft)
     fail e

@@ -12,14 +12,17 @@ const hang_up_delay = 20ms
 const chunk_bytes = 64 << 10
 
 // Tells the client to go ahead, and calls `work` with its data connection. The transfer is broken
-// off if the client sends ABOR meanwhile, and the whole session if it hangs up.
+// off if the client sends ABOR meanwhile or `must_stop` says so, and the whole session if the
+// client hangs up.
 pub fn run(
   edit connection: listener.Connection,
   passive: Passive,
+  must_stop: fn() -> Bool = never_stop,
   work: concurrent fn(net.Conn) fails Refusal,
 ) {
   control.send(edit connection, Reply(150, "Opening the data connection."))
-  (watched, problem) = tasks.race(() => watch(edit connection), () => attempt(passive, work))
+  (watched, problem) =
+    tasks.race(() => watch(edit connection, must_stop), () => attempt(passive, work))
   match watched {
     :ended(reason) => fail reason
     :aborted => fail Refusal.broken_transfer
@@ -27,11 +30,13 @@ pub fn run(
   }
 }
 
+pub fn never_stop() -> Bool { false }
+
 type Watched = stayed | aborted | ended(listener.EndReason)
 
-// Returns once the client gives up, or this is canceled. It polls, since canceling a wait on the
-// connection would end the session.
-fn watch(edit connection: listener.Connection) -> Watched {
+// Returns once the transfer is to be broken off, or this is canceled. It polls, since canceling a
+// wait on the connection would end the session.
+fn watch(edit connection: listener.Connection, must_stop: fn() -> Bool) -> Watched {
   while tasks.sleep(watch_interval) is :woke {
     // A poll that was canceled by the end of the transfer would look like a hang-up.
     has_aborted = tasks.uncanceled(
@@ -41,7 +46,7 @@ fn watch(edit connection: listener.Connection) -> Watched {
       return :ended(reason)
     }
 
-    if has_aborted { return :aborted }
+    if has_aborted or must_stop() { return :aborted }
   }
 
   :stayed

@@ -80,6 +80,33 @@ fn Storage.start_afresh(self, place: Place, location: Str) -> Draft {
   }
 }
 
+// Goes on with an unfinished upload. A transfer that's still running is first broken off and kept
+// like any other, so a file only ever has one writer, who sees every error of the disk's.
+fn Storage.take_up(self, place: Place, resume: Resume) -> Draft {
+  loop {
+    if in_turn_at(place, () => @reopen(place, resume)) is some(draft) { return draft }
+    if not ledger.wait_for_handover(place) { fail Refusal.broken_transfer }
+  }
+}
+
+// Returns none if a transfer is still running.
+fn Storage.reopen(self, place: Place, resume: Resume) -> Draft? {
+  upload = Uploads.ask_for(place, resume) else fail Refusal.cannot_continue
+  :broken(at) = upload.stage else return none
+  name = draft_name()
+  {
+    @drafts.rename_new(kept_name(place, at), name)
+    draft = Draft { file: @drafts.open_to_write(name, create: false), place, name }
+    draft.file.resize(resume.offset)
+    Uploads.put(place, Upload { stage: :running(name), start: resume.offset })
+    draft
+  } catch e {
+    @discard(name)
+    @forget(place)
+    fail if e.reason is :missing { Refusal.cannot_continue } else { refusal_for(e) }
+  }
+}
+
 // Keeps a draft that has broken off, or removes it if it has lost its place or can't be saved.
 fn Storage.set_aside(self, draft: Draft) {
   tasks.uncanceled(forever, () => {  // A shutdown waits for this.

@@ -145,3 +145,109 @@ test "an unfinished upload survives a restart, even one that cuts its transfer o
     expect contents_of(".uploads") == ["01234"] and contents_of("in").is_empty()
   })
 }
+
+test "STOR after REST goes on from the bytes kept, for their owner alone" with scenarios {
+  with_shared_folder(() => {
+    (ann, bo) = (sign_in("ann"), sign_in("bo"))
+    ann.cut_off("STOR /s/big", "012345")
+    before = whole_disk()
+    expect bo.resume(3, "/s/big", "x") == 554 and ann.resume(3, "/s/other", "x") == 554
+    expect ann.resume(6, "/s/big", "x") == 554 and ann.resume(3, "/pub/big", "x") == 550
+    expect ann.resume(999_999_999_999_999_999, "/s/big", "x") == 554
+    expect ann.code("NLST") == 425 and whole_disk() == before
+
+    expect ann.resume(3, "/again/big", "3456789") == 226
+    expect bo.fetch("RETR /s/big") == "0123456789"
+    expect ann.resume(3, "/s/big", "x") == 554 and contents_of(".uploads").is_empty()
+  })
+}
+
+test "a continued upload can be broken off again, and loses only what it gave up" with scenarios {
+  with_shared_folder(() => {
+    ann = sign_in("ann")
+    ann.cut_off("STOR /f", "012345")
+    (offset, sent, kept) =
+      each((5, "", "01234"), (5, "5", "01234"), (2, "", "01"), (2, "ab", "01a"))
+    expect ann.code("REST {offset}") == 350
+    ann.cut_off("STOR /f", sent)
+    expect ann.size("/f") == kept.size
+    expect ann.resume(kept.size, "/f", "!") == 226 and ann.fetch("RETR /f") == "{kept}!"
+  })
+}
+
+test "a data connection that never opens costs none of the bytes kept" with scenarios {
+  with_shared_folder(() => {
+    ann = sign_in("ann")
+    ann.cut_off("STOR /f", "012345")
+    _ = ann.open_port()
+    expect ann.code("REST 5") == 350 and ann.code("STOR /f") == 150
+    wait(30s)
+    expect code_of(ann.receive()) == 425 and ann.size("/f") == 5
+  })
+}
+
+test "continuing is refused wherever a plain STOR is, with the same reply" with scenarios {
+  with_shared_folder(() => {
+    ann = sign_in("ann")
+    expect ann.code("MKD /gone") == 257
+    for path in ["/gone/f", "/d"] { ann.cut_off("STOR {path}", "012345") }
+    expect ann.code("RMD /gone") == 250 and ann.code("MKD /d") == 257
+    too_long = "/in/{"x".repeat(221)}"
+    for path in ["/gone/f", "/d", "/s", "/pub/f", "/s/a.csv/f", "/in", "/in/d/f", too_long, `a\b`] {
+      _ = ann.open_port()
+      plain = ann.ask("STOR {path}")
+      _ = ann.open_port()
+      expect ann.code("REST 3") == 350 and ann.ask("STOR {path}") == plain
+      expect code_of(plain) is 550 | 553 and ann.code("NLST") == 425
+    }
+  })
+}
+
+test "a finished file comes first, and a refusal makes no folder" with scenarios {
+  client.with_server(() => {
+    ann = sign_in("ann")
+    before = whole_disk()
+    expect ann.resume(1, "/pub/notes", "x") == 554 and whole_disk() == before
+
+    write_file("data/home/ann/ten", "0123456789")
+    ann.cut_off("STOR /ten", "xyz")
+    expect ann.size("/ten") == 10 and ann.resume(2, "/ten", "z") == 554
+    expect ann.fetch("RETR /ten") == "0123456789"
+  })
+}
+
+test "in a drop box, the label has the time of the last attempt" with scenarios {
+  with_shared_folder(() => {
+    sign_in("ann").cut_off("STOR /in/f", "012345")
+    wait(2h, jumps: 4)
+    expect sign_in("ann", "later").resume(5, "/in/f", "5") == 226
+    expect whole_disk().any((at, contents) => {
+      at.starts_with("data/in/202703011100") and contents == "012345"
+    })
+  })
+}
+
+test "continuing breaks off a transfer that's still running, unless it's refused" with scenarios {
+  with_shared_folder(() => {
+    (ann, twin) = (sign_in("ann"), sign_in("ann", "twin"))
+    earlier = ann.begin("STOR /live", "012345")
+    expect twin.resume(6, "/live", "x") == 554 and ann.receive() == ""
+    expect twin.code("REST 4") == 350
+    later = twin.begin("STOR /live", "45")
+    expect code_of(ann.receive()) == 426
+    earlier.add("too late") catch _ {}
+    send_on(later, "6789")
+    expect twin.finish(later) == 226 and ann.fetch("RETR /live") == "0123456789"
+  })
+}
+
+test "a transfer that has no data connection yet gives way too" with scenarios {
+  with_shared_folder(() => {
+    (ann, twin) = (sign_in("ann"), sign_in("ann", "twin"))
+    ann.cut_off("STOR /f", "012345")
+    _ = ann.open_port()
+    expect ann.code("REST 5") == 350 and ann.code("STOR /f") == 150
+    expect twin.resume(5, "/f", "5") == 226 and code_of(ann.receive()) == 426
+    expect ann.fetch("RETR /f") == "012345"
+  })
+}

@@ -8,6 +8,8 @@ pub type Command =
   | answered(Reply)  // a command that changes nothing, and has the same reply in every session
   | refused(Refusal)
   | refused_transfer(Refusal)  // It still uses up the passive port and the offset.
+  | refused_append(Refusal)    // It uses up those, and the last SIZE.
+  | refused_size(Refusal)      // It's still the last SIZE.
   | request(Request)
   | rename_from(Text)
   | rename_to(Text)
@@ -25,6 +27,7 @@ pub type Request =
   | restart(offset: Int)
   | download(Text)
   | upload(Text)
+  | append(Text)
   | abort
   | make_folder(Text)
   | remove_folder(Text)
@@ -47,7 +50,11 @@ pub fn parse(line: [u8]) -> Command {
     "PWD" | "XPWD" => :request(:show_folder)
     "CWD" | "XCWD" => needing(argument, :change_folder(argument))
     "CDUP" | "XCUP" => :request(:change_folder(".."))
-    "SIZE" => needing(argument, :size(argument))
+    "SIZE" => if argument.is_empty() {
+      refuse(line, :bad_argument)
+    } else {
+      :request(:size(argument))
+    }
     "MDTM" => needing(argument, :modified(argument))
     "PASV" => :request(:passive)
     "EPSV" => match argument.upper_ascii() {
@@ -61,9 +68,10 @@ pub fn parse(line: [u8]) -> Command {
       some(offset) if argument.size <= max_offset_digits => :request(:restart(offset))
       else => :refused(:bad_argument)
     }
-    "RETR" | "STOR" if argument.is_empty() => :refused_transfer(:bad_argument)
+    "RETR" | "STOR" | "APPE" if argument.is_empty() => refuse(line, :bad_argument)
     "RETR" => :request(:download(argument))
     "STOR" => :request(:upload(argument))
+    "APPE" => :request(:append(argument))
     "ABOR" => :request(:abort)
     "MKD" | "XMKD" => needing(argument, :make_folder(argument))
     "RMD" | "XRMD" => needing(argument, :remove_folder(argument))
@@ -79,7 +87,7 @@ pub fn parse(line: [u8]) -> Command {
     "STRU" => setting(argument, ["F"])
     "OPTS" => setting(argument, ["UTF8 ON"])
     "PORT" | "EPRT" => :refused(:passive_only)
-    "APPE" | "AUTH" | "MLSD" | "MLST" | "SITE" | "STAT" | "STOU" => :refused(:unsupported)
+    "AUTH" | "MLSD" | "MLST" | "SITE" | "STAT" | "STOU" => :refused(:unsupported)
     else => :refused(:unknown_command)
   }
 }
@@ -88,6 +96,8 @@ pub fn parse(line: [u8]) -> Command {
 pub fn refuse(line: [u8], refusal: Refusal) -> Command {
   match without_signals(line).cut(' ').0.utf8()?.upper_ascii() {
     some("LIST" | "NLST" | "RETR" | "STOR") => :refused_transfer(refusal)
+    some("APPE") => :refused_append(refusal)
+    some("SIZE") => :refused_size(refusal)
     else => :refused(refusal)
   }
 }
@@ -132,7 +142,7 @@ expect parse("TYPE") == :refused(:bad_argument)
 expect parse("") == :refused(:unknown_command)
 expect parse(['N', 0xff]) == :refused(:not_text)
 expect ["MODE S", "STRU F", "OPTS utf8 on"].all(line => parse(line) == :answered(Reply(200, "OK.")))
-expect ["MLSD", "APPE a"].all(line => parse(line) == :refused(:unsupported))
+expect ["MLSD", "STOU a"].all(line => parse(line) == :refused(:unsupported))
 expect parse("EPSV 3") == :refused(:bad_argument)
 expect parse("rest 007") == :request(:restart(7))
 expect parse("REST 999999999999999999") == :request(:restart(999_999_999_999_999_999))

@@ -22,7 +22,7 @@ pub fn next_command(edit connection: listener.Connection, edit reader: Reader) -
   // It doesn't read on past a line, which could then come between RNFR and RNTO unnoticed.
   claim listener.Connection.read_line.calls.size <= 1
   claim if succeeds and listener.Connection.skip_line called {
-    result is :refused(_) | :refused_transfer(_)
+    result is :refused(_) | :refused_transfer(_) | :refused_append(_) | :refused_size(_)
   }
 
   connection.mark_idle()  // A shutdown doesn't wait for a client that's between commands.

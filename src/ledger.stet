@@ -14,6 +14,7 @@ pub data Place { partner: Text, digest: Text }
 pub type Stage = running(draft: Text) | broken(at: Moment)
 
 pub data Upload {
+  id: Text,  // It stays the same when the upload is continued.
   stage: Stage,
   start: Size = 0,          // the bytes from earlier transfers
   brought: Size = 0,        // the bytes from the one that's running
@@ -26,10 +27,12 @@ pub fn Upload.kept(self) -> Int { @start + max(@brought - 1, 0) }
 
 pub fn Upload.is_running_in(self, draft: Str) -> Bool { @stage is :running(name) and name == draft }
 
-// A request to go on from the first `offset` bytes.
-pub data Resume { offset: Int }
+// A request to go on from the first `offset` bytes. With an `id`, it's only for that upload.
+pub data Resume { offset: Int, id: Text? = none }
 
-pub fn Upload.allows(self, resume: Resume) -> Bool { 0 <= resume.offset <= @kept() }
+pub fn Upload.allows(self, resume: Resume) -> Bool {
+  0 <= resume.offset <= @kept() and (resume.id is none or resume.id == @id)
+}
 
 // Waits until no transfer at the place has still to give way. Returns false if it's canceled.
 pub fn wait_for_handover(place: Place) -> Bool {

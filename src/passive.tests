@@ -15,7 +15,7 @@ test "each transfer needs a port of its own" with scenarios {
 test "a transfer command that's refused uses up its port" with scenarios {
   with_server(flags: ["--last-passive-port", "50000"], () => {
     (ann, bo) = (sign_in("ann"), sign_in("bo"))
-    verb = each("LIST", "NLST", "RETR", "STOR")
+    verb = each("LIST", "NLST", "RETR", "STOR", "APPE")
     var refusals: List<(List<u8>, Int)> = [
       (concat([" /missing/a"]), 550),
       (concat([" /shared/in/box/a/b"]), 550),
@@ -23,7 +23,7 @@ test "a transfer command that's refused uses up its port" with scenarios {
       (concat([" caf", [0xe9]]), 501),
       (concat([" ", "x".repeat(9000)]), 500),
     ]
-    if verb is "RETR" | "STOR" { refusals.push(([], 501)) }
+    if verb is "RETR" | "STOR" | "APPE" { refusals.push(([], 501)) }
     for (argument, code) in refusals {
       _ = bo.open_port()
       expect write_bytes("bo", concat([verb, argument, "\r\n"]), 1s).bytes().starts_with("{code} ")

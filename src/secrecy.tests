@@ -68,12 +68,12 @@ fn script(mounts: [Mount], secret_names: [Text]) -> List<Text> {
 // Returns all that the client is sent for one line, on both connections.
 fn hear(bo: Client, line: Str) -> Text {
   verb = line.cut(' ').0
-  if verb is not "LIST" | "NLST" | "RETR" | "STOR" { return bo.ask(line) }
+  if verb is not "LIST" | "NLST" | "RETR" | "STOR" | "APPE" { return bo.ask(line) }
   port = bo.open_port()
   first = bo.ask(line)
   if not first.starts_with("150") { return first }
   connect_to("data", port)
-  received = if verb == "STOR" {
+  received = if verb is "STOR" | "APPE" {
     write_bytes("data", "from bo", 10ms)
   } else {
     write_bytes_until("data", "", 5s, reply => reply.is_closed())
@@ -97,6 +97,11 @@ fn play(mounts: [Mount], files: [Text], has_secrets: Bool, scene: fn(Client, Map
   })
 }
 
+// The worlds' clocks are a few milliseconds apart, so nothing may be written as a minute ends.
+fn pause_at_end_of_minute() -> Duration {
+  if Clock.now().seconds() % 60 >= 58 { 3s } else { 0s }
+}
+
 fn compare_worlds(seed: u64) {
   var rng = random.new(seed)
   mounts = mounts_with_box(edit rng)
@@ -104,11 +109,15 @@ fn compare_worlds(seed: u64) {
   files = layouts.random_files(edit rng, mounts)
     .filter(file => not boxes.any(box => file.starts_with(box.folder)))
 
-  var heard = List<(Text, Text)>()
+  var heard = List<(Text, Duration, Text)>()
   play(mounts, files, has_secrets: true, (bo, secrets) => {
     dropped = secrets.filter((_, contents) => contents == "ann's order").keys()[0]
     label = dropped.trim_suffix("/").cut_last('/').1 else panic("it's in a folder")
-    heard = script(mounts, [label]).map(line => (line, hear(bo, line)))
+    heard = script(mounts, [label]).map(line => {
+      pause = pause_at_end_of_minute()
+      wait(pause)
+      (line, pause, hear(bo, line))
+    })
 
     // Nor could he replace or remove any of it.
     disk = whole_disk()
@@ -116,7 +125,10 @@ fn compare_worlds(seed: u64) {
   })
 
   play(mounts, files, has_secrets: false, (bo, _) => {
-    for (line, reply) in heard { expect (line, hear(bo, line)) == (line, reply) }
+    for (line, pause, reply) in heard {
+      wait(pause)
+      expect (line, hear(bo, line)) == (line, reply)
+    }
   })
 }
 

@@ -26,6 +26,7 @@ type Session {
   folder: List<Name> = [],
   passive: Passive? = none,  // the port for the next transfer
   offset: Int = 0,           // where the next transfer starts
+  measured: Resume? = none,  // the last SIZE's answer, if that was about an unfinished upload
   is_epsv_only: Bool = false,
 }
 
@@ -81,9 +82,14 @@ pub fn run(edit connection: listener.Connection, partner: Partner, storage: Stor
       :user(_) | :password(_) => Reply(503, "Already signed in.")
       :answered(answer) => answer
       :refused(refusal) => refusal.reply()
-      :refused_transfer(refusal) => {
+      :refused_transfer(refusal) | :refused_append(refusal) => {
         session.passive = none
         session.offset = 0
+        if command is :refused_append(_) { session.measured = none }
+        refusal.reply()
+      }
+      :refused_size(refusal) => {
+        session.measured = none
         refusal.reply()
       }
       :request(request) => session.carry_out(edit connection, request) catch Refusal(refusal) {
@@ -108,7 +114,9 @@ pub fn run(edit connection: listener.Connection, partner: Partner, storage: Stor
 
 fn Session.carry_out(edit self, edit connection: listener.Connection, request: Request) -> Reply {
   // A transfer leaves no port open and no offset, however it ends.
-  claim if request is :list(_, _) | :download(_) | :upload(_) { @passive is none and @offset == 0 }
+  claim if request is :list(_, _) | :download(_) | :upload(_) | :append(_) {
+    @passive is none and @offset == 0
+  }
 
   // A hang-up ends the session.
   claim if succeeds or fails Refusal(_) { not has_hung_up() }
@@ -148,7 +156,11 @@ fn Session.carry_out(edit self, edit connection: listener.Connection, request: R
     }
     :list(style, written) => @list(edit connection, style, written)
     :download(written) => @download(edit connection, written)
-    :upload(written) => @upload(edit connection, written)
+    :upload(written) => {
+      (port, offset) = @take_port_and_offset()
+      @upload(edit connection, port, written, if offset > 0 { Resume { offset } } else { none })
+    }
+    :append(written) => @append(edit connection, written)
     :abort => {
       @passive = none  // Any transfer has ended by now, and has had its own reply.
       Reply(226, "No transfer is running.")
@@ -163,10 +175,12 @@ fn Session.carry_out(edit self, edit connection: listener.Connection, request: R
   }
 }
 
-fn Session.size(self, written: Str) -> Reply {
+fn Session.size(edit self, written: Str) -> Reply {
+  @measured = none
   path = @path(written)
   file = @view().file(path) catch :not_found {
     upload = @unfinished(path) else fail Refusal.not_found
+    @measured = Resume { offset: upload.kept(), id: upload.id }
     return Reply(213, "{upload.kept()}")
   }
 
@@ -238,7 +252,13 @@ spec fn is_whole(name: Str) -> Bool {
   }
 }
 
-fn Session.upload(edit self, edit connection: listener.Connection, written: Str) -> Reply {
+fn Session.upload(
+  self,
+  edit connection: listener.Connection,
+  port: Passive,
+  written: Str,
+  resume: Resume?,
+) -> Reply {
   // **Whole or not at all.** A file only gets its name once it's whole, and it's only confirmed
   // once it durably has that name.
   claim before io.Folder.rename(_, name, _, durable) { durable and is_whole(name) }
@@ -247,8 +267,6 @@ fn Session.upload(edit self, edit connection: listener.Connection, written: Str)
     io.Folder.rename returned _ or io.Folder.rename_new returned _
   }
 
-  (port, offset) = @take_port_and_offset()
-  resume = if offset > 0 { Resume { offset } } else { none }
   path = @path(written)
   permit = @upload_permit(path)
   if resume is some(point) and @storage.unfinished(permit, @partner.name)?.allows(point) != true {
@@ -265,6 +283,19 @@ fn Session.upload(edit self, edit connection: listener.Connection, written: Str)
   }
 
   transfer.complete()
+}
+
+// The client sends the bytes that follow the size it was told, whatever has arrived since.
+fn Session.append(edit self, edit connection: listener.Connection, written: Str) -> Reply {
+  measured = @measured.take()
+  (port, _) = @take_port_and_offset()
+  if measured is none {
+    // Whatever would refuse a plain STOR comes first.
+    _ = @storage.unfinished(@upload_permit(@path(written)), @partner.name)
+    fail Refusal.cannot_continue
+  }
+
+  @upload(edit connection, port, written, measured)
 }
 
 fn Session.upload_permit(self, path: [Name]) -> Permit {

@@ -45,7 +45,7 @@ test "a transfer command that's refused uses up the offset" with scenarios {
   with_server(() => {
     write_file("data/home/ann/ten", "0123456789")
     ann = sign_in("ann")
-    verb = each("LIST", "NLST", "RETR", "STOR")
+    verb = each("LIST", "NLST", "RETR", "STOR", "APPE")
     for (has_port, argument) in [(false, "ten"), (true, "missing/a"), (true, "x".repeat(9000))] {
       if has_port { _ = ann.open_port() }
       expect ann.code("REST 4") == 350 and ann.code("{verb} {argument}") >= 400

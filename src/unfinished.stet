@@ -22,7 +22,7 @@ fn parse_kept_name(name: Str) -> (Place, Moment)? {
 fn recover(drafts: io.Folder) {
   for entry in drafts.list() {
     if parse_kept_name(entry.name) is some((place, at)) {
-      Uploads.put(place, Upload { stage: :broken(at), start: entry.stat.size })
+      Uploads.put(place, Upload { id: entry.name, stage: :broken(at), start: entry.stat.size })
     } else {
       drafts.remove(entry.name, durable: false)
     }
@@ -70,7 +70,7 @@ fn Storage.start_afresh(self, place: Place, location: Str) -> Draft {
     draft = Draft { file, place, name }
     in_turn_at(place, () => {
       @forget(place)
-      Uploads.put(place, Upload { stage: :running(name) })
+      Uploads.put(place, Upload { id: name, stage: :running(name) })
     })
 
     draft
@@ -98,7 +98,7 @@ fn Storage.reopen(self, place: Place, resume: Resume) -> Draft? {
     @drafts.rename_new(kept_name(place, at), name)
     draft = Draft { file: @drafts.open_to_write(name, create: false), place, name }
     draft.file.resize(resume.offset)
-    Uploads.put(place, Upload { stage: :running(name), start: resume.offset })
+    Uploads.put(place, Upload { id: upload.id, stage: :running(name), start: resume.offset })
     draft
   } catch e {
     @discard(name)

@@ -198,6 +198,8 @@ test "continuing is refused wherever a plain STOR is, with the same reply" with 
       plain = ann.ask("STOR {path}")
       _ = ann.open_port()
       expect ann.code("REST 3") == 350 and ann.ask("STOR {path}") == plain
+      _ = ann.open_port()
+      expect ann.ask("APPE {path}") == plain
       expect code_of(plain) is 550 | 553 and ann.code("NLST") == 425
     }
   })
@@ -249,5 +251,78 @@ test "a transfer that has no data connection yet gives way too" with scenarios {
     expect ann.code("REST 5") == 350 and ann.code("STOR /f") == 150
     expect twin.resume(5, "/f", "5") == 226 and code_of(ann.receive()) == 426
     expect ann.fetch("RETR /f") == "012345"
+  })
+}
+
+test "each partner appends to their own upload in a drop box" with scenarios {
+  with_shared_folder(() => {
+    (ann, bo) = (sign_in("ann"), sign_in("bo"))
+    ann.cut_off("STOR /in/o.csv", "AAAA")
+    bo.cut_off("STOR /in/o.csv", "BBBBBBB")
+    expect contents_of("in").is_empty()
+    expect ann.size("/in/o.csv") == 3 and bo.size("/in/o.csv") == 6
+    expect ann.send("APPE /in/o.csv", "Aa") == 226 and contents_of("in") == ["AAAAa"]
+    expect whole_disk().any((at, contents) => at.contains("-ann-") and contents == "AAAAa")
+    expect ann.size("/in/o.csv") is none and bo.size("/in/o.csv") == 6
+  })
+}
+
+test "APPE goes on from the size that it was told, whatever has arrived since" with scenarios {
+  with_shared_folder(() => {
+    (ann, twin) = (sign_in("ann"), sign_in("ann", "twin"))
+    earlier = ann.begin("STOR /live", "012345")
+    expect twin.size("/live") == 5
+    send_on(earlier, "XY")
+    if each(true, false) { expect twin.code("REST 2") == 350 }
+    expect twin.send("APPE /live", "56789") == 226 and code_of(ann.receive()) == 426
+    expect ann.fetch("RETR /live") == "0123456789"
+  })
+}
+
+test "each SIZE is good for one APPE, which can be broken off too" with scenarios {
+  with_shared_folder(() => {
+    ann = sign_in("ann")
+    ann.cut_off("STOR /r", "012345")
+    expect ann.send("APPE /r", "x") == 554 and ann.size("/r") == 5
+    ann.cut_off("APPE /r", "567")
+    expect ann.send("APPE /r", "x") == 554 and ann.size("/r") == 7
+    expect ann.list("/r*").is_empty() and ann.send("APPE /r", "789") == 226
+    expect ann.fetch("RETR /r") == "0123456789"
+
+    ann.cut_off("STOR /s/empty", "")
+    expect ann.size("/s/empty") == 0 and ann.send("APPE /again/empty", "all") == 226
+    expect ann.fetch("RETR /s/empty") == "all"
+  })
+}
+
+test "APPE is refused after any other SIZE or APPE, even one that was refused" with scenarios {
+  with_shared_folder(() => {
+    ann = sign_in("ann")
+    for path in ["/r", "/other"] { ann.cut_off("STOR {path}", "012345") }
+    too_long = "x".repeat(9000)
+    for verb in ["SIZE", "APPE"] {
+      for argument in ["", " /other", " /s/a.csv", " /missing", ` a\b`, " {too_long}"] {
+        expect ann.size("/r") == 5
+        _ = ann.code("{verb}{argument}")
+        expect ann.send("APPE /r", "x") == 554
+      }
+    }
+
+    expect sign_in("ann", "twin").size("/r") == 5 and ann.send("APPE /r", "x") == 554
+    expect contents_of(".uploads") == ["01234", "01234"]
+  })
+}
+
+test "APPE is refused if the upload that SIZE told of has been replaced or cut shorter"
+    with scenarios {
+  with_shared_folder(() => {
+    (ann, twin) = (sign_in("ann"), sign_in("ann", "twin"))
+    ann.cut_off("STOR /r", "012345")
+    expect ann.size("/r") == 5
+    (offset, sent, code) = each((0, "another file", 554), (2, "23", 554), (2, "234567", 226))
+    expect twin.code("REST {offset}") == 350
+    twin.cut_off("STOR /r", sent)
+    expect ann.send("APPE /r", "5") == code
+    expect ann.fetch("RETR /r") == if code == 226 { "012345" } else { none }
   })
 }

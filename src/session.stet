@@ -170,8 +170,8 @@ fn Session.carry_out(edit self, edit connection: listener.Connection, request: R
       @storage.make_folder(@partner.tree.permit(:change, path))
       Reply(257, "{quoted(path)} was created.")
     }
-    :remove_folder(written) => @remove(written, :folder)
-    :remove_file(written) => @remove(written, :file)
+    :remove_folder(written) => @remove(@path(written), :folder)
+    :remove_file(written) => @remove_file(@path(written))
   }
 }
 
@@ -318,8 +318,20 @@ fn receive(edit connection: listener.Connection, port: Passive, draft: Draft) {
   transfer.check_client_stayed(edit connection)
 }
 
-fn Session.remove(self, written: Str, kind: Kind) -> Reply {
-  path = @path(written)
+// The unfinished upload goes first, so that a crash can't leave it in view in the file's place.
+fn Session.remove_file(self, path: [Name]) -> Reply {
+  if not @storage.discard_unfinished(@upload_permit(path), @partner.name) {
+    return @remove(path, :file)
+  }
+
+  Log.line("{@partner.name} discarded the unfinished {names.absolute(path)}")
+  @remove(path, :file) catch refusal {
+    if refusal is not :not_found | :not_a_file | :fixed_folder | :denied { fail refusal }
+    Reply(250, "Removed.")
+  }
+}
+
+fn Session.remove(self, path: [Name], kind: Kind) -> Reply {
   @storage.remove(@partner.tree.permit(:change, path), kind)
   Log.line("{@partner.name} removed {names.absolute(path)}")
   Reply(250, "Removed.")
@@ -331,8 +343,10 @@ fn Session.check_movable(self, written: Str) {
 
 fn Session.rename(self, written_from: Text, written_to: Text) -> Reply {
   (from, to) = (@path(written_from), @path(written_to))
-  @storage.rename(@partner.tree.permit(:change, from), @partner.tree.permit(:change, to))
+  (source, destination) = (@partner.tree.permit(:change, from), @partner.tree.permit(:change, to))
+  @storage.rename(source, destination)
   Log.line("{@partner.name} renamed {names.absolute(from)} to {names.absolute(to)}")
+  _ = @storage.discard_unfinished(destination, @partner.name)
   Reply(250, "Renamed.")
 }
 

@@ -53,6 +53,7 @@ pub fn handle_connection(
     Storage.save,
     Storage.leave,
     Storage.unfinished,
+    Storage.discard_unfinished,
     Storage.make_folder,
     Storage.remove,
     Storage.rename,

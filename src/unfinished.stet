@@ -52,6 +52,18 @@ pub fn Storage.unfinished(self, permit: Permit, partner: Str) -> Upload? fails R
   Uploads.get(place_of(partner, permit))
 }
 
+// Returns whether the partner had an unfinished upload at the permit's location.
+pub fn Storage.discard_unfinished(self, permit: Permit, partner: Str) -> Bool fails Refusal {
+  proved require permit.action is not :look
+
+  place = place_of(partner, permit)
+  in_turn_at(place, () => {
+    upload = Uploads.get(place)
+    @forget(place) catch e { fail refusal_for(e) }
+    upload is not none
+  })
+}
+
 // Fails where `prepare_parent` would.
 fn Storage.check_parent(self, permit: Permit) {
   proved require permit.action is not :look

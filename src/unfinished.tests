@@ -326,3 +326,71 @@ test "APPE is refused if the upload that SIZE told of has been replaced or cut s
     expect ann.fetch("RETR /r") == if code == 226 { "012345" } else { none }
   })
 }
+
+test "DELE in a drop box discards my unfinished upload, and nothing else" with scenarios {
+  with_shared_folder(() => {
+    (ann, bo) = (sign_in("ann"), sign_in("bo"))
+    expect ann.upload("/in/o.csv", "AAAAa") == 226
+    ann.cut_off("STOR /in/o.csv", "AAAA")
+    bo.cut_off("STOR /in/o.csv", "BBBBBBB")
+    expect bo.code("DELE /in/o.csv") == 250 and bo.code("DELE /in/o.csv") == 550
+    power_loss()
+    expect contents_of("in") == ["AAAAa"] and contents_of(".uploads") == ["AAA"]
+  })
+}
+
+test "DELE removes both the file and the unfinished upload behind it" with scenarios {
+  with_shared_folder(() => {
+    write_file("data/s/ten", "0123456789")
+    ann = sign_in("ann")
+    ann.cut_off("STOR /s/ten", "xyz")
+    expect ann.size("/s/ten") == 10 and ann.send("APPE /s/ten", "z") == 554
+    expect ann.resume(2, "/s/ten", "z") == 554 and ann.fetch("RETR /s/ten") == "0123456789"
+    expect ann.code("DELE /s/ten") == 250 and ann.size("/s/ten") is none
+  })
+}
+
+test "DELE discards an upload whose folder is gone, or whose name a folder has taken"
+    with scenarios {
+  with_shared_folder(() => {
+    ann = sign_in("ann")
+    expect ann.code("MKD /gone") == 257
+    for path in ["/gone/f", "/d"] { ann.cut_off("STOR {path}", "012345") }
+    expect ann.code("RMD /gone") == 250 and ann.code("MKD /d") == 257
+    for code in [250, 550] {
+      expect ann.code("DELE /gone/f") == code and ann.code("DELE /d") == code
+    }
+
+    expect contents_of(".uploads").is_empty() and ann.code("CWD /d") == 250
+  })
+}
+
+test "only its owner's rename to that name discards an upload, and only if it's made"
+    with scenarios {
+  with_shared_folder(() => {
+    (ann, bo) = (sign_in("ann"), sign_in("bo"))
+    ann.cut_off("STOR /s/f", "012345")
+    expect bo.rename("/s/a.csv", "/s/f") == 250
+    expect ann.code("MKD /d") == 257 and ann.rename("/d", "/s/f") == 550
+    expect bo.code("DELE /s/f") == 250 and ann.size("/s/f") == 5
+    expect ann.rename(each("/d", "/s/b.csv"), "/again/f") == 250
+    power_loss()
+    expect contents_of(".uploads").is_empty()
+  })
+}
+
+test "a transfer goes on when its upload is discarded, but isn't kept if it breaks" with scenarios {
+  with_shared_folder(() => {
+    (ann, twin) = (sign_in("ann"), sign_in("ann", "twin"))
+    socket = ann.begin("STOR /f", "012345")
+    expect twin.code("DELE /f") == 250 and twin.size("/f") is none
+    if each(true, false) {
+      ann.reset(socket)
+      expect twin.size("/f") is none
+    } else {
+      expect ann.finish(socket) == 226 and twin.fetch("RETR /f") == "012345"
+    }
+
+    expect contents_of(".uploads").is_empty()
+  })
+}

@@ -4,7 +4,20 @@ import tasks
 // A panic while the ledger is being edited would end the server.
 must only panic explicitly
 
-pub shared port Uploads = Ledger { get, put, remove, ask_for, count, stop, release }
+pub shared port Uploads = Ledger {
+  get,
+  put,
+  remove,
+  ask_for,
+  count,
+  stop,
+  release,
+  owners,
+  overdue,
+}
+
+const lifetime = 12h
+const max_broken_per_partner = 100
 
 const changed = tasks.Notify.new()
 
@@ -24,6 +37,10 @@ pub data Upload {
 // The last byte that a transfer brought isn't kept, because a client that finds every byte there
 // reports success, and never finishes the file.
 pub fn Upload.kept(self) -> Int { @start + max(@brought - 1, 0) }
+
+pub fn Upload.has_expired(self, now: Moment) -> Bool {
+  @stage is :broken(at) and now - at >= lifetime
+}
 
 pub fn Upload.is_running_in(self, draft: Str) -> Bool { @stage is :running(name) and name == draft }
 
@@ -60,9 +77,9 @@ fn Ledger.remove(edit self, place: Place) {
 }
 
 // Returns the upload if it can be continued like that, and then asks any transfer to give way.
-fn Ledger.ask_for(edit self, place: Place, resume: Resume) -> Upload? {
+fn Ledger.ask_for(edit self, place: Place, resume: Resume, now: Moment) -> Upload? {
   upload = try @get(place)
-  if not upload.allows(resume) { return none }
+  if upload.has_expired(now) or not upload.allows(resume) { return none }
   if upload.stage is :running(_) { @put(place, Upload { ..upload, is_wanted: true }) }
   upload
 }
@@ -91,4 +108,24 @@ fn Ledger.stop(edit self, place: Place, draft: Str, at: Moment) -> Bool {
 // The transfer is over, and there's nothing to keep.
 fn Ledger.release(edit self, place: Place, draft: Str) {
   if @running(place, draft) is not none { @remove(place) }
+}
+
+fn Ledger.owners(self) -> List<Text> { @partners.keys() }
+
+// The places of the partner's uploads that have expired, or that broke before a hundred others. One
+// that was only broken off to be continued doesn't count toward those.
+fn Ledger.overdue(self, partner: Str, now: Moment) -> List<Place> {
+  uploads = @partners.get(partner) else return []
+  var due = List<Place>(), others = List<(Moment, Place)>()
+  for digest, upload in uploads {
+    :broken(at) = upload.stage else continue
+    if upload.has_expired(now) {
+      due.push(Place { partner, digest })
+    } else if not upload.is_wanted {
+      others.push((at, Place { partner, digest }))
+    }
+  }
+
+  others.sort_by(((at, _)) => at)
+  due + others.first_items(max(others.size - max_broken_per_partner, 0)).map(((_, place)) => place)
 }

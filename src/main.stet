@@ -15,8 +15,14 @@ import ./session
 import ./storage
 import ./talk
 
-// Once it has started, the server only touches the disk for a connection, which says how.
-claim never uses files except [partners.load, storage.open, talk.handle_connection]
+// Once it has started, the server only touches the disk for a connection, which says how, and
+// to discard old unfinished uploads.
+claim never uses files except [
+  partners.load,
+  storage.open,
+  talk.handle_connection,
+  storage.Storage.sweep,
+]
 
 // The rule about RNFR and RNTO is on `session.run`, and there's no other way to a rename.
 claim never uses session.Session.rename except [session.run]
@@ -90,6 +96,7 @@ fn serve(options: Options) {
       port => Console.line("listening on port {port}"),
       connection => talk.handle_connection(edit connection, everyone, disk, ports),
       talk.send_goodbye,
+      background: () => disk.sweep(),
     )
     if not has_listened { tasks.quit(1) }
   }

@@ -5,6 +5,8 @@
 // file with such a name is in the ledger, so it can be removed for good before its place is reused.
 part of storage
 
+const sweep_interval = 1m
+
 fn place_of(partner: Str, permit: Permit) -> Place {
   Place { partner, digest: codec.hex(sha256.sha256(location_of(permit))) }
 }
@@ -49,7 +51,13 @@ pub fn Storage.unfinished(self, permit: Permit, partner: Str) -> Upload? fails R
     fail refusal_for(e)
   }
 
-  Uploads.get(place_of(partner, permit))
+  current_at(place_of(partner, permit))
+}
+
+// One that has expired is gone at once, though its file waits for the next sweep.
+fn current_at(place: Place) -> Upload? {
+  upload = try Uploads.get(place)
+  if upload.has_expired(Clock.now()) { none } else { upload }
 }
 
 // Returns whether the partner had an unfinished upload at the permit's location.
@@ -58,7 +66,7 @@ pub fn Storage.discard_unfinished(self, permit: Permit, partner: Str) -> Bool fa
 
   place = place_of(partner, permit)
   in_turn_at(place, () => {
-    upload = Uploads.get(place)
+    upload = current_at(place)
     @forget(place) catch e { fail refusal_for(e) }
     upload is not none
   })
@@ -103,7 +111,7 @@ fn Storage.take_up(self, place: Place, resume: Resume) -> Draft {
 
 // Returns none if a transfer is still running.
 fn Storage.reopen(self, place: Place, resume: Resume) -> Draft? {
-  upload = Uploads.ask_for(place, resume) else fail Refusal.cannot_continue
+  upload = Uploads.ask_for(place, resume, Clock.now()) else fail Refusal.cannot_continue
   :broken(at) = upload.stage else return none
   name = draft_name()
   {
@@ -124,6 +132,7 @@ fn Storage.set_aside(self, draft: Draft) {
   tasks.uncanceled(forever, () => {  // A shutdown waits for this.
     @keep(draft) catch e { Log.line("can't keep an unfinished upload: {e}") }
     @discard(draft.name)
+    @discard_overdue(draft.place.partner)
   })
 }
 
@@ -140,6 +149,26 @@ fn Storage.keep(self, draft: Draft) {
       fail e
     }
   })
+}
+
+// Frees the space of expired uploads, until it's canceled.
+pub fn Storage.sweep(self) {
+  loop {
+    for partner in Uploads.owners() { @discard_overdue(partner) }
+    if tasks.sleep(sweep_interval) is not :woke { return }
+  }
+}
+
+fn Storage.discard_overdue(self, partner: Str) {
+  for place in Uploads.overdue(partner, Clock.now()) {
+    in_turn_at(place, () => {
+      // It may have been continued or replaced while this waited.
+      if Uploads.overdue(partner, Clock.now()).has(place) { @forget(place) }
+    }) catch e {
+      if tasks.is_canceled() { return }
+      Log.line("can't discard an unfinished upload: {e}")
+    }
+  }
 }
 
 // Discards any unfinished upload at the place, whose turn the caller has. A transfer that's running

@@ -1,5 +1,5 @@
 import server/scenarios {
-  close, kill, power_loss, send_sigterm, set_disk_fault, wait, write_bytes, write_file,
+  close, kill, move_clock, power_loss, send_sigterm, set_disk_fault, wait, write_bytes, write_file,
 }
 import ./client { code_of, contents_of, send_on, sign_in, start_server, whole_disk }
 import ./layouts { with_shared_folder }
@@ -392,5 +392,80 @@ test "a transfer goes on when its upload is discarded, but isn't kept if it brea
     }
 
     expect contents_of(".uploads").is_empty()
+  })
+}
+
+test "an unfinished upload lasts for twelve hours from its last break, across restarts"
+    with scenarios {
+  with_shared_folder(() => {
+    sign_in("ann").cut_off("STOR /r", "012345")
+    wait(each(0s, 6h), jumps: 6)
+    ann = sign_in("ann", "again")
+    expect ann.size("/r") == 5
+    ann.cut_off("APPE /r", "567")
+    wait(5h, jumps: 5)
+    send_sigterm()
+    start_server()
+    expect sign_in("ann", "restarted").size("/r") == 7
+    wait(6h + 58m, jumps: 7)
+    late = sign_in("ann", "late")
+    expect late.size("/r") == 7
+    wait(3m)
+    expect late.size("/r") is none
+    wait(1h, jumps: 10)
+    expect contents_of(".uploads").is_empty()
+  })
+}
+
+test "an upload that has expired is gone, even before its space is freed" with scenarios {
+  with_shared_folder(() => {
+    ann = sign_in("ann")
+    ann.cut_off("STOR /r", "012345")
+    expect ann.size("/r") == 5
+    move_clock(12h)
+    expect ann.send("APPE /r", "x") == 554 and ann.resume(3, "/r", "x") == 554
+    expect ann.size("/r") is none and contents_of(".uploads") == ["01234"]
+    expect ann.code("DELE /r") == 550
+  })
+}
+
+test "a running upload doesn't expire" with scenarios {
+  with_shared_folder(() => {
+    ann = sign_in("ann")
+    socket = ann.begin("STOR /r", "0")
+    move_clock(14h)
+    for part in ["1", "2", "3"] {
+      wait(50s)
+      send_on(socket, part)
+    }
+
+    ann.reset(socket)
+    expect ann.size("/r") == 3
+  })
+}
+
+test "a partner has a hundred that aren't running, and the oldest goes first" with scenarios {
+  with_shared_folder(() => {
+    sign_in("ann").cut_off("STOR /s/hers", "ab")
+    var bo = sign_in("bo")
+    for index in 1..=100 { bo.cut_off("STOR /n{index}", "a") }
+    if each(true, false) {
+      send_sigterm()
+      start_server()
+      bo = sign_in("bo", "restarted")
+    }
+
+    // Neither a running upload nor its handover pushes one out.
+    twin = sign_in("bo", "twin")
+    _socket = twin.begin("STOR /live", "abc")
+    expect bo.resume(2, "/live", "c") == 226 and code_of(twin.receive()) == 426
+    expect bo.size("/n1") == 0
+
+    bo.cut_off("STOR /n101", "a")
+    expect bo.size("/n1") is none and bo.size("/n2") == 0 and bo.size("/n101") == 0
+    expect contents_of(".uploads").size == 101 and sign_in("ann", "later").size("/s/hers") == 1
+
+    expect bo.upload("/t", "t") == 226 and bo.rename("/t", "/n2") == 250 and bo.size("/n2") == 1
+    expect bo.rename("/n2", "/t") == 250 and bo.size("/n2") is none
   })
 }

@@ -131,7 +131,11 @@ pub fn Client.fetch(self, line: Str) -> Text? {
   code = @code(line)
   if code == 550 { return none }
   expect code == 150
+  @collect(port)
+}
 
+// Returns the data of a command that has had its 150.
+pub fn Client.collect(self, port: net.Port) -> Text {
   channel = "{@connection}-data"
   connect_to(channel, port)
   received = write_bytes_until(channel, "", 5s, reply => reply.is_closed())

@@ -1,9 +1,10 @@
 // Runs generated commands on the server and on a plain model, and compares every outcome. The model
 // is written from SPEC.md and NOTES.md, works on text, and calls none of the server's code.
+import net
 import random
 import tasks
 import server/scenarios { close, write_bytes, write_file }
-import ./client { Client, code_of, sign_in, whole_disk, with_server }
+import ./client { Client, code_of, send_on, sign_in, whole_disk, with_server }
 import ./layouts { Mount, Who, pick, random_path }
 import ./main
 
@@ -30,11 +31,25 @@ table Spelling | written: Str {
   bo_drop      | "/shared/in/box/a"
 }
 
-type Verb = cwd | nlst | retr | stor | dele | mkd | rmd | rnfr | rnto
+// The last two are uploads that are cut off.
+type Verb =
+  | cwd
+  | nlst
+  | retr
+  | stor
+  | dele
+  | mkd
+  | rmd
+  | rnfr
+  | rnto
+  | size
+  | appe
+  | cut_stor
+  | cut_appe
 
 // A whole rename is a step too, since RNFR and RNTO would seldom meet by chance.
 type Step = single(Who, Verb, Spelling) | rename(Who, Spelling, Spelling)
-type Steps = List<Step> where it.size <= 30
+type Steps = List<Step> where it.size <= 45
 
 // The same as the config in client.tests. In the model, every path ends with a slash.
 const usual_mounts: List<Mount> = [
@@ -53,6 +68,9 @@ type Model {
   disk: Map<Text, Text>,  // as `whole_disk` gives it
   current: [Text; 2] = ["/", "/"],
   offered: [Text?; 2] = [none, none],
+  offsets: [Int; 2] = [0, 0],
+  measured: [(Text, Int)?; 2] = [none, none],  // the unfinished upload's location, and its size
+  unfinished: Map<(Who, Text), Text> = Map(),  // the bytes kept, by owner and location
 }
 
 fn parent_of(path: Str) -> Text { "{path.trim_suffix("/").cut_last('/').0}/" }
@@ -152,6 +170,69 @@ fn Model.put(edit self, at: Str, contents: Str) {
   @disk[at] = contents
 }
 
+// Where an upload to this path belongs, if a plain STOR would be accepted.
+fn Model.upload_place(self, who: Who, path: Str) -> Text? {
+  if @drop_box(who, path) is some(box) { return "{box}{name_of(path)}/" }
+  if @seen(who, path) == "folder" { none } else { @changeable(who, path) }
+}
+
+// Returns whether there was one.
+fn Model.discard(edit self, who: Who, at: Text) -> Bool {
+  if @measured[Int(who)]?.0 == at { @measured[Int(who)] = none }
+  @unfinished.swap_remove((who, at)) is not none
+}
+
+fn Model.upload(edit self, who: Who, verb: Verb, path: Str, sent: Str, label: Str) -> Text {
+  is_append = verb is :appe | :cut_appe
+  measured = if is_append { @measured[Int(who)].take() } else { none }
+  var offset = replace(edit @offsets[Int(who)], 0)
+  at = @upload_place(who, path) else return "refused"
+  if is_append {
+    (about, size) = measured else return "code 554"
+    if about != at { return "code 554" }
+    offset = size
+  }
+
+  var earlier = ""
+  if is_append or offset > 0 {
+    kept = @unfinished.get((who, at)) else return "code 554"
+    if @seen(who, path) is not none or offset > kept.size { return "code 554" }
+    earlier = kept[..offset]
+  } else {
+    _ = @discard(who, at)
+  }
+
+  if verb is :cut_stor | :cut_appe {
+    @put(parent_of(at), "folder")
+    @unfinished[(who, at)] = earlier + sent[..max(sent.size - 1, 0)]
+    return "code 426"
+  }
+
+  _ = @discard(who, at)
+  @put(@drop_box(who, path).map(box => "{box}{label}-{name_of(path)}/") else at, earlier + sent)
+  "done"
+}
+
+fn Model.size(edit self, who: Who, path: Str) -> Text {
+  @measured[Int(who)] = none
+  if @seen(who, path) is some(seen) {
+    return if seen == "folder" { "refused" } else { "{seen.size}" }
+  }
+
+  at = @upload_place(who, path) else return "refused"
+  size = @unfinished.get((who, at))?.size else return "refused"
+  @measured[Int(who)] = (at, size)
+  "{size}"
+}
+
+fn Model.delete(edit self, who: Who, path: Str, is_file: Bool) -> Text {
+  access = if @drop_box(who, path) is none { "read_write" } else { "drop_box" }
+  place = if @is_fixed(who, path) { none } else { @location(who, path, [access]) }
+  had_upload = place is some(at) and @discard(who, at)
+  had_file = is_file and @changeable(who, path) is some(at) and @disk.swap_remove(at) is not none
+  if had_upload or had_file { "done" } else { "refused" }
+}
+
 // Returns what the client should get: the data that was sent to it, "done" or "refused". `label` is
 // what the server put before the name, if it left a file in a drop box.
 fn Model.run(edit self, who: Who, verb: Verb, written: Str, contents: Str, label: Str) -> Text {
@@ -160,6 +241,7 @@ fn Model.run(edit self, who: Who, verb: Verb, written: Str, contents: Str, label
   seen = @seen(who, path)
   is_file = seen is not none and seen != "folder"
   last = written.cut_last('/').1 else written
+  offset = if verb is :nlst | :retr { replace(edit @offsets[Int(who)], 0) } else { 0 }
   match verb {
     :nlst if last.has('*') or last.has('?') =>
       return @matching(who, written.trim_suffix(last), last)
@@ -167,11 +249,12 @@ fn Model.run(edit self, who: Who, verb: Verb, written: Str, contents: Str, label
     :nlst if seen == "folder" =>
       return @listed(who, path).map(name => "{written.trim_suffix("/")}/{name}\r\n").join("")
     :nlst if is_file and last is not "" | "." | ".." => return "{written}\r\n"
-    :retr if is_file => return seen else panic("it's a file")
-    :stor if @drop_box(who, path) is some(box) => @put("{box}{label}-{name_of(path)}/", contents)
-    :stor if seen != "folder" => @put(@changeable(who, path) else return "refused", contents)
+    :retr if is_file and seen is some(whole) =>
+      return whole.slice(offset, whole.size) else "code 554"
+    :stor | :appe | :cut_stor | :cut_appe => return @upload(who, verb, path, contents, label)
+    :size => return @size(who, path)
     :mkd if seen is none => @put(@changeable(who, path) else return "refused", "folder")
-    :dele if is_file => _ = @disk.swap_remove(@changeable(who, path) else return "refused")
+    :dele => return @delete(who, path, is_file)
     :rmd if seen == "folder" and @listed(who, path).is_empty() => {
       _ = @disk.swap_remove(@changeable(who, path) else return "refused")
     }
@@ -182,6 +265,7 @@ fn Model.run(edit self, who: Who, verb: Verb, written: Str, contents: Str, label
       to = @changeable(who, path) else return "refused"
       if to.starts_with(from) { return "refused" }
       _ = @disk.swap_remove(to)
+      _ = @discard(who, to)
       @put(parent_of(to), "folder")
       @disk = Map.of(@disk.entry_list(), entry => {
         (entry.key.strip_prefix(from).map(rest => to + rest) else entry.key, entry.value)
@@ -196,7 +280,23 @@ fn Model.run(edit self, who: Who, verb: Verb, written: Str, contents: Str, label
 fn run_on_server(client: Client, verb: Verb, written: Str, contents: Str) -> Text {
   line = "{verb.name} {written}"
   code = match verb {
-    :nlst | :retr => return client.fetch(line) else "refused"
+    :nlst => return client.fetch(line) else "refused"
+    :retr => {
+      port = client.open_port()
+      first = client.code(line)
+      if first == 150 { return client.collect(port) }
+      first
+    }
+    :size => return client.size(written).map(size => "{size}") else "refused"
+    :appe => client.send(line, contents)
+    :cut_stor | :cut_appe => {
+      socket = net.connect("127.0.0.1", client.open_port()) catch e { panic("{e}") }
+      first = client.code(line.trim_prefix("cut_"))
+      if first != 150 { return outcome_of(first) }
+      send_on(socket, contents)
+      client.reset(socket)
+      426
+    }
     :stor => client.upload(written, contents) else panic("the server went away")
     else => client.code(line)
   }
@@ -215,13 +315,16 @@ fn outcome_of(code: Int) -> Text {
 // Runs one command on both, and compares the outcomes and then the whole disks.
 fn Model.check(edit self, client: Client, who: Who, verb: Verb, written: Str, contents: Str) {
   outcome = run_on_server(client, verb, written, contents)
-  disk = whole_disk()
+  var disk = whole_disk()
+  drafts = disk.filter((at, _) => parent_of(at) == "data/.uploads/")
+  disk.retain((at, _) => not drafts.has(at))
 
   // A label has a time and a random number, so the model has to be told it.
   added = disk.keys().filter(at => not @disk.has(at)).map(at => copy name_of(at))
   label = added.first_where(name => name.contains("-{who.name}-"))?.cut_last('-').0 else "no label"
   expect outcome == @run(who, verb, written, contents, label)
   expect disk == @disk
+  expect drafts.values().sorted() == @unfinished.values().sorted()
 }
 
 fn compare(steps: [Step]) {
@@ -292,7 +395,7 @@ fn compare_on_random_config(seed: u64) {
   mounts = layouts.random_mounts(edit rng)
   files = layouts.random_files(edit rng, mounts)
   var commands = List<(Who, Verb, Text)>()
-  for _ in 0..150 {
+  for _ in 0..220 {
     (who, verb) = (pick(edit rng, Who.all), pick(edit rng, Verb.all))
     commands.push((who, verb, random_path(edit rng, mounts, who)))
     if verb is :rnfr {
@@ -333,6 +436,41 @@ test "the server agrees with the model on forty configs" with scenarios {
 test "the server agrees with the model on any config" (seed: u64) with scenarios {
   set_time_limit(120s)
   compare_on_random_config(seed)
+}
+
+fn Model.restart(edit self, client: Client, who: Who, offset: Int) {
+  expect client.code("REST {offset}") == 350
+  @offered[Int(who)] = none
+  @offsets[Int(who)] = offset
+}
+
+// Mostly uploads that are cut off and continued, at so few places that they often meet.
+fn compare_resuming(seed: u64) {
+  var rng = random.new(seed)
+  paths: List<List<Text>> = [
+    ["/project/a", "/project/d", "/project/d/a", "/pub/inbox/a", "/pub/a", "/pub/prices/a"],
+    ["/shared/project/a", "/shared/project/d", "/shared/project/d/a", "/shared/in/box/a"],
+  ]
+  verbs = Verb.all[..] + [Verb.cut_stor, :cut_stor, :cut_stor, :cut_appe, :appe, :dele, :rnfr]
+  with_server(() => {
+    var model = Model { mounts: usual_mounts, disk: whole_disk() }
+    clients = [sign_in("ann"), sign_in("bo")]
+    for index in 0..200 {
+      (who, verb) = (pick(edit rng, Who.all), pick(edit rng, verbs))
+      (client, path) = (clients[Int(who)], pick(edit rng, paths[Int(who)]))
+      if verb is :appe | :cut_appe and rng.chance(0.8) { model.check(client, who, :size, path, "") }
+      if rng.chance(0.4) { model.restart(client, who, rng.below(6)) }
+      model.check(client, who, verb, path, "{index}abcde".first_bytes(rng.below(8)))
+      if verb is :rnfr {
+        model.check(client, who, :rnto, pick(edit rng, paths[Int(who)]), "")
+      }
+    }
+  })
+}
+
+test "the server agrees with the model on twenty runs of resuming" with scenarios {
+  set_time_limit(120s)
+  compare_resuming(u64(each(0..20)))
 }
 
 // Changes in the folder that ann and bo share, which holds just `file`, `other` and the empty

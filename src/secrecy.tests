@@ -1,5 +1,6 @@
 // Plays one script for bo in two worlds. In one his drop boxes are empty, and in the other ann and
-// the administrator have filled them. He has to be sent the same bytes in both.
+// the administrator have filled them, and she has unfinished uploads there and in his home. He has
+// to be sent the same bytes in both.
 import random { Rng }
 import server/scenarios { close, connect_to, wait, write_bytes, write_bytes_until, write_file }
 import ./client { Client, sign_in, whole_disk }
@@ -20,6 +21,7 @@ fn mounts_with_box(edit rng: Rng) -> List<Mount> {
   (path, folder) = pick(edit rng, [("/a/", "a/a/"), ("/b/", "a/b/"), ("/b/a/", "a/b/a/")])
   var first: List<Mount> = [
     Mount { who: :ann, path: "/box/", folder, access: "drop_box" },
+    Mount { who: :ann, path: "/his/", folder: "home/", access: "read_write" },
     Mount { who: :bo, path, folder, access: "drop_box" },
     Mount { who: :bo, path: "/home/", folder: "home/", access: "read_write" },
   ]
@@ -33,7 +35,12 @@ fn mounts_with_box(edit rng: Rng) -> List<Mount> {
 // Returns what was added to the disk. It uses the names that bo will try, for files and folders.
 fn fill_boxes(mounts: [Mount]) -> Map<Text, Text> {
   before = whole_disk()
-  expect sign_in("ann").upload("/box/f", "ann's order") == 226
+  ann = sign_in("ann")
+  expect ann.upload("/box/f", "ann's order") == 226
+  for path in ["/box/f", "/box/new", "/his/f", "/his/new", "/his/taken", "/his/mine"] {
+    ann.cut_off("STOR {path}", "unfinished")
+  }
+
   for box in mounts.filter(each => each.who == :bo and each.access == "drop_box") {
     for file in ["f", "a", "b/f", "ab/f"] {
       disk = whole_disk()
@@ -56,7 +63,9 @@ fn script(mounts: [Mount], secret_names: [Text]) -> List<Text> {
   endings = path_names + secret_names + ["", "..", "b/f", "*", "*-ann-*", "../*"]
   paths =
     mounts.filter(each => each.who == :bo).flat_map(each => endings.map(end => each.path + end))
-  var lines = verbs.flat_map(verb => paths.map(path => "{verb} {path}"))
+  var lines = paths.flat_map(path => ["REST 1", "STOR {path}", "SIZE {path}", "APPE {path}"])
+  lines.append(["DELE /home/f", "DELE /home/new"])
+  lines.append(verbs.flat_map(verb => paths.map(path => "{verb} {path}")))
   for path in paths {
     lines.append(["RNFR {path}", "RNTO /home/taken", "STOR /home/mine", "RNFR /home/mine"])
     lines.append(["RNTO {path}", "CWD {path}", "LIST", "LIST .."])
@@ -132,7 +141,8 @@ fn compare_worlds(seed: u64) {
   })
 }
 
-test "no reply to any command depends on what's in a drop box" with scenarios {
+test "no reply to any command depends on what's in a drop box, or on another's unfinished uploads"
+    with scenarios {
   set_time_limit(120s)
   compare_worlds(u64(each(0..8)))
 }

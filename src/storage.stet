@@ -287,7 +287,6 @@ fn Storage.with_draft<E>(
     io.File.sync,
     io.Folder.rename_new,
     io.Folder.remove,
-    io.Folder.sync,
     fill,
     publish,
   ]

@@ -176,8 +176,7 @@ fn Storage.discard_overdue(self, partner: Str) {
 fn Storage.forget(self, place: Place) {
   if Uploads.get(place)?.stage is some(:broken(at)) {
     // If a power cut brought it back, the rest of a newer file could be added to it.
-    @drafts.remove(kept_name(place, at), durable: false)
-    @drafts.sync()
+    @drafts.remove(kept_name(place, at))
   }
 
   Uploads.remove(place)

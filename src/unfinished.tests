@@ -1,7 +1,8 @@
 import server/scenarios {
-  close, kill, move_clock, power_loss, send_sigterm, set_disk_fault, wait, write_bytes, write_file,
+  close, kill, main_host, write_bytes_until, move_clock, power_loss, send_sigterm, set_disk_fault,
+  wait, write_bytes, write_file,
 }
-import ./client { code_of, contents_of, send_on, sign_in, start_server, whole_disk }
+import ./client { Client, code_of, contents_of, send_on, sign_in, start_server, whole_disk }
 import ./layouts { with_shared_folder }
 
 test "an upload that's broken off is kept for its owner's SIZE, and for nothing else"
@@ -467,5 +468,117 @@ test "a partner has a hundred that aren't running, and the oldest goes first" wi
 
     expect bo.upload("/t", "t") == 226 and bo.rename("/t", "/n2") == 250 and bo.size("/n2") == 1
     expect bo.rename("/n2", "/t") == 250 and bo.size("/n2") is none
+  })
+}
+
+// Like `cut_off` and `send`, but it carries on whatever fails. Returns all the replies.
+fn try_upload(client: Client, channel: Str, lines: Str, contents: Str, is_whole: Bool) -> Text {
+  var heard = write_bytes_until(client.connection, lines, 1m, reply => {
+    reply.is_closed() or reply.bytes().utf8_lossy().lines().any(line => not line.starts_with("350"))
+  })
+    .bytes()
+    .utf8_lossy()
+  if not heard.contains("150 ") { return heard }
+  _ = write_bytes(channel, contents, 10ms)
+  if is_whole { close(channel) }
+  heard
+    + write_bytes(client.connection, if is_whole { "" } else { "ABOR\r\n" }, 2m)
+      .bytes()
+      .utf8_lossy()
+}
+
+// Appends to whatever has survived a power cut, and returns the part of the file that came from it.
+fn survivor_after_power_cut() -> Text? {
+  power_loss()
+  start_server()
+  ann = sign_in("ann", "survivor")
+  size = try ann.size("/in/f")
+  expect ann.send("APPE /in/f", "!") == 226
+  whole = contents_of("in").first_where(contents => contents.ends_with("!")) else panic("it's lost")
+  expect whole.size == size + 1
+  copy whole.trim_suffix("!")
+}
+
+test "whatever fails, what can be continued is the start of what was last sent" with scenarios {
+  set_time_limit(120s)
+  with_shared_folder(() => {
+    main_host().edit_disk(disk => { disk.garbles_torn_writes = true })
+    ann = sign_in("ann")
+    ann.cut_off("STOR /in/f", "old bytes")
+    (offset, is_whole) = (each(0, 4), each(true, false))
+    channel = ann.open_channel()
+    heard = simulate(() => {
+      try_upload(ann, channel, "REST {offset}\r\nSTOR /in/f\r\n", "and new ones", is_whole)
+    })
+
+    sent = "old bytes"[..offset] + "and new ones"
+    if survivor_after_power_cut() is some(kept) {
+      expect (sent.starts_with(kept) and kept != sent)
+        or (kept == "old byte" and not heard.contains("150 "))
+    }
+
+    delivered = contents_of("in").filter(contents => not contents.ends_with("!"))
+    is_confirmed = heard.contains("226 Transfer complete")
+    expect (delivered == [sent] and is_whole) or (delivered.is_empty() and not is_confirmed)
+  })
+}
+
+test "whatever fails, an upload doesn't come back once its DELE is confirmed" with scenarios {
+  with_shared_folder(() => {
+    sign_in("ann").cut_off("STOR /in/f", "old bytes")
+    reply = simulate(() => write_bytes("ann", "DELE /in/f\r\n", 1m).bytes())
+    kept = survivor_after_power_cut()
+    expect kept is none or (kept == "old byte" and not reply.starts_with("250"))
+  })
+}
+
+test "a STOR is refused until the upload that it replaces is gone for good" with scenarios {
+  with_shared_folder(() => {
+    ann = sign_in("ann")
+    ann.cut_off("STOR /f", "old bytes")
+    set_disk_fault(:error)
+    for _ in 0..2 { expect ann.send("STOR /f", "new") == 451 }
+    set_disk_fault(:ok)
+    expect ann.resume(3, "/f", "x") == 554 and ann.size("/f") is none
+    expect ann.upload("/f", "new") == 226 and contents_of(".uploads").is_empty()
+  })
+}
+
+test "of sessions that continue one upload at once, just one finishes it" with scenarios {
+  set_time_limit(120s)
+  with_shared_folder(() => {
+    ann = sign_in("ann")
+    socket = ann.begin("STOR /in/f", "012345")
+    if each(true, false) { ann.reset(socket) }
+    twins = [2, 4].map(offset => {
+      twin = sign_in("ann", "from {offset}")
+      (twin, twin.open_channel(), offset)
+    })
+
+    heard = simulate(only: [], () => tasks.map(twins, ((twin, channel, offset)) => {
+      try_upload(twin, channel, "REST {offset}\r\nSTOR /in/f\r\n", "0123456789"[offset..], true)
+    }))
+
+    expect heard.count(replies => replies.contains("226 ")) == 1
+    expect heard.count(replies => replies.contains("426 ") or replies.contains("554 ")) == 1
+    expect contents_of("in") == ["0123456789"] and contents_of(".uploads").is_empty()
+  })
+}
+
+test "a plain STOR wins over an upload that's being kept or continued on a slow disk"
+    with scenarios {
+  with_shared_folder(() => {
+    (ann, twin, fresh) = (sign_in("ann"), sign_in("ann", "twin"), sign_in("ann", "fresh"))
+    _socket = ann.begin("STOR /in/f", "old bytes")
+    set_disk_fault(:slow(1s))
+    _ = twin.open_channel()
+    expect twin.code("REST 8") == 350
+    _ = write_bytes("twin", "STOR /in/f\r\n", 1ms)
+    wait(500ms * each(0..14))  // Each sync of the handover is met by some choice.
+    fresh.cut_off("STOR /in/f", "new")
+    for connection in ["ann", "twin"] { close(connection) }
+    wait(20s)
+    set_disk_fault(:ok)
+    expect contents_of(".uploads") == ["ne"] and survivor_after_power_cut() == "ne"
   })
 }

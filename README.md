@@ -37,16 +37,31 @@ curl -u 'acme:a long password' -T SPEC.md ftp://127.0.0.1:2121/inbox/
 - The data folder has to be on one disk, which tells upper case from lower. What the server creates is private to the user who runs it.
 - There's no quota. A partner who can upload can fill the disk for all, and learn from the room that's left how much others have sent.
 - The server waits 20 ms after an upload's end, in case its client has died. If the hang-up arrives later than that, as when a packet is lost, the part that arrived is saved as the whole file.
-- Sign-ins, transfers of files, removals and renames are logged to standard error. SIGTERM gives transfers ten seconds to finish.
+- Sign-ins, transfers of files, removals and renames are logged to standard error. SIGTERM gives transfers ten seconds to finish, and then the server waits until the uploads that it cut off are on the disk.
 
-The commands are USER, PASS, PWD, CWD, CDUP, PASV, EPSV, LIST, NLST, SIZE, MDTM, RETR, STOR, ABOR, DELE, MKD, RMD, RNFR, RNTO, TYPE, MODE, STRU, OPTS, ALLO, FEAT, SYST, NOOP and QUIT. LIST and NLST take `*` and `?` in the last name. RNTO replaces a file with a file in one step, so a script can upload orders.tmp and rename it to orders.csv each day. Active mode, resuming and appending aren't supported.
+The commands are USER, PASS, PWD, CWD, CDUP, PASV, EPSV, LIST, NLST, SIZE, MDTM, REST, RETR, STOR, APPE, ABOR, DELE, MKD, RMD, RNFR, RNTO, TYPE, MODE, STRU, OPTS, ALLO, FEAT, SYST, NOOP and QUIT. LIST and NLST take `*` and `?` in the last name. RNTO replaces a file with a file in one step, so a script can upload orders.tmp and rename it to orders.csv each day. Active mode isn't supported, and APPE can't add to a finished file.
+
+## Resuming
+If a transfer breaks off, run the same command again with `-C -`:
+
+```sh
+curl -u 'acme:a long password' -C - -O ftp://127.0.0.1:2121/pub/prices/all.csv
+curl -u 'acme:a long password' -C - -T orders.zip ftp://127.0.0.1:2121/inbox/orders.zip
+```
+
+In a script, `REST n` and RETR skip the first n bytes of a download. For an upload, SIZE gives the number of bytes that were kept. Send the rest with APPE, or with `REST n` and STOR.
+
+- **The server can't tell if a file changed between attempts,** and would join the start of one version to the end of another. If it may have changed, start again without `-C -`.
+- **A replacement can only be resumed under a temporary name.** While a finished file has the name, SIZE describes that file and continuing gets a 554. So upload orders.tmp, resume that if need be, and rename it to orders.csv. In a drop box any name will do.
+- An unfinished upload is kept for 12 hours, at most 100 for each partner, and only its owner can tell that it's there. DELE discards it. They lie in `.uploads` in the data folder, and take up room meanwhile.
+- It survives a restart. One that's running during a crash or a power cut is gone.
 
 ## What's proved
 These hold for every config and every command. Most say what can't happen, so that a fair request is carried out is tested. The proofs assume that Stet's libraries do what they say: that a file call acts at the path that it's given and follows no symbolic link, that a sync lasts, and that a password is only accepted if it matches its hash.
 
 - **Signing in.** There's no permit and no disk outside a session. A session is for the partner whose hash the password was checked against, and every permit in it comes from that partner's tree. Each partner has just the hash and the folders that the config lists (talk.stet, sign_in.stet, session.stet, partners.stet). Reading the config's JSON, refusing a damaged hash, and handing the config to the listener are only tested.
 - **Own tree.** A written path resolves to where its steps lead, and no name in it is empty, `.` or `..`, or has a slash. A path that no attachment matches is refused. Any that's permitted leads into a folder that's attached to the tree, which is never the whole data folder or that of the unfinished uploads (names.stet, tree.stet, partners.stet).
-- **The disk.** A session touches the disk only at a permit's location, spelled name for name, and among the unfinished uploads, where a new folder starts too. A write may also look at the folder that holds its location, and create that and those above it. A file that's left in a drop box goes directly in that box (storage.stet, talk.stet). That each command asks for the path that the client wrote is only tested.
+- **The disk.** A session touches the disk only at a permit's location, spelled name for name, and among the unfinished uploads, where a new folder starts too. A write, or a SIZE where the partner may write, may also look at the folder that holds its location, and a write may create that and those above it. A file that's left in a drop box goes directly in that box (storage.stet, talk.stet). That each command asks for the path that the client wrote is only tested.
 - **Longest match.** The attachment with the longest matching path decides where a path leads, what's permitted there, and what's seen. A listing has the folders that lead to attachments, and every other name that was read from the disk there, and nothing else (tree.stet, view.stet). Reading sizes and times, the order and the lines that are sent are only tested.
 - **Patterns.** If a listing's last name has `*` or `?` and it isn't refused, it selects just the entries of that folder that the library's matcher accepts, whatever else is there (listing.stet). That it isn't refused, and what matches, are only tested.
 - **Read-only.** Only looking is permitted through a read-only attachment, and such a permit changes nothing on the disk (tree.stet, storage.stet).
@@ -55,13 +70,13 @@ These hold for every config and every command. Most say what can't happen, so th
 - **What a rename replaces.** A rename only acts at its two permits' locations, both for writing, and only succeeds once a durable rename has. It only makes the call that can replace after it has seen an ordinary file at the source, and a different one or nothing at the destination (storage.stet). That other sessions can't spoil that look before the move, and that a crash leaves the old file or the new, are only tested. Another program that changes those names at that moment isn't kept out.
 - **Attached folders stay.** The folders that the server is started with, and those above them, are never removed or renamed (storage.stet, partners.stet).
 - **Uploads.** A file gets its name only after its data connection was closed and not reset, every write succeeded, the client was checked for an ABOR or a hang-up, and the file was synced. An upload only succeeds once the name is durable too. Once a check has seen a hang-up, that session never gives a file a name again (session.stet, transfer.stet). That the bytes written are the bytes received, and that the check notices each ABOR and hang-up, are only tested. A hang-up that arrives over 20 ms after the data's end is missed.
-- **Passive ports.** A transfer only uses a connection that a port accepted, and a port only accepts the address of the session that opened it. LIST, NLST, RETR and STOR leave no port open, however they end (passive.stet, session.stet). That a malformed one uses up its port too is only tested.
+- **Passive ports.** A transfer only uses a connection that a port accepted, and a port only accepts the address of the session that opened it. LIST, NLST, RETR, STOR and APPE leave no port open and no offset, however they end (passive.stet, session.stet). That a malformed one uses them up too is only tested.
 
 ## How the rest is tested
 The tests run the real server on a simulated network and disk.
 
-- **A plain model** (src/model.tests) runs the same commands as the server, on one fixed config and on random ones. After each command, the outcome and every file and folder in the server's own folder have to agree. It also lists every short pattern, in a folder where each of them is a name too.
-- **Two worlds** (src/secrecy.tests) differ only in what's in a partner's drop boxes. On eight random configs, every command is tried in and around each of that partner's attachments, and has to get the same bytes in both. Nothing checks how long a reply takes, and a partner who fills the disk could learn how much room was left.
-- **Faults and races.** Uploads and renames go through crashes, power cuts and a full disk, and uploads through resets. Sessions upload, rename and ask for ports at the same time. Each pair of twelve changes to a shared folder is made at once, and has to end as it does in the model in one order or the other. Folders are made and moved while a rename waits for a slow disk (src/slow_disk.tests).
+- **A plain model** (src/model.tests) runs the same commands as the server, on one fixed config and on random ones. After each command, the outcome and every file and folder in the server's own folder have to agree. So do the bytes of the unfinished uploads, in runs that cut off and continue many. It also lists every short pattern, in a folder where each of them is a name too.
+- **Two worlds** (src/secrecy.tests) differ only in what's in a partner's drop boxes, and in another partner's unfinished uploads there and in a shared folder. On eight random configs, every command is tried in and around each of that partner's attachments, and has to get the same bytes in both. Nothing checks how long a reply takes, and a partner who fills the disk could learn how much room was left.
+- **Faults and races.** Uploads and renames go through crashes, power cuts and a full disk, and uploads through resets. So do continuing, replacing and discarding an unfinished upload, and several sessions continue one at once (src/unfinished.tests). Sessions upload, rename and ask for ports at the same time. Each pair of twelve changes to a shared folder is made at once, and has to end as it does in the model in one order or the other. Folders are made and moved while a rename waits for a slow disk (src/slow_disk.tests).
 - **Examples** cover parsing, commands that arrive in pieces, damaged hashes, sign-in, the slowing of wrong guesses, time limits, listings, symbolic links and strangers at a passive port.
-- **test/run.py** drives the built program with Python's FTP client, for real sockets, hashes, links, pipes and sizes.
+- **test/run.py** drives the built program with Python's FTP client, for real sockets, hashes, links, pipes and sizes. **test/resume.py** resumes 100 MB with curl, and across a shutdown.

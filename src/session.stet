@@ -58,9 +58,11 @@ pub fn run(edit connection: listener.Connection, partner: Partner, storage: Stor
   claim never uses listener.Connection.read_line except [control.next_command]
 
   // **Whole or not at all.** Once the client is seen to have hung up, during any command, no file
-  // gets a name.
+  // gets a name. Its upload may still be set aside.
   claim before io.Folder.rename { not has_hung_up() }
-  claim before io.Folder.rename_new { not has_hung_up() }
+  claim before io.Folder.rename_new(folder, _, _, _, into) {
+    storage.stays_in_drafts(folder, into) or not has_hung_up()
+  }
 
   Log.line("{partner.name} signed in")
   connection.idle_timeout = idle_timeout
@@ -243,12 +245,13 @@ fn Session.download(edit self, edit connection: listener.Connection, written: St
 
 // Whether the draft with this name got a whole upload, and was synced after that.
 spec fn is_whole(name: Str) -> Bool {
-  any io.Folder.create_new(_, created) returned file {
-    created == name
-      and any receive(_, _, draft) returned _ { draft.is_in(file) }
-      and after receive returned _ {
-        any io.File.sync(synced) returned _ { identical(synced, file) }
-      }
+  (any io.Folder.create_new(_, created) returned file { created == name and is_received(file) })
+    or any io.Folder.open_to_write(_, opened) returned file { opened == name and is_received(file) }
+}
+
+spec fn is_received(file: io.File) -> Bool {
+  (any receive(_, _, draft) returned _ { draft.is_in(file) }) and after receive returned _ {
+    any io.File.sync(synced) returned _ { identical(synced, file) }
   }
 }
 
@@ -262,9 +265,13 @@ fn Session.upload(
   // **Whole or not at all.** A file only gets its name once it's whole, and it's only confirmed
   // once it durably has that name.
   claim before io.Folder.rename(_, name, _, durable) { durable and is_whole(name) }
-  claim before io.Folder.rename_new(_, name, _, durable) { durable and is_whole(name) }
+  claim before io.Folder.rename_new(folder, name, _, durable, into) {
+    durable and (@storage.stays_in_drafts(folder, into) or is_whole(name))
+  }
+
   claim if succeeds {
-    io.Folder.rename returned _ or io.Folder.rename_new returned _
+    io.Folder.rename returned _
+      or any io.Folder.rename_new(_, _, _, _, into) returned _ { into is not none }
   }
 
   path = @path(written)

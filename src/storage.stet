@@ -33,6 +33,11 @@ spec fn Storage.is_at(self, folder: io.Folder, path: Str, location: [Name]) -> B
   identical(folder, @root) and names.spells(path, location)
 }
 
+// Whether a rename on `folder` starts and ends among the drafts, so that no partner sees it.
+pub spec fn Storage.stays_in_drafts(self, folder: io.Folder, into: read io.Folder?) -> Bool {
+  identical(folder, @drafts) and into is none
+}
+
 spec fn parent_of(permit: Permit) -> [Name] { permit.location[..max(permit.location.size - 1, 0)] }
 
 // Creates the data folder and the attached folders, if they're missing.
@@ -241,8 +246,9 @@ pub fn Storage.leave<E>(
 
   claim before io.Folder.rename_new(folder, _, path, _, into) {
     identical(folder, @drafts)
-      and into is some(target)
-      and any name: Name { @is_at(target, path, parent_of(permit) + [name]) }
+      and if into is some(target) {
+        any name: Name { @is_at(target, path, parent_of(permit) + [name]) }
+      }
   }
 
   unique_name = labeled_name(permit, sender)
@@ -295,6 +301,10 @@ fn Storage.with_draft<E>(
   } except [fill, publish]
 
   claim before io.Folder.remove(folder, _) { identical(folder, @drafts) } except [fill, publish]
+  claim before io.Folder.open_to_write(folder) { identical(folder, @drafts) } except [fill, publish]
+  claim before io.Folder.rename_new(folder, _, _, _, into) {
+    @stays_in_drafts(folder, into)
+  } except [fill, publish]
 
   draft = if resume is some(point) {
     @take_up(place, point)

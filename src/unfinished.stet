@@ -37,6 +37,7 @@ fn recover(drafts: io.Folder) {
 // It's refused wherever an upload would be, but changes nothing.
 pub fn Storage.unfinished(self, permit: Permit, partner: Str) -> Upload? fails Refusal {
   proved require permit.action is not :look
+  claim never uses files except [Storage.stat, Storage.check_parent]
 
   {
     if permit.action is :leave {
@@ -63,6 +64,7 @@ fn current_at(place: Place) -> Upload? {
 // Returns whether the partner had an unfinished upload at the permit's location.
 pub fn Storage.discard_unfinished(self, permit: Permit, partner: Str) -> Bool fails Refusal {
   proved require permit.action is not :look
+  claim never uses files except [Storage.forget]
 
   place = place_of(partner, permit)
   in_turn_at(place, () => {
@@ -75,6 +77,8 @@ pub fn Storage.discard_unfinished(self, permit: Permit, partner: Str) -> Bool fa
 // Fails where `prepare_parent` would.
 fn Storage.check_parent(self, permit: Permit) {
   proved require permit.action is not :look
+  claim never uses files except [io.Folder.subfolder]
+  claim before io.Folder.subfolder(folder, path) { @is_at(folder, path, parent_of(permit)) }
 
   _ = @root.subfolder(names.relative(permit.location[..permit.location.size - 1])) catch e {
     if e.reason is :missing and permit.is_in_fixed_folder { return }
@@ -153,6 +157,8 @@ fn Storage.keep(self, draft: Draft) {
 
 // Frees the space of expired uploads, until it's canceled.
 pub fn Storage.sweep(self) {
+  claim never uses files except [Storage.forget]
+
   loop {
     for partner in Uploads.owners() { @discard_overdue(partner) }
     if tasks.sleep(sweep_interval) is not :woke { return }
@@ -174,6 +180,9 @@ fn Storage.discard_overdue(self, partner: Str) {
 // Discards any unfinished upload at the place, whose turn the caller has. A transfer that's running
 // goes on, and sees to its own draft.
 fn Storage.forget(self, place: Place) {
+  claim never uses files except [io.Folder.remove]
+  claim before io.Folder.remove(folder, _, durable) { identical(folder, @drafts) and durable }
+
   if Uploads.get(place)?.stage is some(:broken(at)) {
     // If a power cut brought it back, the rest of a newer file could be added to it.
     @drafts.remove(kept_name(place, at))

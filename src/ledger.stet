@@ -66,18 +66,35 @@ fn Ledger.get(self, place: Place) -> Upload? {
   copy try @partners.get(place.partner)?.get(place.digest)
 }
 
+// **Nobody else's.** A change at one place leaves every other alone, and so every other partner.
+spec fn Ledger.differs_only_at(self, earlier: Ledger, place: Place) -> Bool {
+  every other: Place { other == place or @get(other) == earlier.get(other) }
+}
+
 fn Ledger.put(edit self, place: Place, upload: Upload) {
+  claim @differs_only_at(old self, place)
+
   @partners.get_or_insert(place.partner, Map()).put(place.digest, upload)
   changed.wake_all()
 }
 
 fn Ledger.remove(edit self, place: Place) {
+  claim @differs_only_at(old self, place)
+
   if edit @partners.get(place.partner) is some(uploads) { _ = uploads.swap_remove(place.digest) }
   changed.wake_all()
 }
 
 // Returns the upload if it can be continued like that, and then asks any transfer to give way.
 fn Ledger.ask_for(edit self, place: Place, resume: Resume, now: Moment) -> Upload? {
+  // It never offers a byte that wasn't kept, and a refusal changes nothing.
+  claim if result is some(found) {
+    (old self).get(place) == found and 0 <= resume.offset <= found.kept()
+  }
+
+  claim if result is none { identical(self, old self) }
+  claim @differs_only_at(old self, place)
+
   upload = try @get(place)
   if upload.has_expired(now) or not upload.allows(resume) { return none }
   if upload.stage is :running(_) { @put(place, Upload { ..upload, is_wanted: true }) }
@@ -91,6 +108,8 @@ fn Ledger.running(self, place: Place, draft: Str) -> Upload? {
 }
 
 fn Ledger.count(edit self, place: Place, draft: Str, bytes: Size) {
+  claim @differs_only_at(old self, place)
+
   edit uploads = @partners.get(place.partner) else return
   edit upload = uploads.get(place.digest) else return
   if upload.is_running_in(draft) {
@@ -100,6 +119,8 @@ fn Ledger.count(edit self, place: Place, draft: Str, bytes: Size) {
 
 // Returns whether the upload is to be kept.
 fn Ledger.stop(edit self, place: Place, draft: Str, at: Moment) -> Bool {
+  claim @differs_only_at(old self, place)
+
   upload = @running(place, draft) else return false
   @put(place, Upload { ..upload, stage: :broken(at) })
   true
@@ -107,6 +128,8 @@ fn Ledger.stop(edit self, place: Place, draft: Str, at: Moment) -> Bool {
 
 // The transfer is over, and there's nothing to keep.
 fn Ledger.release(edit self, place: Place, draft: Str) {
+  claim @differs_only_at(old self, place)
+
   if @running(place, draft) is not none { @remove(place) }
 }
 
@@ -115,6 +138,8 @@ fn Ledger.owners(self) -> List<Text> { @partners.keys() }
 // The places of the partner's uploads that have expired, or that broke before a hundred others. One
 // that was only broken off to be continued doesn't count toward those.
 fn Ledger.overdue(self, partner: Str, now: Moment) -> List<Place> {
+  claim every place in result { place.partner == partner }
+
   uploads = @partners.get(partner) else return []
   var due = List<Place>(), others = List<(Moment, Place)>()
   for digest, upload in uploads {

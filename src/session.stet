@@ -5,13 +5,13 @@ import server/listener
 import ./commands { ListStyle, Request }
 import ./control
 import ./dates { timestamp }
-import ./ledger { Resume, Upload }
+import ./ledger { Resume, Upload, Uploads }
 import ./listing
 import ./names { Name }
 import ./partners { Partner }
 import ./passive { Passive, Ports }
 import ./replies { Refusal, Reply }
-import ./storage { Draft, Kind, Storage }
+import ./storage { Draft, Kind, Storage, place_of }
 import ./transfer
 import ./tree { Permit, Tree }
 import ./view { View }
@@ -36,6 +36,10 @@ spec fn has_hung_up() -> Bool { listener.Connection.wait_for returned :peer_clos
 pub fn run(edit connection: listener.Connection, partner: Partner, storage: Storage, ports: Ports) {
   // **Own tree.** Every permit in the session comes from this partner's tree.
   claim before Tree.permit(tree, _, _) { tree == partner.tree }
+
+  // **Nobody else's.** Every unfinished upload that's looked up is looked up under this partner.
+  claim before place_of(owner, _) { owner == partner.name }
+  claim never uses Uploads.owners
 
   // **Longest match.** Whatever is listed or measured has been laid under that tree.
   claim never uses Storage.item except [View.item, View.entries]
@@ -73,6 +77,7 @@ pub fn run(edit connection: listener.Connection, partner: Partner, storage: Stor
   var rename_source: Text? = none
   loop {
     invariant not has_hung_up()
+    invariant identical(session.storage, storage)
     invariant if rename_source is some(source) {
       control.next_command.calls.last()?.result == :rename_from(source)
     }
@@ -267,6 +272,10 @@ fn Session.upload(
   claim before io.Folder.rename(_, name, _, durable) { durable and is_whole(name) }
   claim before io.Folder.rename_new(folder, name, _, durable, into) {
     durable and (@storage.stays_in_drafts(folder, into) or is_whole(name))
+  }
+
+  claim before io.Folder.rename_new(folder, _, _, _, into) {
+    @storage.stays_in_drafts(folder, into) or not has_hung_up()
   }
 
   claim if succeeds {

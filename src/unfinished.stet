@@ -7,7 +7,9 @@ part of storage
 
 const sweep_interval = 1m
 
-fn place_of(partner: Str, permit: Permit) -> Place {
+pub fn place_of(partner: Str, permit: Permit) -> Place {
+  claim result.partner == partner
+
   Place { partner, digest: codec.hex(sha256.sha256(location_of(permit))) }
 }
 
@@ -88,6 +90,8 @@ fn Storage.check_parent(self, permit: Permit) {
 
 // Starts an empty draft for `location`, which takes the place of any unfinished upload there.
 fn Storage.start_afresh(self, place: Place, location: Str) -> Draft {
+  claim if succeeds { Storage.forget(place: place) returned _ }
+
   name = draft_name()
   {
     file = @drafts.create_new(name, replacing: location, replacing_in: @root)
@@ -115,6 +119,16 @@ fn Storage.take_up(self, place: Place, resume: Resume) -> Draft {
 
 // Returns none if a transfer is still running.
 fn Storage.reopen(self, place: Place, resume: Resume) -> Draft? {
+  // The file only changes once it has durably lost its kept name, and then has just the first
+  // bytes.
+  claim before io.File.resize {
+    any io.Folder.rename_new(_, _, _, durable) returned _ { durable }
+  }
+
+  claim if succeeds and result is some(draft) {
+    any io.File.resize(file, size) returned _ { draft.is_in(file) and size == resume.offset }
+  }
+
   upload = Uploads.ask_for(place, resume, Clock.now()) else fail Refusal.cannot_continue
   :broken(at) = upload.stage else return none
   name = draft_name()
@@ -141,6 +155,17 @@ fn Storage.set_aside(self, draft: Draft) {
 }
 
 fn Storage.keep(self, draft: Draft) {
+  // What has a kept name is on the disk, so a power cut can't leave other bytes in it.
+  claim before io.Folder.rename_new {
+    after io.File.resize returned _ {
+      any io.File.sync(file) returned _ { draft.is_in(file) }
+    }
+  }
+
+  claim before io.Folder.rename_new {
+    any io.File.resize(file, _) returned _ { draft.is_in(file) }
+  }
+
   (place, now) = (draft.place, Clock.now())
   upload = Uploads.get(place) else return
   if not upload.is_running_in(draft.name) { return }

@@ -70,7 +70,7 @@ These hold for every config and every command. Most say what can't happen, so th
 - **What a rename replaces.** A rename only acts at its two permits' locations, both for writing, and only succeeds once a durable rename has. It only makes the call that can replace after it has seen an ordinary file at the source, and a different one or nothing at the destination (storage.stet). That other sessions can't spoil that look before the move, and that a crash leaves the old file or the new, are only tested. Another program that changes those names at that moment isn't kept out.
 - **Attached folders stay.** The folders that the server is started with, and those above them, are never removed or renamed (storage.stet, partners.stet).
 - **Uploads.** A file gets its name only after its data connection was closed and not reset, every write succeeded, the client was checked for an ABOR or a hang-up, and the file was synced. An upload only succeeds once the name is durable too. Once a check has seen a hang-up, that session never gives a file a name again (session.stet, transfer.stet). That the bytes written are the bytes received, and that the check notices each ABOR and hang-up, are only tested. A hang-up that arrives over 20 ms after the data's end is missed.
-- **Unfinished uploads.** A session names a place for an unfinished upload only under its own partner, and a change to the record of one place leaves every other alone. An upload is only continued from within the bytes that are on record as kept, and is first cut to that offset. It only gets the name that outlasts a restart once it's synced, and loses that name durably before it's cut. A plain STOR only starts once the earlier one is discarded (session.stet, ledger.stet, unfinished.stet). That the record matches the disk, that sessions take turns at one place, that no reply tells of another partner's, and the 12 hours and the 100, are only tested. So is that a resumed file has exactly the right bytes.
+- **Unfinished uploads.** Each place that a session works out from a path is under its own partner, and a change to the record of one place leaves every other alone. The record only accepts an offset within the bytes that it has as kept, and an upload that's reopened is cut to the offset that was asked for. It only gets the name that outlasts a restart once it's synced, and loses that name durably before it's cut. A plain STOR only starts once the earlier one is discarded (session.stet, ledger.stet, unfinished.stet). That each command passes its own place and offset to the record and heeds the answer, that the record matches the disk, that sessions take turns at one place, that no reply tells of another partner's, and the 12 hours and the 100, are only tested. So is that a resumed file has exactly the right bytes.
 - **Passive ports.** A transfer only uses a connection that a port accepted, and a port only accepts the address of the session that opened it. LIST, NLST, RETR, STOR and APPE leave no port open and no offset, however they end (passive.stet, session.stet). That a malformed one uses them up too is only tested.
 
 ## How the rest is tested

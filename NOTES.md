@@ -1,8 +1,8 @@
 # Notes
 
 ## Open questions
-1. Should DELE, or a rename to its name, also stop an upload that's still running? For now it's treated as after a plain STOR: the transfer goes on and may finish, but isn't kept if it breaks.
-2. Is a STOR whose data connection never opens (425) broken off? For now it is, so it leaves an empty unfinished upload, and one that was continuing keeps its first n bytes.
+1. Is the time that the server started the right date for a drop box? Its last change would tell when someone left a file, which rule 3 forbids, so for now it has no date of its own. By rule 14 the folders that lead to it are then never dated before the last start, so a restart moves their dates.
+2. Should an upload be refused if its drop box has been removed from the disk while the server runs? For now it makes the box again, as it always has. That moves the date of the folder around the box, so a partner who has that folder too can tell when the first such upload began.
 
 ## Rules that must always hold
 1. No path that I send reaches outside my own tree, and I have no tree until I've signed in.
@@ -17,6 +17,8 @@
 10. A pattern lists every name that I can see and that matches it, whatever else is in the folder.
 11. A resumed upload that gets its 226 is exactly the first n bytes that I'd sent there, followed by what I sent now, even across a crash.
 12. No other partner can see, continue or discard my unfinished upload, or find out that it's there.
+13. LIST and MDTM always agree on a folder's date.
+14. A folder is never dated earlier than an attached folder that it leads to.
 
 ## Other rules
 - A wrong password closes the connection, and so do 30 commands without signing in. Wrong guesses slow down their address. After five at one name, even the right password gets a 421 from there until it's time for another try.
@@ -27,6 +29,9 @@
 - Symbolic links, pipes and devices in an attached folder are treated as if they weren't there, except that their names are taken.
 - Each PASV or EPSV is good for one LIST, NLST, RETR, STOR or APPE, even one that's refused. The client has 30 seconds to connect, and a transfer may stall for a minute.
 - A listing is sorted by name, has times in UTC, includes names that begin with a dot, and ignores flags: words at the start that are a dash and then only ASCII letters and digits, such as `-la`. So a name such as `-old` has to be listed as `./-old`.
+- A folder's own date is the time of its last change on the disk. It has none if it's a drop box or in one, if no folder is there on the disk, or if it's attached and the server is denied a look at it.
+- A folder takes the newest of its own date and the dates of the attached folders that it leads to, at any depth. No other subfolder counts, not even one on the way to them. With no date at all, it has the time that the server started, and if it's attached, that counts for the folders above it.
+- MDTM of any folder gets 213 with its date. If the disk fails while a date is worked out, MDTM, or a LIST that would show it, gets a 451.
 - In LIST and NLST, a last name that has `*` or `?` is always a pattern, and one that matches nothing gives an empty listing. An entry with that very name is one match among the others, and a folder named `*` can be listed as `*/`. Every other command takes names literally.
 - Of two MKDs of one name at once, just one succeeds, so a script can use a folder as a lock.
 - An upload replaces a file of the same name. Of two at once, the last to finish wins.
@@ -42,11 +47,12 @@
 - The server won't start if a partner could see into one of their drop boxes through another of their folders.
 - `REST n` takes a whole number of at most 18 digits. Anything else gets a 501, and leaves an earlier offset as it was. The next LIST, NLST, RETR, STOR or APPE uses the offset up, even if it's refused, and only RETR and STOR heed it. RETR gets a 554 for an offset beyond the file's size.
 - An upload that's broken off is kept as an unfinished upload, even if it's empty, but without the last byte that its transfer brought. One that the disk refused isn't kept, and nor is what it was continuing. Nor is one that arrived whole and couldn't be given its name.
+- A STOR whose data connection never opens (425) counts as broken off. So it leaves an empty unfinished upload, and one that was continuing keeps its first n bytes.
 - An unfinished upload belongs to its partner and its place, by whichever path they reach it. It isn't listed, can't be downloaded or renamed, doesn't keep a folder from being removed, and doesn't move with a folder that's renamed. One that's still running counts too.
 - Its owner's SIZE gives the number of bytes kept, wherever a STOR by that path would be accepted. Outside a drop box, a finished file comes first: SIZE describes that, and continuing gets a 554.
 - STOR after `REST n`, with n above 0, goes on from the first n bytes kept, and gives up the others. APPE does the same from the answer to the session's last SIZE, which must have been about that same unfinished upload. It's still the same after it's been continued, but not after a plain STOR. Each SIZE is good for one APPE, even one that's refused, and a SIZE that's refused is still the last.
 - Continuing is refused wherever a plain STOR is, in the same way. Otherwise, if too few bytes are kept or there's nothing to continue, it gets a 554 and nothing changes. It breaks off a transfer that's still running with a 426, unless that one is already being given its name. In a drop box, the label has the time of the last attempt.
 - A plain STOR that gets its 150 takes the place of its partner's unfinished upload there. An earlier transfer that's still running goes on, but isn't kept if it breaks.
-- An unfinished upload is discarded when its owner renames something to that name, or sends DELE for it by a path where they may write. That DELE gets a 250. Outside a drop box it also removes any file there, and leaves anything else that has the name.
+- An unfinished upload is discarded when its owner renames something to that name, or sends DELE for it by a path where they may write. That DELE gets a 250. Outside a drop box it also removes any file there, and leaves anything else that has the name. Neither stops a transfer that's running, which may finish, but isn't kept if it breaks.
 - It's discarded 12 hours after its last break, and its space is freed within the next hour. A partner has at most 100 that aren't running, and the one that broke first goes first.
 - It survives a restart, even one that cuts the transfer off. After a crash or a power cut, one that was running is gone.

@@ -54,7 +54,8 @@ In a script, `REST n` and RETR skip the first n bytes of a download. For an uplo
 - **The server can't tell if a file changed between attempts,** and would join the start of one version to the end of another. If it may have changed, start again without `-C -`.
 - **A replacement can only be resumed under a temporary name.** While a finished file has the name, SIZE describes that file and continuing gets a 554. So upload orders.tmp, resume that if need be, and rename it to orders.csv. In a drop box any name will do.
 - An unfinished upload is kept for 12 hours, at most 100 for each partner, and only its owner can tell that it's there. DELE discards it. They lie in `.uploads` in the data folder, and take up room meanwhile.
-- It survives a restart. One that's running during a crash or a power cut is gone.
+- DELE or a rename doesn't stop a transfer that's running. An upload to that name may still finish, but isn't kept if it breaks.
+- An unfinished upload survives a restart. One that's running during a crash or a power cut is gone.
 
 ## What's proved
 These hold for every config and every command. Most say what can't happen, so that a fair request is carried out is tested. The proofs assume that Stet's libraries do what they say: that a file call acts at the path that it's given and follows no symbolic link, that a sync lasts, and that a password is only accepted if it matches its hash.

@@ -176,6 +176,17 @@ test "a continued upload can be broken off again, and loses only what it gave up
   })
 }
 
+test "a STOR whose data connection never opens counts as broken off" with scenarios {
+  with_shared_folder(() => {
+    ann = sign_in("ann")
+    _ = ann.open_port()
+    expect ann.code("STOR /f") == 150
+    wait(30s)
+    expect code_of(ann.receive()) == 425 and ann.size("/f") == 0
+    expect contents_of(".uploads") == [""] and contents_of("ann").is_empty()
+  })
+}
+
 test "a data connection that never opens costs none of the bytes kept" with scenarios {
   with_shared_folder(() => {
     ann = sign_in("ann")
@@ -384,7 +395,13 @@ test "a transfer goes on when its upload is discarded, but isn't kept if it brea
   with_shared_folder(() => {
     (ann, twin) = (sign_in("ann"), sign_in("ann", "twin"))
     socket = ann.begin("STOR /f", "012345")
-    expect twin.code("DELE /f") == 250 and twin.size("/f") is none
+    if each(true, false) {
+      expect twin.rename("/s/a.csv", "/f") == 250 and twin.rename("/f", "/s/a.csv") == 250
+    } else {
+      expect twin.code("DELE /f") == 250
+    }
+
+    expect twin.size("/f") is none
     if each(true, false) {
       ann.reset(socket)
       expect twin.size("/f") is none

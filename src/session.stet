@@ -146,7 +146,7 @@ fn Session.carry_out(edit self, edit connection: listener.Connection, request: R
       Reply(250, "The current folder is {quoted(@folder)}.")
     }
     :size(written) => @size(written)
-    :modified(written) => Reply(213, timestamp(@view().file(@path(written)).modified))
+    :modified(written) => Reply(213, timestamp(@view().date(@path(written))))
     :passive => {
       if @is_epsv_only { fail Refusal.epsv_only }
       address = @ports.ipv4_address(connection.socket)

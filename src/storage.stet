@@ -26,6 +26,7 @@ pub type Storage {
   drafts: io.Folder,
   lock: io.Lock,
   pinned: Set<Text>,  // the locations of everyone's attached folders, and of the folders above them
+  pub readonly opened_at: Moment,  // when the server started
 }
 
 // Whether a call on `folder` that's given `path` acts at `location` below the data folder.
@@ -50,6 +51,7 @@ pub fn open(data: Path, attached: [List<Name>]) -> Storage {
     }
   }
 
+  opened_at = Clock.now()
   root = io.Folder.open_or_create(data)
   root.make_folders(drafts_name)
 
@@ -71,7 +73,7 @@ pub fn open(data: Path, attached: [List<Name>]) -> Storage {
     for depth in 1..=folder.size { _ = pinned.add(names.relative(folder[..depth])) }
   }
 
-  Storage { root, drafts, lock, pinned }
+  Storage { root, drafts, lock, pinned, opened_at }
 }
 
 fn is_folder(root: io.Folder, location: [Name]) -> Bool {
@@ -108,6 +110,21 @@ pub fn Storage.item(self, permit: Permit) -> Item? fails Refusal {
   }
 
   item_of(try stat)
+}
+
+// When the folder at the permit's location last changed, or none if there's no folder. One that the
+// server is denied has no date either, so that it can't stop the folders above it from being
+// listed.
+pub fn Storage.folder_date(self, permit: Permit) -> Moment? fails Refusal {
+  proved require permit.action is :look
+
+  stat = @stat(permit) catch e {
+    if e.reason is :link | :denied { return none }
+    fail refusal_for(e)
+  }
+
+  item = try item_of(try stat)
+  if item.kind is :folder { item.modified } else { none }
 }
 
 // Returns them sorted by name, and leaves out a name that no client could send back.

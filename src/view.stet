@@ -106,3 +106,41 @@ pub fn View.file(self, path: [Name]) -> Item fails Refusal {
 pub fn View.check_folder(self, path: [Name]) fails Refusal {
   if @existing(path).kind is not :folder { fail :not_a_folder }
 }
+
+// The date of a file or a folder. A fixed folder's depends on the attached folders that it leads
+// to.
+pub fn View.date(self, path: [Name]) -> Moment fails Refusal {
+  if not @tree.is_fixed(path) { return @existing(path).modified }
+  var folders: List<OwnDate> = [@own_date(path)]
+  for attachment in @tree.attachments {
+    if leads_to(path, attachment.path) { folders.push(@own_date(attachment.path)) }
+  }
+
+  newest(folders, @storage.opened_at)
+}
+
+data OwnDate { path: List<Name>, date: Moment? }
+
+// A drop box has none, since its last change would tell of a new file.
+fn View.own_date(self, path: [Name]) -> OwnDate fails Refusal {
+  permit = @tree.permit(:look, path) catch _ { return OwnDate { path, date: none } }
+  OwnDate { path, date: @storage.folder_date(permit) }
+}
+
+fn leads_to(outer: [Name], inner: [Name]) -> Bool {
+  inner.size > outer.size and inner.starts_with(outer)
+}
+
+// The date of a folder, given its own and those of the attached folders that it leads to. One with
+// no date of its own takes those below it, and `started` only if there are none.
+fn newest(folders: [OwnDate], started: Moment) -> Moment {
+  dates = folders.filter_map(folder => {
+    if folder.date is none and not folders.any(other => leads_to(folder.path, other.path)) {
+      started
+    } else {
+      folder.date
+    }
+  })
+
+  dates.max() else panic("the deepest folder always has a date")
+}

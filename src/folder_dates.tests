@@ -1,0 +1,221 @@
+// How folders are dated, in MDTM and in LIST.
+import file_details
+import io
+import system { FileTime }
+import time
+import server/scenarios { main_host, wait, write_file }
+import ./client { Client, hash_of, sign_in, start_server }
+import ./dates { timestamp }
+import ./layouts { Mount }
+import ./main
+
+const config = """
+  \{"partners": [
+    \{"name": "ann", "password_hash": "HASH OF ann", "folders": [
+      \{"path": "/", "folder": "home", "access": "read_write"},
+      \{"path": "/pub/prices", "folder": "shared/prices", "access": "read_only"},
+      \{"path": "/pub/docs/manuals", "folder": "manuals", "access": "read_only"}
+    ]},
+    \{"name": "bob", "password_hash": "HASH OF bob", "folders": [
+      \{"path": "/pub/docs/manuals", "folder": "manuals", "access": "read_only"}
+    ]},
+    \{"name": "cy", "password_hash": "HASH OF cy", "folders": [
+      \{"path": "/", "folder": "shared/prices", "access": "read_write"}
+    ]}
+  ]}
+  """
+
+// Makes a folder below data/ if need be, and sets the time of its last change.
+fn set_date(folder: Str, written: Str) {
+  date = FileTime.of(time.parse(written) else panic("not a time"))
+  main_host().run_function(() => {
+    {
+      top = io.Folder.open_or_create("data")
+      top.make_folders(folder)
+      file_details.set_metadata(top, folder, modified: date)
+    } catch e {
+      panic("{e}")
+    }
+  })
+}
+
+fn remove_folder(folder: Str) {
+  main_host().run_function(() => {
+    io.Folder.open_to_edit("data").remove_tree(folder) catch e { panic("{e}") }
+  })
+}
+
+// Waits for a new minute, and returns that time as MDTM spells it.
+fn next_minute() -> Text {
+  wait(Duration.from_ms(60_010 - Clock.now().ms() % 60_000))
+  timestamp(Clock.now())
+}
+
+// Returns when the server started, which was a while ago by then.
+fn start_and_wait() -> Text {
+  started = next_minute()
+  start_server()
+  _ = next_minute()
+  started
+}
+
+// The scene is given the time that the server started.
+fn with_price_lists(scene: fn(Text)) {
+  scenarios.run(main.main, autostart: false, () => {
+    var filled = copy config
+    for partner in ["ann", "bob", "cy"] {
+      filled = filled.replace("HASH OF {partner}", hash_of(partner))
+    }
+
+    write_file("partners.json", filled)
+    set_date("home/old", "2024-05-06T07:08:09Z")
+    set_date("home", "2025-01-10T08:00:00Z")
+    set_date("shared/prices", "2025-03-04T05:06:07Z")
+    set_date("manuals", "2025-02-01T10:00:00Z")
+    scene(start_and_wait())
+  })
+}
+
+fn with_mounts(mounts: [Mount], scene: fn(Text)) {
+  scenarios.run(main.main, autostart: false, () => {
+    layouts.write_config(mounts)
+    scene(start_and_wait())
+  })
+}
+
+fn expect_date(client: Client, paths: [Str], date: Str) {
+  for path in paths {
+    expect (path, client.ask("MDTM {path}")) == (path, "213 {date}\r\n")
+  }
+}
+
+test "a folder takes the newest date of the attached folders that it leads to" with scenarios {
+  with_price_lists(_ => {
+    (ann, bob) = (sign_in("ann"), sign_in("bob"))
+    expect_date(ann, ["/pub/prices", "/pub", "/"], "20250304050607")
+    expect_date(ann, ["/pub/docs"], "20250201100000")
+    expect_date(ann, ["/old"], "20240506070809")
+
+    expect_date(bob, ["/", "/pub"], "20250201100000")
+    expect bob.code("CWD /pub/docs") == 250
+    expect_date(bob, ["."], "20250201100000")
+  })
+}
+
+test "a change shows above an attached folder, and not above an ordinary one" with scenarios {
+  with_price_lists(started => {
+    (ann, bob, cy) = (sign_in("ann"), sign_in("bob"), sign_in("cy"))
+    first_upload = next_minute()
+    expect ann.upload("/old/a.txt", "a") == 226
+    expect_date(ann, ["/old"], first_upload)
+    expect_date(ann, ["/"], "20250304050607")
+
+    second_upload = next_minute()
+    expect cy.upload("/new.csv", "new") == 226
+    expect_date(ann, ["/pub/prices", "/pub", "/"], second_upload)
+    expect_date(ann, ["/pub/docs"], "20250201100000")
+    expect_date(bob, ["/"], "20250201100000")
+
+    remove_folder("manuals")
+    expect_date(bob, ["/pub/docs/manuals", "/"], started)
+    expect bob.code("MDTM /nothing") == 550 and bob.code("SIZE /pub") == 550
+  })
+}
+
+test "a folder's own date counts for it, and for those above only if it's attached" with scenarios {
+  with_price_lists(_ => {
+    ann = sign_in("ann")
+    set_date("home/pub", "2025-06-01T00:00:00Z")
+    set_date("home", "2025-01-10T08:00:00Z")
+    expect_date(ann, ["/pub"], "20250601000000")
+    expect_date(ann, ["/"], "20250304050607")
+
+    set_date("home", "2025-07-01T00:00:00Z")
+    expect_date(ann, ["/"], "20250701000000")
+    expect_date(ann, ["/pub"], "20250601000000")
+  })
+}
+
+test "what an attachment hides gives it no date" with scenarios {
+  with_price_lists(_ => {
+    if each(true, false) {
+      set_date("home/pub/docs/manuals", "2026-01-01T00:00:00Z")
+      set_date("home/pub/docs", "2020-01-01T00:00:00Z")
+    } else {
+      write_file("data/home/pub/docs", "a file")
+    }
+
+    expect_date(sign_in("ann"), ["/pub/docs", "/pub/docs/manuals"], "20250201100000")
+  })
+}
+
+test "a date on the disk is given as it is, however early or late" with scenarios {
+  with_price_lists(_ => {
+    (written, date) = each(
+      ("1969-07-20T20:17:40Z", "19690720201740"),
+      ("1970-01-01T00:00:00Z", "19700101000000"),
+      ("2200-01-02T03:04:05Z", "22000102030405"),
+    )
+    set_date("manuals", written)
+    expect_date(sign_in("bob"), ["/pub/docs/manuals", "/"], date)
+  })
+}
+
+test "an attached folder that's gone or denied has the start time, and passes it up"
+    with scenarios {
+  with_price_lists(started => {
+    match each("gone", "file", "file above", "link above", "denied") {
+      "gone" => remove_folder("shared/prices")
+      "file" => {
+        remove_folder("shared/prices")
+        write_file("data/shared/prices", "")
+      }
+      "file above" => {
+        remove_folder("shared")
+        write_file("data/shared", "")
+      }
+      "link above" => {
+        remove_folder("shared")
+        set_date("elsewhere/prices", "2200-01-01T00:00:00Z")
+        main_host().run_function(() => {
+          file_details.make_symlink("elsewhere", "data/shared") catch e { panic("{e}") }
+        })
+      }
+      else => main_host().edit_disk(disk => disk.denied.push("data/shared/prices"))
+    }
+
+    ann = sign_in("ann")
+    expect_date(ann, ["/pub/prices", "/pub", "/"], started)
+    expect_date(ann, ["/pub/docs"], "20250201100000")
+  })
+}
+
+test "the start time is only for want of any other" with scenarios {
+  mounts = [
+    Mount { who: :ann, path: "/a/", folder: "outer/", access: each("read_only", "drop_box") },
+    Mount { who: :ann, path: "/a/b/", folder: "inner/", access: "read_only" },
+  ]
+  with_mounts(mounts, started => {
+    remove_folder("outer")
+    set_date("inner", "2025-01-10T08:00:00Z")
+    expect_date(sign_in("ann"), ["/a/b", "/a", "/"], "20250110080000")
+    expect_date(sign_in("bo"), ["/"], started)  // He has no folders.
+  })
+}
+
+test "a file that's left in a drop box moves no date, except for its collector" with scenarios {
+  mounts = [
+    Mount { who: :ann, path: "/", folder: "home/", access: "read_write" },
+    Mount { who: :ann, path: "/in/box/", folder: "home/in/box/", access: "drop_box" },
+    Mount { who: :bo, path: "/orders/", folder: "home/in/box/", access: "read_write" },
+  ]
+  with_mounts(mounts, started => {
+    for folder in ["home", "home/in", "home/in/box"] { set_date(folder, "2025-01-10T08:00:00Z") }
+    (ann, bo) = (sign_in("ann"), sign_in("bo"))
+    expect_date(ann, ["/in/box", "/in", "/"], started)
+    uploaded = next_minute()
+    expect ann.upload("/in/box/order", "") == 226
+    expect_date(ann, ["/in/box", "/in", "/"], started)
+    expect_date(bo, ["/orders", "/"], uploaded)
+  })
+}

@@ -1,11 +1,12 @@
 // How folders are dated, in MDTM and in LIST.
 import file_details
 import io
-import system { FileTime }
+import system { At, FileTime }
 import time
+import unix { FileInfo }
 import server/scenarios { main_host, wait, write_file }
 import ./client { Client, hash_of, sign_in, start_server }
-import ./dates { timestamp }
+import ./dates { date_column, timestamp }
 import ./layouts { Mount }
 import ./main
 
@@ -24,6 +25,15 @@ const config = """
     ]}
   ]}
   """
+
+fn write_config() {
+  var filled = copy config
+  for partner in ["ann", "bob", "cy"] {
+    filled = filled.replace("HASH OF {partner}", hash_of(partner))
+  }
+
+  write_file("partners.json", filled)
+}
 
 // Makes a folder below data/ if need be, and sets the time of its last change.
 fn set_date(folder: Str, written: Str) {
@@ -62,12 +72,7 @@ fn start_and_wait() -> Text {
 // The scene is given the time that the server started.
 fn with_price_lists(scene: fn(Text)) {
   scenarios.run(main.main, autostart: false, () => {
-    var filled = copy config
-    for partner in ["ann", "bob", "cy"] {
-      filled = filled.replace("HASH OF {partner}", hash_of(partner))
-    }
-
-    write_file("partners.json", filled)
+    write_config()
     set_date("home/old", "2024-05-06T07:08:09Z")
     set_date("home", "2025-01-10T08:00:00Z")
     set_date("shared/prices", "2025-03-04T05:06:07Z")
@@ -83,10 +88,21 @@ fn with_mounts(mounts: [Mount], scene: fn(Text)) {
   })
 }
 
+// Checks MDTM, and the line in LIST of the folder above, for a path that has one.
 fn expect_date(client: Client, paths: [Str], date: Str) {
+  day = "{date[..4]}-{date[4..6]}-{date[6..8]}"
+  moment = time.parse("{day}T{date[8..10]}:{date[10..12]}:{date[12..]}Z") else panic("not a time")
   for path in paths {
     expect (path, client.ask("MDTM {path}")) == (path, "213 {date}\r\n")
+    if path.cut_last('/') is (above, some(name)) and name != "" {
+      listed = client.fetch("LIST {above}/") else panic("{above}/ can't be listed")
+      expect listed.contains(line_for(name, date_column(moment, Clock.now())))
+    }
   }
+}
+
+fn line_for(folder: Str, date: Str) -> Text {
+  "drwxr-xr-x 1 ftp ftp            0 {date} {folder}\r\n"
 }
 
 test "a folder takes the newest date of the attached folders that it leads to" with scenarios {
@@ -99,6 +115,17 @@ test "a folder takes the newest date of the attached folders that it leads to" w
     expect_date(bob, ["/", "/pub"], "20250201100000")
     expect bob.code("CWD /pub/docs") == 250
     expect_date(bob, ["."], "20250201100000")
+  })
+}
+
+test "a listing has those dates, with or without a pattern" with scenarios {
+  with_price_lists(_ => {
+    ann = sign_in("ann")
+    (public, docs) = (line_for("pub", "Mar 04  2025"), line_for("docs", "Feb 01  2025"))
+    expect ann.fetch("LIST /") == line_for("old", "May 06  2024") + public
+    expect ann.fetch("LIST /p*") == public
+    expect ann.fetch("LIST /pub") == docs + line_for("prices", "Mar 04  2025")
+    expect ann.code("CWD /pub/prices") == 250 and ann.fetch("LIST ../d*") == docs
   })
 }
 
@@ -185,8 +212,9 @@ test "an attached folder that's gone or denied has the start time, and passes it
     }
 
     ann = sign_in("ann")
-    expect_date(ann, ["/pub/prices", "/pub", "/"], started)
-    expect_date(ann, ["/pub/docs"], "20250201100000")
+    expect ann.ask("MDTM /pub/prices") == "213 {started}\r\n"
+    expect_date(ann, ["/pub", "/"], started)
+    expect ann.ask("MDTM /pub/docs") == "213 20250201100000\r\n"
   })
 }
 
@@ -218,4 +246,42 @@ test "a file that's left in a drop box moves no date, except for its collector" 
     expect_date(ann, ["/in/box", "/in", "/"], started)
     expect_date(bo, ["/orders", "/"], uploaded)
   })
+}
+
+// From a set time on, it can't read the price lists' folder.
+data FailingDisk { from: Moment }
+
+FailingDisk is FileInfo {
+  forward stat_of, id_of, open_parent, read_folder, read_names, read_link_in, disk_space
+  forward get_attribute, read_attributes, check_access, has_writer_in, real_path_of, take_cause
+  forward forget_causes, are_new_files_private
+
+  fn stat(self, at: At, follow: Bool) -> FileInfo.stat {
+    if Clock.now() >= @from and at is :below(_, below) and below.ends_with("prices") {
+      return :failed(:other)
+    }
+
+    FileInfo.stat(at, follow)
+  }
+}
+
+test "a disk that fails gives no wrong date, and only stops what would show one" with scenarios {
+  from = Clock.now() + 1h
+  scenarios.run(
+    () => with FileInfo = FailingDisk { from } { main.main() },
+    autostart: false,
+    () => {
+      write_config()
+      start_server()
+      wait(1h, jumps: 4)
+      ann = sign_in("ann")
+      for line in ["MDTM /", "MDTM /pub", "LIST /", "LIST /p*"] {
+        _ = ann.open_port()
+        expect ann.code(line) == 451
+      }
+
+      expect ann.code("MDTM /pub/docs") == 213 and ann.fetch("LIST /*.csv") == ""
+      expect ann.list("/") == ["/pub"] and ann.code("CWD /pub") == 250
+    },
+  )
 }

@@ -8,7 +8,7 @@ import ./storage { Entry }
 import ./view { View }
 
 // `prefix` is the folder as the client wrote it, so that it can pass a line of NLST to RETR.
-pub data Listing { prefix: Text, entries: List<Entry> }
+pub data Listing { folder: List<Name>, prefix: Text, entries: List<Entry> }
 
 // `written` ends in a pattern such as *.csv, or else names a folder or a file.
 pub fn select(view: View, current: [Name], written: Str) -> Listing fails Refusal {
@@ -31,18 +31,30 @@ pub fn select(view: View, current: [Name], written: Str) -> Listing fails Refusa
     view.check_folder(folder)
     var entries = view.entries(folder)
     entries.retain(entry => glob.matches_wildcard(last, entry.name.bytes))
-    return Listing { prefix: parent, entries }
+    return Listing { folder, prefix: parent, entries }
   }
 
   item = view.existing(path)
   if item.kind is :folder {
     prefix = if last.is_empty() { copy written } else { "{written}/" }
-    return Listing { prefix, entries: view.entries(path) }
+    return Listing { folder: path, prefix, entries: view.entries(path) }
   }
 
   // A slash or a dot after a file's name says that it's a folder.
   name = Name.of(last) else fail :not_a_folder
-  Listing { prefix: parent, entries: [Entry { name, item }] }
+  Listing {
+    folder: names.resolve(current, parent),
+    prefix: parent,
+    entries: [Entry { name, item }],
+  }
+}
+
+// Gives each fixed folder the date that MDTM does. Anything else already has it.
+pub fn Listing.date_fixed_folders(edit self, view: View) fails Refusal {
+  fixed = view.tree.fixed_names(@folder)
+  for edit entry in @entries {
+    if fixed.has(entry.name) { entry.item.modified = view.date(@folder[..] + [entry.name]) }
+  }
 }
 
 pub fn Listing.line(self, entry: Entry, style: ListStyle, now: Moment) -> Text {

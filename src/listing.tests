@@ -13,7 +13,7 @@ test "a listing merges the disk's entries with the folders that are attached the
     expect ann.list("pub") == ["pub/inbox", "pub/prices"]
     expect ann.list("/project/") == ["/project/plan"]
     expect ann.fetch("LIST -la")?.lines().last_items(2) == [
-      "drwxr-xr-x 1 ftp ftp            0 Jan 01  1970 pub",
+      "drwxr-xr-x 1 ftp ftp            0 Mar 01 09:00 pub",
       "-rw-r--r-- 1 ftp ftp            5 Mar 01 09:00 zebra.txt",
     ]
   })

@@ -223,7 +223,8 @@ fn Session.list(
   written: Str,
 ) -> Reply {
   (port, _) = @take_port_and_offset()
-  selected = listing.select(@view(), @folder, written)
+  var selected = listing.select(@view(), @folder, written)
+  if style is :details { selected.date_fixed_folders(@view()) }
   now = Clock.now()
   transfer.run(edit connection, port, socket => {
     for entries in selected.entries.chunks(entries_per_write) {

@@ -6,7 +6,10 @@ import ./tree { Tree }
 
 pub data View { tree: read Tree, storage: read Storage }
 
-const placeholder = Item { kind: :folder, size: 0, modified: Moment.epoch() }
+// Stands for a fixed folder that isn't seen on the disk. The date to show for it is `View.date`'s.
+fn View.placeholder(self) -> Item {
+  Item { kind: :folder, size: 0, modified: @storage.opened_at }
+}
 
 // **Longest match.** What's seen at a path is what the disk had where its longest match leads. In a
 // drop box, or with no match, the disk has no say.
@@ -23,7 +26,7 @@ spec fn View.sees(self, path: [Name], seen: Item?) -> Bool {
 // A fixed folder is always seen as a folder, and anything else as it's stored.
 spec fn View.is_shown_as(self, path: [Name], stored: Item?, seen: Item?) -> Bool {
   is_stored_folder = stored is some(item) and item.kind is :folder
-  if @tree.fixes(path) and not is_stored_folder { seen == placeholder } else { seen == stored }
+  if @tree.fixes(path) and not is_stored_folder { seen == @placeholder() } else { seen == stored }
 }
 
 // Returns none if the partner can see nothing at `path`.
@@ -33,7 +36,7 @@ pub fn View.item(self, path: [Name]) -> Item? fails Refusal {
   claim if fails { Storage.item failed _ }
 
   stored = @stored_item(path)
-  if @tree.is_fixed(path) and stored?.kind != :folder { placeholder } else { stored }
+  if @tree.is_fixed(path) and stored?.kind != :folder { @placeholder() } else { stored }
 }
 
 fn View.stored_item(self, path: [Name]) -> Item? fails Refusal {

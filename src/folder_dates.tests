@@ -1,12 +1,10 @@
 // How folders are dated, in MDTM and in LIST.
 import file_details
-import io
-import system { At, FileTime }
-import time
+import system { At }
 import unix { FileInfo }
 import server/scenarios { main_host, wait, write_file }
-import ./client { Client, hash_of, sign_in, start_server }
-import ./dates { date_column, timestamp }
+import ./client { hash_of, sign_in, start_server }
+import ./dating { expect_date, line_for, next_minute, remove_folder, set_date, start_and_wait }
 import ./layouts { Mount }
 import ./main
 
@@ -35,40 +33,6 @@ fn write_config() {
   write_file("partners.json", filled)
 }
 
-// Makes a folder below data/ if need be, and sets the time of its last change.
-fn set_date(folder: Str, written: Str) {
-  date = FileTime.of(time.parse(written) else panic("not a time"))
-  main_host().run_function(() => {
-    {
-      top = io.Folder.open_or_create("data")
-      top.make_folders(folder)
-      file_details.set_metadata(top, folder, modified: date)
-    } catch e {
-      panic("{e}")
-    }
-  })
-}
-
-fn remove_folder(folder: Str) {
-  main_host().run_function(() => {
-    io.Folder.open_to_edit("data").remove_tree(folder) catch e { panic("{e}") }
-  })
-}
-
-// Waits for a new minute, and returns that time as MDTM spells it.
-fn next_minute() -> Text {
-  wait(Duration.from_ms(60_010 - Clock.now().ms() % 60_000))
-  timestamp(Clock.now())
-}
-
-// Returns when the server started, which was a while ago by then.
-fn start_and_wait() -> Text {
-  started = next_minute()
-  start_server()
-  _ = next_minute()
-  started
-}
-
 // The scene is given the time that the server started.
 fn with_price_lists(scene: fn(Text)) {
   scenarios.run(main.main, autostart: false, () => {
@@ -86,23 +50,6 @@ fn with_mounts(mounts: [Mount], scene: fn(Text)) {
     layouts.write_config(mounts)
     scene(start_and_wait())
   })
-}
-
-// Checks MDTM, and the line in LIST of the folder above, for a path that has one.
-fn expect_date(client: Client, paths: [Str], date: Str) {
-  day = "{date[..4]}-{date[4..6]}-{date[6..8]}"
-  moment = time.parse("{day}T{date[8..10]}:{date[10..12]}:{date[12..]}Z") else panic("not a time")
-  for path in paths {
-    expect (path, client.ask("MDTM {path}")) == (path, "213 {date}\r\n")
-    if path.cut_last('/') is (above, some(name)) and name != "" {
-      listed = client.fetch("LIST {above}/") else panic("{above}/ can't be listed")
-      expect listed.contains(line_for(name, date_column(moment, Clock.now())))
-    }
-  }
-}
-
-fn line_for(folder: Str, date: Str) -> Text {
-  "drwxr-xr-x 1 ftp ftp            0 {date} {folder}\r\n"
 }
 
 test "a folder takes the newest date of the attached folders that it leads to" with scenarios {

@@ -5,6 +5,7 @@ import random
 import tasks
 import server/scenarios { close, write_bytes, write_file }
 import ./client { Client, code_of, send_on, sign_in, whole_disk, with_server }
+import ./dating { expect_date, remove_folder, set_date, start_and_wait }
 import ./layouts { Mount, Who, pick, random_path }
 import ./main
 
@@ -436,6 +437,76 @@ test "the server agrees with the model on forty configs" with scenarios {
 test "the server agrees with the model on any config" (seed: u64) with scenarios {
   set_time_limit(120s)
   compare_on_random_config(seed)
+}
+
+// A folder's date as MDTM spells it, so the newest sorts last. `changed` has the last change of
+// each folder on the disk.
+fn Model.date(self, who: Who, path: Str, changed: Map<Text, Text>, started: Text) -> Text {
+  var dates = @mounts
+    .filter(each => each.who == who and each.path != path and each.path.starts_with(path))
+    .map(each => @date(who, each.path, changed, started))
+  if @location(who, path, ["read_only", "read_write"]) is some(at)
+      and changed.get(at) is some(own) {
+    dates.push(own)
+  }
+
+  dates.max() else started
+}
+
+fn Model.folders_from(self, who: Who, folder: Str) -> List<Text> {
+  inner =
+    @listed(who, folder).map(name => "{folder}{name}/").filter(path => @seen(who, path) == "folder")
+  inner.flat_map(path => @folders_from(who, path)) + [copy folder]
+}
+
+// Some folders are removed, and the rest get dates on both sides of the start, with some ties.
+fn compare_dates(seed: u64) {
+  var rng = random.new(seed)
+  mounts = layouts.random_mounts(edit rng)
+  files = layouts.random_files(edit rng, mounts)
+  scenarios.run(main.main, autostart: false, () => {
+    layouts.write_config(mounts)
+    for file in files { write_file("data/{file}", file) }
+    started = start_and_wait()
+    for mount in mounts {
+      if rng.chance(0.1) and whole_disk().has("data/{mount.folder}") {
+        remove_folder(mount.folder.trim_suffix("/"))
+      }
+    }
+
+    model = Model { mounts, disk: whole_disk() }
+    var changed = Map<Text, Text>()
+    for at, contents in model.disk {
+      if contents == "folder" and at.strip_prefix("data/") is some(folder) and folder != "" {
+        year = rng.between(2015, 2030)
+        set_date(folder.trim_suffix("/"), "{year}-05-06T07:08:09Z")
+        changed[at] = "{year}0506070809"
+      }
+    }
+
+    for who in Who.all {
+      client = sign_in(who.name)
+      for path in model.folders_from(who, "/") {
+        written = "/{path.trim_chars("/")}"
+        expect_date(client, [written], model.date(who, path, changed, started))
+
+        // Whatever the model says, it's no earlier than an attached folder that it leads to.
+        for mount in mounts.filter(each => each.who == who and each.path.starts_with(path)) {
+          expect client.ask("MDTM {written}") >= client.ask("MDTM {mount.path}")
+        }
+      }
+    }
+  })
+}
+
+test "every folder has the model's date on sixty configs" with scenarios {
+  set_time_limit(120s)
+  compare_dates(u64(each(0..60)))
+}
+
+test "every folder has the model's date on any config" (seed: u64) with scenarios {
+  set_time_limit(120s)
+  compare_dates(seed)
 }
 
 fn Model.restart(edit self, client: Client, who: Who, offset: Int) {

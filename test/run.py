@@ -1,6 +1,7 @@
 #!/usr/bin/env python3
 """Drives the built server with a real FTP client, for what a simulation can't show: real sockets,
 real password hashes, and size. It starts in an empty folder, with PROGRAM and PORT set."""
+import calendar
 import ftplib
 import hashlib
 import io
@@ -63,6 +64,27 @@ def code_of_refusal(action):
 
 def check_passwords():
     assert code_of_refusal(lambda: sign_in("ann", "wrong")) == "530"
+
+
+def date_of(ftp, path):
+    return calendar.timegm(time.strptime(ftp.sendcmd(f"MDTM {path}"), "213 %Y%m%d%H%M%S"))
+
+
+def check_folder_dates(launched):
+    ftp = sign_in("bo")
+    started = date_of(ftp, "/inbox")
+    assert int(launched) <= started <= time.time()
+    os.mkdir("data/home/bo/old")
+    for folder in ["home/bo", "home/bo/old", "inbox"]:
+        os.utime(f"data/{folder}", (0, calendar.timegm((2024, 5, 6, 7, 8, 9))))
+    lines = []
+    ftp.retrlines("LIST", lines.append)
+    assert lines[0].endswith(time.strftime(" %b %d %H:%M inbox", time.gmtime(started)))
+    assert lines[1].endswith(" May 06  2024 old") and ftp.sendcmd("MDTM old") == "213 20240506070809"
+    ftp.storbinary("STOR old/new", io.BytesIO(b"new"))
+    assert date_of(ftp, "old") == int(os.stat("data/home/bo/old").st_mtime) >= int(launched)
+    assert date_of(ftp, "/") == date_of(ftp, "/inbox") == started
+    ftp.quit()
 
 
 def check_large_file(ftp):
@@ -180,9 +202,11 @@ def check_many_sessions():
 
 hashed = subprocess.check_output([PROGRAM, "hash"], input=PASSWORD + "\n", text=True).strip()
 check_damaged_hashes(hashed)
+launched = time.time()
 server = start_server(hashed)
 try:
     check_passwords()
+    check_folder_dates(launched)
     ann = sign_in("ann")
     check_large_file(ann)
     check_abort(ann)

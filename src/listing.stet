@@ -19,6 +19,7 @@ pub fn select(view: View, current: [Name], written: Str) -> Listing fails Refusa
   claim if succeeds and (pattern.has('*') or pattern.has('?')) {
     any View.entries(_, listed) returned seen {
       listed == names.resolve(current, written[..name_at])
+        and result.folder == listed
         and result.entries == seen.filter(entry => glob.matches_wildcard(pattern, entry.name.bytes))
     }
   }
@@ -51,6 +52,20 @@ pub fn select(view: View, current: [Name], written: Str) -> Listing fails Refusa
 
 // Gives each fixed folder the date that MDTM does. Anything else already has it.
 pub fn Listing.date_fixed_folders(edit self, view: View) fails Refusal {
+  claim @entries.size == (old @entries).size
+  claim if succeeds {
+    every at, entry in @entries {
+      entry.name == (old @entries)[at].name
+        and if view.tree.fixes(@folder + [entry.name]) {
+          any View.date(_, path) returned date {
+            path == @folder + [entry.name] and entry.item.modified == date
+          }
+        } else {
+          entry == (old @entries)[at]
+        }
+    }
+  }
+
   fixed = view.tree.fixed_names(@folder)
   for edit entry in @entries {
     if fixed.has(entry.name) { entry.item.modified = view.date(@folder[..] + [entry.name]) }

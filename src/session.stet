@@ -44,6 +44,7 @@ pub fn run(edit connection: listener.Connection, partner: Partner, storage: Stor
   // **Longest match.** Whatever is listed or measured has been laid under that tree.
   claim never uses Storage.item except [View.item, View.entries]
   claim never uses Storage.entries except [View.entries]
+  claim never uses Storage.folder_date except [View.date]
 
   // **Only my address.** Each port is opened for this connection's client, and nothing else takes a
   // connection there.

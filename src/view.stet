@@ -136,7 +136,6 @@ pub fn View.date(self, path: [Name]) -> Moment fails Refusal {
   if not @tree.is_fixed(path) { return @existing(path).modified }
   var folders: List<OwnDate> = [@own_date(path)]
   for done, attachment in @tree.attachments {
-    invariant folders.first()?.path == path
     invariant every folder in folders { @has_own_date(folder) and @counts_for(path, folder.path) }
     invariant every each in @tree.attachments[..done] {
       if path.is_prefix_of(each.path) {

@@ -32,7 +32,7 @@ curl -u 'acme:a long password' -T SPEC.md ftp://127.0.0.1:2121/inbox/
 
 - `path` is where the partner sees a folder, and `folder` is where it is below `--data`. To share one, attach it for several partners. Missing folders are created. Restart the server after you edit the file.
 - The server refuses to start, with exit code 2 and the partner's name, unless each `password_hash` has the form that `hash` prints, at full length and with nothing after it. A wrong letter that leaves the form intact can't be detected, and that partner then gets a 530 for the right password.
-- A file that's left in a drop box gets a name of its own, such as `20270106093000-acme-5f0c2b7e91d4a386-SPEC.md`, with the time in UTC and the sender. Collect it from the disk, or attach that folder as `read_write` for whoever collects.
+- A file that's left in a drop box gets a name of its own, such as `20270106093000-acme-5f0c2b7e91d4a386-SPEC.md`, with the time in UTC and the sender. Collect it from the disk, or attach that folder as `read_write` for whoever collects. Leave the box itself in place: the next upload would make it again, and the date of the folder around it would show when.
 - It listens on 127.0.0.1 unless you pass `--host 0.0.0.0`. Transfers use ports 50000 to 50999, which `--first-passive-port` and `--last-passive-port` change. Behind NAT, pass `--public-address`.
 - The data folder has to be on one disk, which tells upper case from lower. What the server creates is private to the user who runs it.
 - There's no quota. A partner who can upload can fill the disk for all, and learn from the room that's left how much others have sent.
@@ -40,6 +40,8 @@ curl -u 'acme:a long password' -T SPEC.md ftp://127.0.0.1:2121/inbox/
 - Sign-ins, transfers of files, removals and renames are logged to standard error. SIGTERM gives transfers ten seconds to finish, and then the server waits until the uploads that it cut off are on the disk.
 
 The commands are USER, PASS, PWD, CWD, CDUP, PASV, EPSV, LIST, NLST, SIZE, MDTM, REST, RETR, STOR, APPE, ABOR, DELE, MKD, RMD, RNFR, RNTO, TYPE, MODE, STRU, OPTS, ALLO, FEAT, SYST, NOOP and QUIT. LIST and NLST take `*` and `?` in the last name. RNTO replaces a file with a file in one step, so a script can upload orders.tmp and rename it to orders.csv each day. Active mode isn't supported, and APPE can't add to a finished file.
+
+LIST and MDTM date a folder by its last change, or by that of an attached folder that it leads to if that's newer, so a new price list shows on /pub and on / too. Where there's no date to give, as for a drop box or an attached folder that's gone, they use the time that the server started, which then counts for the folders above it.
 
 ## Resuming
 If a transfer breaks off, run the same command again with `-C -`:
@@ -65,6 +67,7 @@ These hold for every config and every command. Most say what can't happen, so th
 - **The disk.** A session touches the disk only at a permit's location, spelled name for name, and among the unfinished uploads, where a new folder starts too. A write, or a SIZE where the partner may write, may also look at the folder that holds its location, and a write may create that and those above it. A file that's left in a drop box goes directly in that box (storage.stet, talk.stet). That each command asks for the path that the client wrote is only tested.
 - **Longest match.** The attachment with the longest matching path decides where a path leads, what's permitted there, and what's seen. A listing has the folders that lead to attachments, and every other name that was read from the disk there, and nothing else (tree.stet, view.stet). Reading sizes and times, the order and the lines that are sent are only tested.
 - **Patterns.** If a listing's last name has `*` or `?` and it isn't refused, it selects just the entries of that folder that the library's matcher accepts, whatever else is there (listing.stet). That it isn't refused, and what matches, are only tested.
+- **Folders' dates.** A folder that's attached, or leads to one that is, gets the newest of its own date and those of all the attached folders that it leads to, or the start time where one is wanting. Each is read where its longest match leads, and never from a drop box. While the disk stays the same, it's never dated earlier than an attached folder that it leads to. Dating a listing gives each such folder its date by the function that MDTM uses (view.stet, listing.stet). That LIST and MDTM call those with the right paths and so agree, that ordinary folders agree too, and reading the times and the clock, are only tested.
 - **Read-only.** Only looking is permitted through a read-only attachment, and such a permit changes nothing on the disk (tree.stet, storage.stet).
 - **Drop boxes.** By no path is a partner permitted to look at or change what's in one of their drop boxes, or to change a folder that holds one. A listing never shows a box's own entry on the disk, whose time would tell of a new file, and leaving a file never replaces one (tree.stet, view.stet, storage.stet). That a file gets a name that's new, and that no reply as a whole depends on what's in a box, are only tested.
 - **Renames.** A rename is only made when the last two commands that the session read were RNFR and then RNTO, and it's given their names. Only one function reads lines, and it reads one for each command (session.stet, control.stet). Parsing that line, and reading an ABOR, which may lack the end of its line, are only tested.
@@ -77,8 +80,8 @@ These hold for every config and every command. Most say what can't happen, so th
 ## How the rest is tested
 The tests run the real server on a simulated network and disk.
 
-- **A plain model** (src/model.tests) runs the same commands as the server, on one fixed config and on random ones. After each command, the outcome and every file and folder in the server's own folder have to agree. So do the bytes of the unfinished uploads, in runs that cut off and continue many. It also lists every short pattern, in a folder where each of them is a name too.
+- **A plain model** (src/model.tests) runs the same commands as the server, on one fixed config and on random ones. After each command, the outcome and every file and folder in the server's own folder have to agree. So do the bytes of the unfinished uploads, in runs that cut off and continue many. It also lists every short pattern, in a folder where each of them is a name too. On random configs with random dates and some folders removed, MDTM and LIST have to give every folder the model's date.
 - **Two worlds** (src/secrecy.tests) differ only in what's in a partner's drop boxes, and in another partner's unfinished uploads there and in a shared folder. On eight random configs, every command is tried in and around each of that partner's attachments, and has to get the same bytes in both. Nothing checks how long a reply takes, and a partner who fills the disk could learn how much room was left.
 - **Faults and races.** Uploads and renames go through crashes, power cuts and a full disk, and uploads through resets. So do continuing, replacing and discarding an unfinished upload, and several sessions continue one at once (src/unfinished.tests). Sessions upload, rename and ask for ports at the same time. Each pair of twelve changes to a shared folder is made at once, and has to end as it does in the model in one order or the other. Folders are made and moved while a rename waits for a slow disk (src/slow_disk.tests).
-- **Examples** cover parsing, commands that arrive in pieces, damaged hashes, sign-in, the slowing of wrong guesses, time limits, listings, symbolic links and strangers at a passive port.
-- **test/run.py** drives the built program with Python's FTP client, for real sockets, hashes, links, pipes and sizes. **test/resume.py** resumes 100 MB with curl, and across a shutdown.
+- **Examples** cover parsing, commands that arrive in pieces, damaged hashes, sign-in, the slowing of wrong guesses, time limits, listings, folders' dates, symbolic links and strangers at a passive port.
+- **test/run.py** drives the built program with Python's FTP client, for real sockets, hashes, links, pipes, dates and sizes. **test/resume.py** resumes 100 MB with curl, and across a shutdown.

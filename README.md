@@ -60,22 +60,29 @@ In a script, `REST n` and RETR skip the first n bytes of a download. For an uplo
 - An unfinished upload survives a restart. One that's running during a crash or a power cut is gone.
 
 ## What's proved
-These hold for every config and every command. Most say what can't happen, so that a fair request is carried out is tested. The proofs assume that Stet's libraries do what they say: that a file call acts at the path that it's given and follows no symbolic link, that a sync lasts, and that a password is only accepted if it matches its hash.
+These hold for every config and every command. Most say what can't happen, and it's only tested that a fair request is carried out. The proofs assume that Stet's libraries follow no symbolic link, that what's synced to the disk lasts, and that a password is only accepted if it matches its hash.
 
-- **Signing in.** There's no permit and no disk outside a session. A session is for the partner whose hash the password was checked against, and every permit in it comes from that partner's tree. Each partner has just the hash and the folders that the config lists (talk.stet, sign_in.stet, session.stet, partners.stet). Reading the config's JSON, refusing a damaged hash, and handing the config to the listener are only tested.
-- **Own tree.** A written path resolves to where its steps lead, and no name in it is empty, `.` or `..`, or has a slash. A path that no attachment matches is refused. Any that's permitted leads into a folder that's attached to the tree, which is never the whole data folder or that of the unfinished uploads (names.stet, tree.stet, partners.stet).
-- **The disk.** A session touches the disk only at a permit's location, spelled name for name, and among the unfinished uploads, where a new folder starts too. A write, or a SIZE where the partner may write, may also look at the folder that holds its location, and a write may create that and those above it. A file that's left in a drop box goes directly in that box (storage.stet, talk.stet). That each command asks for the path that the client wrote is only tested.
-- **Longest match.** The attachment with the longest matching path decides where a path leads, what's permitted there, and what's seen. A listing has the folders that lead to attachments, and every other name that was read from the disk there, and nothing else (tree.stet, view.stet). Reading sizes and times, the order and the lines that are sent are only tested.
-- **Patterns.** If a listing's last name has `*` or `?` and it isn't refused, it selects just the entries of that folder that the library's matcher accepts, whatever else is there (listing.stet). That it isn't refused, and what matches, are only tested.
-- **Folders' dates.** A folder that's attached, or leads to one that is, gets the newest of its own date and those of all the attached folders that it leads to, or the start time where one is wanting. Each is read where its longest match leads, and never from a drop box. While the disk stays the same, it's never dated earlier than an attached folder that it leads to. Dating a listing gives each such folder its date by the function that MDTM uses (view.stet, listing.stet). That LIST and MDTM call those with the right paths and so agree, that ordinary folders agree too, and reading the times and the clock, are only tested.
-- **Read-only.** Only looking is permitted through a read-only attachment, and such a permit changes nothing on the disk (tree.stet, storage.stet).
-- **Drop boxes.** By no path is a partner permitted to look at or change what's in one of their drop boxes, or to change a folder that holds one. A listing never shows a box's own entry on the disk, whose time would tell of a new file, and leaving a file never replaces one (tree.stet, view.stet, storage.stet). That a file gets a name that's new, and that no reply as a whole depends on what's in a box, are only tested.
-- **Renames.** A rename is only made when the last two commands that the session read were RNFR and then RNTO, and it's given their names. Only one function reads lines, and it reads one for each command (session.stet, control.stet). Parsing that line, and reading an ABOR, which may lack the end of its line, are only tested.
-- **What a rename replaces.** A rename only acts at its two permits' locations, both for writing, and only succeeds once a durable rename has. It only makes the call that can replace after it has seen an ordinary file at the source, and a different one or nothing at the destination (storage.stet). That other sessions can't spoil that look before the move, and that a crash leaves the old file or the new, are only tested. Another program that changes those names at that moment isn't kept out.
-- **Attached folders stay.** The folders that the server is started with, and those above them, are never removed or renamed (storage.stet, partners.stet).
-- **Uploads.** A file gets its name only after its data connection was closed and not reset, every write succeeded, the client was checked for an ABOR or a hang-up, and the file was synced. An upload only succeeds once the name is durable too. Once a check has seen a hang-up, that session never gives a file a name again (session.stet, transfer.stet). That the bytes written are the bytes received, and that the check notices each ABOR and hang-up, are only tested. A hang-up that arrives over 20 ms after the data's end is missed.
-- **Unfinished uploads.** Each place that a session works out from a path is under its own partner, and a change to the record of one place leaves every other alone. The record only accepts an offset within the bytes that it has as kept, and an upload that's reopened is cut to the offset that was asked for. It only gets the name that outlasts a restart once it's synced, and loses that name durably before it's cut. A plain STOR only starts once the earlier one is discarded (session.stet, ledger.stet, unfinished.stet). That each command passes its own place and offset to the record and heeds the answer, that the record matches the disk, that sessions take turns at one place, that no reply tells of another partner's, and the 12 hours and the 100, are only tested. So is that a resumed file has exactly the right bytes.
-- **Passive ports.** A transfer only uses a connection that a port accepted, and a port only accepts the address of the session that opened it. LIST, NLST, RETR, STOR and APPE leave no port open and no offset, however they end (passive.stet, session.stet). That a malformed one uses them up too is only tested.
+Several rules share these gaps:
+
+- **The proofs cover the path that's handed to the disk, and not a folder that moves while the disk is at work.** There's a known bug here. If one partner moves a shared folder into their home while another is renaming a file into or out of it, that rename can take a file from that home, or put one there. REVIEWS.md has the steps.
+- It's only tested that commands are parsed correctly, that each uses the path that the client wrote, and that the right bytes are sent and stored.
+
+The rules:
+
+- **Signing in.** A client reaches no file until it has signed in, and then has the tree of the partner whose password it gave. Each partner has just the hash and the folders that the config lists (talk.stet, sign_in.stet, session.stet, partners.stet). Reading the config's JSON, refusing a damaged hash, and starting the server with that config are only tested.
+- **Own tree.** A path is refused unless it leads into one of the partner's attached folders, and `..` can't climb out. Nobody can have the whole data folder attached, or the folder of unfinished uploads (names.stet, tree.stet, partners.stet).
+- **The disk.** A session only asks the disk for paths that its tree allows, and for `.uploads`, where uploads and new folders start. Where a partner may write, it may also look at the folder around the path, and a write may create that folder and those above it. A file that's left in a drop box goes directly in that box (storage.stet, talk.stet).
+- **Longest match.** The attachment with the longest matching path decides where a path leads, what's allowed there, and what's seen. A folder holds just the folders that lead to attachments, and the other names that were read from the disk there (tree.stet, view.stet). Reading those names, sizes and times, and turning them into a sorted listing, are only tested.
+- **Patterns.** A listing with `*` or `?` in its last name selects just the matching entries of that folder, whatever else is there (listing.stet). Which names match is only tested.
+- **Folders' dates.** A folder that's attached, or leads to one that is, gets the newest of its own date and those of the attached folders that it leads to. So while the disk stays the same, it's never dated earlier than one of those. No date is read from a drop box, and the start time is only used for want of a date (view.stet, listing.stet). Reading the times, and that LIST and MDTM agree, are only tested.
+- **Read-only.** Nothing can be changed through a read-only attachment (tree.stet, storage.stet).
+- **Drop boxes.** No path lets a partner look at or change what's in one of their drop boxes, or move or remove a folder that holds one. A listing never shows them a box's real date, and leaving a file never replaces one (tree.stet, view.stet, storage.stet). It's only tested that each file gets a new name, and that no reply gives away what's in a box.
+- **Renames.** A rename is only made when the last two commands were RNFR and then RNTO, and no line can pass between them unnoticed (session.stet, control.stet). Skipping a line that's too long, and reading an ABOR, which may lack the end of its line, are only tested.
+- **What a rename replaces.** A rename needs the right to write at both paths, and is only confirmed once it would survive a power cut. It only replaces anything after it has seen an ordinary file at the source, and a different one or nothing at the destination (storage.stet). It's only tested that other sessions can't put a folder there between that look and the move, and that a crash leaves the old file or the new. Other programs on the server aren't kept out.
+- **Attached folders stay.** No partner can remove or rename a folder that's attached for anyone, or a folder above one (storage.stet, partners.stet).
+- **Uploads.** An upload only gets its name after its data connection was closed and not reset, every write succeeded, a check found no ABOR or hang-up, and the file was synced. It's only confirmed once that name would survive a power cut. After a hang-up is seen, that session never gives a file a name (session.stet, transfer.stet). That the check notices each ABOR and hang-up is only tested. **This doesn't prove that the file is whole.** If a client closes the data connection early and stays for 20 ms without an ABOR, as an interrupted Python script can, the part is saved as the whole file.
+- **Unfinished uploads.** A session only looks them up under its own partner's name, and changing the record of one leaves the others alone. The record refuses an offset beyond the bytes kept, and a resumed file is first cut to its offset. One is only marked to outlast a restart once it's synced, and loses that mark before it's cut. A plain STOR first discards the earlier one (session.stet, ledger.stet, unfinished.stet). The rest is only tested: that commands use the record correctly, even at the same time, that it matches the disk, that a resumed file has exactly the right bytes, that no reply tells of another partner's, and the limits of 12 hours and 100 uploads.
+- **Passive ports.** A transfer only uses a connection from the address of the session that opened the port. LIST, NLST, RETR, STOR and APPE use up the port and the REST offset, however they end (passive.stet, session.stet). That a malformed one does so too is only tested.
 
 ## How the rest is tested
 The tests run the real server on a simulated network and disk.

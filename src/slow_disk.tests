@@ -1,8 +1,8 @@
-// A rename waits for the disk after it has looked at both names. These tests make that wait long,
-// and have another partner change what's there meanwhile.
-import system { Disk, OpenFile }
+// A rename or a listing waits for the disk after it has found its folders. These tests make that
+// wait long, and have another partner change what's there meanwhile.
+import system { At, Disk, Fs, OpenFile }
 import tasks
-import server/scenarios { wait, write_bytes, write_bytes_until }
+import server/scenarios { wait, write_bytes, write_bytes_until, write_file }
 import ./client { Client, code_of, sign_in, whole_disk }
 import ./layouts
 import ./main
@@ -25,29 +25,48 @@ SlowDisk is Disk {
   }
 }
 
+// It takes as long to read a folder that isn't empty, once it has opened it.
+data SlowFolders {}
+
+SlowFolders is Fs {
+  forward begin, read, write, list, stat_path, prefetch, mkdir, mkdir_above, rename, remove
+
+  fn list_with_stat(self, at: At) -> Fs.list_with_stat {
+    :ok(folder) = Disk.open(at, :read, :default) else return Fs.list_with_stat(at)
+    if Fs.list(at) is :ok(found) and not found.is_empty() { _ = tasks.sleep(10s) }
+    Fs.list_with_stat(folder.below(""))
+  }
+}
+
+fn main_on_slow_disk() -> u8 {
+  with Disk = SlowDisk {} {
+    with Fs = SlowFolders {} { main.main() }
+  }
+}
+
 fn with_slow_disk(scene: fn(Client, Client)) {
-  scenarios.run(() => with Disk = SlowDisk {} { main.main() }, autostart: false, () => {
+  scenarios.run(main_on_slow_disk, autostart: false, () => {
     layouts.start_with_shared_folder()
     scene(sign_in("ann"), sign_in("bo"))
   })
 }
 
-// Returns once the rename has been under way for a while. Each choice falls in another sync.
-fn begin_rename(client: Client, from: Str, to: Str) {
+// Returns once the rename has been under way for `time`. One that replaces a file syncs it twice.
+fn begin_rename(client: Client, from: Str, to: Str, time: Duration) {
   expect client.code("RNFR {from}") == 350
-  expect write_bytes(client.connection, "RNTO {to}\r\n", each(5s, 15s)).bytes().is_empty()
+  expect write_bytes(client.connection, "RNTO {to}\r\n", time).bytes().is_empty()
 }
 
-fn end_rename(client: Client) -> Int {
+fn late_code(client: Client) -> Int {
   code_of(write_bytes(client.connection, "", 1m).bytes().utf8_lossy())
 }
 
 test "a rename destroys no folder, even if both its files give way to folders" with scenarios {
   with_slow_disk((ann, bo) => {
-    begin_rename(ann, "/s/a.csv", "/s/b.csv")
+    begin_rename(ann, "/s/a.csv", "/s/b.csv", each(5s, 15s))
     for name in ["a.csv", "b.csv"] { expect bo.code("DELE /s/{name}") == 250 }
     for name in ["a.csv", "b.csv"] { expect bo.code("MKD /s/{name}") == 257 }
-    expect end_rename(ann) == 550
+    expect late_code(ann) == 550
     expect bo.list("/s") == ["/s/a.csv", "/s/b.csv"]
   })
 }
@@ -55,10 +74,51 @@ test "a rename destroys no folder, even if both its files give way to folders" w
 test "a rename doesn't replace a file in a folder that has left my tree" with scenarios {
   with_slow_disk((ann, bo) => {
     expect bo.code("MKD /s/d") == 257 and bo.upload("/s/d/x", "") == 226
-    begin_rename(ann, "/s/a.csv", "/s/d/x")
+    begin_rename(ann, "/s/a.csv", "/s/d/x", each(5s, 15s))
     expect bo.rename("/s/d", "/private") == 250
     expect bo.upload("/private/x", "") == 226
-    expect end_rename(ann) is 250 | 550
+    expect late_code(ann) is 250 | 550
     expect bo.fetch("RETR /private/x") == ""
+  })
+}
+
+test "a rename takes no file from a folder that has left my tree" with scenarios {
+  with_slow_disk((ann, bo) => {
+    write_file("data/s/d/f", "large")
+    begin_rename(ann, "/s/d/f", "/got", 5s)
+    expect bo.rename("/s/d", "/d") == 250
+    size = bo.size("/d/f")
+    write_file("data/bo/d/f", "secret")
+    outcome = (late_code(ann), ann.fetch("RETR /got"), size)
+    expect outcome is (250, some("large"), none) | (550, none, some(5))
+    expect bo.fetch("RETR /d/f") == "secret"
+  })
+}
+
+test "a rename puts no file in a folder that has left my tree" with scenarios {
+  with_slow_disk((ann, bo) => {
+    write_file("data/ann/got", "large")
+    expect bo.code("MKD /s/d") == 257
+    begin_rename(ann, "/got", "/s/d/f", 5s)
+    expect bo.rename("/s/d", "/d") == 250
+    size = bo.size("/d/f")
+    expect (late_code(ann), ann.size("/got"), size) is (250, none, some(5)) | (550, some(5), none)
+    expect bo.size("/d/f") == size
+  })
+}
+
+test "a listing shows nothing from after its folder left my tree, and holds nobody up"
+    with scenarios {
+  with_slow_disk((ann, bo) => {
+    write_file("data/s/d/f", "")
+    line = each("LIST /s/d", "NLST /s/d")
+    while_shared = ann.fetch(line)
+    port = ann.open_port()
+    expect write_bytes("ann", "{line}\r\n", 5s).bytes().is_empty()
+    expect bo.rename("/s/d", "/d") == 250  // She hasn't opened her data connection.
+    expect bo.upload("/d/secret.csv", "") == 226
+    write_file("data/bo/d/f", "secret")
+    code = late_code(ann)
+    expect code == 550 or (code == 150 and ann.collect(port) == while_shared)
   })
 }

@@ -1,5 +1,5 @@
-// A rename or a listing waits for the disk after it has found its folders. These tests make that
-// wait long, and have another partner change what's there meanwhile.
+// A command may wait for the disk after it has found its folders. These tests make that wait long,
+// and have another partner change what's there meanwhile.
 import system { At, Disk, Fs, OpenFile }
 import tasks
 import server/scenarios { wait, write_bytes, write_bytes_until, write_file }
@@ -25,16 +25,22 @@ SlowDisk is Disk {
   }
 }
 
-// It takes as long to read a folder that isn't empty, once it has opened it.
+// It takes as long to read a folder that isn't empty, once it has opened it, and a second to
+// remove anything.
 data SlowFolders {}
 
 SlowFolders is Fs {
-  forward begin, read, write, list, stat_path, prefetch, mkdir, mkdir_above, rename, remove
+  forward begin, read, write, list, stat_path, prefetch, mkdir, mkdir_above, rename
 
   fn list_with_stat(self, at: At) -> Fs.list_with_stat {
     :ok(folder) = Disk.open(at, :read, :default) else return Fs.list_with_stat(at)
     if Fs.list(at) is :ok(found) and not found.is_empty() { _ = tasks.sleep(10s) }
     Fs.list_with_stat(folder.below(""))
+  }
+
+  fn remove(self, at: At) -> Fs.remove {
+    _ = tasks.sleep(1s)
+    Fs.remove(at)
   }
 }
 
@@ -120,5 +126,76 @@ test "a listing shows nothing from after its folder left my tree, and holds nobo
     write_file("data/bo/d/f", "secret")
     code = late_code(ann)
     expect code == 550 or (code == 150 and ann.collect(port) == while_shared)
+  })
+}
+
+// Every command that takes a path, at work in /s/d/e, and renames into, out of and within it.
+fn errands() -> List<List<Text>> {
+  verbs: List<Str> = ["LIST", "NLST", "RETR", "SIZE", "MDTM", "CWD", "STOR", "MKD", "RMD", "DELE"]
+  endings: List<Str> = ["", "/f", "/sub", "/new", "/*"]
+  sources: List<Str> = ["/s/d/e/f", "/s/d/e/sub", "/s/a.csv"]
+  destinations: List<Str> = ["/s/d/e/new", "/s/d/e/g", "/got", "/s/b.csv"]
+  var all: List<List<Text>> = [["SIZE /s/d/e/part", "APPE /s/d/e/part"]]
+  for verb in verbs {
+    for ending in endings { all.push(["{verb} /s/d/e{ending}"]) }
+  }
+
+  for from in sources {
+    for to in destinations { all.push(["RNFR {from}", "RNTO {to}"]) }
+  }
+
+  all
+}
+
+fn with_errands_folder(scene: fn(Client, Client)) {
+  with_slow_disk((ann, bo) => {
+    for name in ["f", "g"] { write_file("data/s/d/e/{name}", "shared") }
+    expect ann.code("MKD /s/d/e/sub") == 257
+    ann.cut_off("STOR /s/d/e/part", "abc")
+    scene(ann, bo)
+  })
+}
+
+// Returns the last reply to a line, followed by any data.
+fn outcome_of(client: Client, line: Str) -> Text {
+  match line.cut(' ').0 {
+    "LIST" | "NLST" | "RETR" => client.fetch(line).map(sent => "226 {sent}") else "550"
+    "STOR" | "APPE" => "{client.send(line, "ann's")}"
+    else => client.ask(line)
+  }
+}
+
+fn bos_home() -> Map<Text, Text> {
+  whole_disk().filter((path, _) => path.starts_with("data/bo/"))
+}
+
+test "whenever a folder leaves my tree, my command is done with it by then, or gets a 550"
+    with scenarios {
+  set_time_limit(120s)
+  lines = each(errands())
+  var undisturbed = List<Text>()
+  with_errands_folder((ann, _) => { undisturbed = lines.map(line => outcome_of(ann, line)) })
+
+  (moved, delay) = (each("/s/d", "/s/d/e"), each(0s, 20ms, 500ms, 15s))
+  with_errands_folder((ann, bo) => {
+    expect bo.code("RNFR {moved}") == 350
+    (heard, private) = tasks.all(
+      () => lines.map(line => outcome_of(ann, line)),
+      () => {
+        _ = tasks.sleep(delay)
+        expect bo.code("RNTO /mine") == 250
+        for path, contents in bos_home() {
+          file = if contents == "folder" { "{path}secret" } else { copy path.trim_suffix("/") }
+          write_file(file, "bo's own")
+        }
+
+        bos_home()
+      },
+    )
+
+    expect bos_home() == private
+    for at, outcome in heard {
+      expect outcome == undisturbed[at] or outcome.starts_with("550")
+    }
   })
 }

@@ -19,6 +19,7 @@
 12. No other partner can see, continue or discard my unfinished upload, or find out that it's there.
 13. LIST and MDTM always agree on a folder's date.
 14. A folder is never dated earlier than an attached folder that it leads to.
+15. No command of mine reads, lists or changes anything in a folder after it has left my tree, whatever others do meanwhile, except to finish a download that had begun.
 
 ## Other rules
 - A wrong password closes the connection, and so do 30 commands without signing in. Wrong guesses slow down their address. After five at one name, even the right password gets a 421 from there until it's time for another try.
@@ -42,6 +43,7 @@
 - Nobody can remove or rename a folder that's attached for anyone, or a folder above one.
 - Any line at all between RNFR and RNTO cancels the rename, and an RNTO that's refused uses it up. A rename may cross from one writable attached folder to another.
 - A rename of an ordinary file onto another replaces it in one step, and a download that's under way finishes with the old contents. Any other taken name gets a 550: a folder onto anything, a file onto a folder, a link, a pipe or a device, and a file onto itself by any path, which includes a hard link.
+- A rename of a folder waits until the disk has done the work that other commands began in it, at any depth, and later commands there wait for the rename. Nobody waits for a client. A listing is read whole before its 150, and is sent even if its folder then moves. An upload gets a 550 if its path has no folder when it ends.
 - Renames that replace a file happen one at a time, and meanwhile other renames and anything that makes a folder wait.
 - A drop box lists as empty, even to the partner who left a file there. It has no subfolders, and only takes uploads, and SIZE and DELE of one's own unfinished ones. A name that's left there has to fit in 255 bytes along with its label.
 - The server won't start if a partner could see into one of their drop boxes through another of their folders.

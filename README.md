@@ -64,7 +64,7 @@ These hold for every config and every command. Most say what can't happen, and i
 
 Several rules share these gaps:
 
-- **The proofs cover the path that's handed to the disk, and not a folder that moves while the disk is at work.** There's a known bug here. If one partner moves a shared folder into their home while another is renaming a file into or out of it, that rename can take a file from that home, or put one there. REVIEWS.md has the steps.
+- **The proofs cover the path that's handed to the disk, and not a folder that moves while the disk is at work.** It's only tested that no partner can move it meanwhile.
 - It's only tested that commands are parsed correctly, that each uses the path that the client wrote, and that the right bytes are sent and stored.
 
 The rules:

@@ -8,6 +8,7 @@ import system
 import tasks
 import server/account
 import server/listener
+import ./holds { Holds, Line }
 import ./ledger { Ledger, Uploads }
 import ./partners
 import ./passive
@@ -67,7 +68,7 @@ pub fn main() {
   options = cli.read<Options>("partner-ftp")
   match options.subcommand {
     some(:hash) => print_hash()
-    none => with Uploads = Ledger.new() { serve(options) }
+    none => with Uploads = Ledger.new(), Holds = Line.new() { serve(options) }
   }
 }
 

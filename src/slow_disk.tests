@@ -169,7 +169,7 @@ fn bos_home() -> Map<Text, Text> {
   whole_disk().filter((path, _) => path.starts_with("data/bo/"))
 }
 
-test "whenever a folder leaves my tree, my command is done with it by then, or gets a 550"
+test "whenever a folder leaves my tree, my command is done with it by then, or finds it gone"
     with scenarios {
   set_time_limit(120s)
   lines = each(errands())
@@ -195,7 +195,61 @@ test "whenever a folder leaves my tree, my command is done with it by then, or g
 
     expect bos_home() == private
     for at, outcome in heard {
-      expect outcome == undisturbed[at] or outcome.starts_with("550")
+      expect outcome == undisturbed[at] or outcome.starts_with(code_after_move(lines[at], moved))
     }
+  })
+}
+
+// The folder's own name is free once it has moved, and all that was below that name is gone.
+fn code_after_move(line: Str, moved: Str) -> Str {
+  if line == "STOR {moved}" { "226" } else if line == "MKD {moved}" { "257" } else { "550" }
+}
+
+test "a folder that leaves my tree just after my first look isn't taken for empty or emptied"
+    with scenarios {
+  with_slow_disk((ann, bo) => {
+    write_file("data/s/d/e/f", "")
+    expect ann.code("MKD /s/d/e/sub") == 257
+    (first, refused) = (sign_in("ann", "first"), sign_in("bo", "refused"))
+    for lister in [first, ann] { _ = lister.open_port() }
+    for mover in [refused, bo] { expect mover.code("RNFR /s/d") == 350 }
+
+    // Each waits for the one before, so ann's first look comes just before bo's move.
+    errand = each("NLST /s/d/e", "LIST /s/d/e/*", "DELE /s/d/e/f", "RMD /s/d/e/sub")
+    for (client, line) in [
+      (first, "NLST /s/d"),
+      (refused, "RNTO /s/a.csv"),
+      (ann, errand),
+      (bo, "RNTO /d"),
+    ] {
+      expect write_bytes(client.connection, "{line}\r\n", 1s).bytes().is_empty()
+    }
+
+    expect [first, refused, bo].map(client => late_code(client)) == [150, 550, 250]
+    expect (late_code(ann), bo.list("/d/e").size) is (550, 2) | (250, 1)
+  })
+}
+
+test "a transfer that has stalled holds up no move, and doesn't follow the folder" with scenarios {
+  layouts.with_shared_folder(() => {
+    large = "0123456789".repeat(40_000)
+    write_file("data/s/d/large", large)
+    for index in 0..1500 { write_file("data/s/d/{index.zero_pad(250)}", "") }
+    (reader, lister, writer) = (sign_in("ann"), sign_in("ann", "lister"), sign_in("ann", "writer"))
+    (download, listing) = (reader.open_channel(), lister.open_channel())
+    expect reader.code("RETR /s/d/large") == 150 and lister.code("NLST /s/d") == 150
+    upload = writer.begin("STOR /s/d/new", "ann's")
+
+    bo = sign_in("bo")
+    expect bo.code("RNFR /s/d") == 350
+    expect write_bytes("bo", "RNTO /d\r\n", 100ms).bytes().starts_with("250")
+    expect bo.upload("/d/large", "secret") == 226 and bo.upload("/d/secret", "") == 226
+    expect reader.receive() == "" and lister.receive() == ""
+
+    expect writer.finish(upload) == 550 and bo.size("/d/new") is none
+    expect write_bytes_until(download, "", 5s, reply => reply.is_closed()).bytes() == large.bytes
+    listed = write_bytes_until(listing, "", 5s, reply => reply.is_closed()).bytes().utf8_lossy()
+    expect listed.lines().size == 1501 and not listed.contains("secret")
+    expect late_code(reader) == 226 and late_code(lister) == 226
   })
 }

@@ -2,7 +2,7 @@
 // An io.Folder follows no symbolic link, so a link can't lead out of an attached folder.
 //
 // talk.stet lists the functions that may touch the disk. Each of them claims which calls it makes,
-// and where.
+// and where. Each call on a partner's folder is made under a hold, so that the folder stays there.
 part unfinished
 
 import codec
@@ -12,6 +12,7 @@ import tasks
 import server/config
 import server/slots
 import ./dates { timestamp }
+import ./holds { Need }
 import ./ledger { Place, Resume, Upload, Uploads }
 import ./names { Name }
 import ./replies { Refusal }
@@ -39,7 +40,7 @@ pub spec fn Storage.stays_in_drafts(self, folder: io.Folder, into: read io.Folde
   identical(folder, @drafts) and into is none
 }
 
-spec fn parent_of(permit: Permit) -> [Name] { permit.location[..max(permit.location.size - 1, 0)] }
+fn parent_of(permit: Permit) -> [Name] { permit.location[..max(permit.location.size - 1, 0)] }
 
 // Creates the data folder and the attached folders, if they're missing.
 pub fn open(data: Path, attached: [List<Name>]) -> Storage {
@@ -133,7 +134,10 @@ pub fn Storage.entries(self, permit: Permit) -> List<Entry> fails Refusal {
   claim never uses files except [io.Folder.list]
   claim before io.Folder.list(folder, path) { @is_at(folder, path, permit.location) }
 
-  listed = @root.list(location_of(permit)) catch e { fail refusal_for(e) }
+  listed = holds.in_folder(permit.location, () => @root.list(location_of(permit))) catch e {
+    fail refusal_for(e)
+  }
+
   var entries = List<Entry>()
   for entry in take listed {
     if not tasks.yield_now() { fail :broken_transfer }  // A huge folder mustn't hold up others.
@@ -153,7 +157,7 @@ pub fn Storage.download(self, permit: Permit, offset: Int) -> Download fails Ref
   claim before io.Folder.open(folder, path) { @is_at(folder, path, permit.location) }
 
   {
-    file = @root.open(location_of(permit))
+    file = holds.in_folder(parent_of(permit), () => @root.open(location_of(permit)))
     if offset > file.size() { fail Refusal.beyond_end }
     Download { file, offset }
   } catch io.Error(e) {
@@ -222,6 +226,7 @@ pub fn Storage.save<E>(self, permit: Permit, sender: Str, resume: Resume?, fill:
     _ = @has_file(permit)
     @with_draft(
       location,
+      parent_of(permit),
       place_of(sender, permit),
       resume,
       draft => fill(draft),
@@ -269,11 +274,12 @@ pub fn Storage.leave<E>(
   }
 
   unique_name = labeled_name(permit, sender)
-  location = names.relative(permit.location[..permit.location.size - 1] + [unique_name])
+  location = names.relative(parent_of(permit) + [unique_name])
   {
     @prepare_parent(permit)
     @with_draft(
       location,
+      parent_of(permit),
       place_of(sender, permit),
       resume,
       draft => fill(draft),
@@ -298,6 +304,7 @@ fn labeled_name(permit: Permit, sender: Str) -> Name fails Refusal {
 fn Storage.with_draft<E>(
   self,
   location: Str,
+  parent: [Name],
   place: Place,
   resume: Resume?,
   fill: fn(Draft) fails E,
@@ -326,7 +333,7 @@ fn Storage.with_draft<E>(
   draft = if resume is some(point) {
     @take_up(place, point)
   } else {
-    @start_afresh(place, location)
+    @start_afresh(place, location, parent)
   }
 
   {
@@ -338,7 +345,7 @@ fn Storage.with_draft<E>(
     fail e
   }
 
-  publish(draft.name) catch e {
+  holds.in_folder(parent, () => publish(draft.name)) catch e {
     @discard(draft.name)
     fail e
   }
@@ -370,9 +377,11 @@ pub fn Storage.make_folder(self, permit: Permit) fails Refusal {
   name = draft_name()
   {
     @prepare_parent(permit)
-    take_turn(:shared, () => {
-      @drafts.make_folders(name, durable: false)
-      @drafts.rename_new(name, location, into: @root)
+    holds.in_folder(parent_of(permit), () => {
+      take_turn(:shared, () => {
+        @drafts.make_folders(name, durable: false)
+        @drafts.rename_new(name, location, into: @root)
+      })
     })
   } catch io.Error(e) {
     @discard(name)
@@ -392,18 +401,21 @@ fn Storage.discard(self, draft: Str) {
 // Removes a file or an empty folder.
 pub fn Storage.remove(self, permit: Permit, kind: Kind) fails Refusal {
   proved require permit.action is :change
-  claim never uses files except [Storage.stat, io.Folder.remove]
+  claim never uses files except [io.Folder.stat, io.Folder.remove]
+  claim before io.Folder.stat(folder, path) { @is_at(folder, path, permit.location) }
   claim before io.Folder.remove(folder, path) { @is_at(folder, path, permit.location) }
   claim before io.Folder.remove(_, path) { not @pinned.has(path) }
 
   location = @location_to_change(permit)
-  {
-    if @kind_at(permit) != kind {
+
+  // The look shares the hold, since removing what has moved away would pass for a success.
+  holds.in_folder(parent_of(permit), () => {
+    if kind_of(@root.stat(location)) != kind {
       fail if kind is :file { Refusal.not_a_file } else { Refusal.not_a_folder }
     }
 
     @root.remove(location)
-  } catch io.Error(e) {
+  }) catch io.Error(e) {
     fail refusal_for(e)
   }
 }
@@ -413,7 +425,7 @@ pub fn Storage.check_movable(self, permit: Permit) fails Refusal {
   proved require permit.action is :change
 
   _ = @location_to_change(permit)
-  _ = @kind_at(permit) catch io.Error(e) { fail refusal_for(e) }
+  _ = kind_of(@stat(permit)) catch io.Error(e) { fail refusal_for(e) }
 }
 
 // A file may replace another file. Any other name that's taken is refused.
@@ -423,7 +435,7 @@ pub fn Storage.rename(self, from: Permit, to: Permit) fails Refusal {
     Storage.stat,
     Storage.prepare_parent,
     io.Folder.rename_new,
-    io.Folder.rename,
+    Storage.replace_file,
   ]
   claim never uses io.Folder.rename except [Storage.replace_file]
   claim before io.Folder.rename_new(_, source) { not @pinned.has(source) }
@@ -456,12 +468,16 @@ pub fn Storage.rename(self, from: Permit, to: Permit) fails Refusal {
   if to.location.starts_with(from.location) { fail :into_itself }
   {
     @prepare_parent(to)
-    take_turn(
-      :shared,
-      () => @root.rename_new(location_of(from), destination),
-    ) catch io.Error { reason: :exists, .. } {
-      take_turn(:alone, () => @replace_file(from, to))
-    }
+
+    // Even a file counts as moved, since a folder could take its name while this waits.
+    holds.run(Need { folders: [parent_of(from), parent_of(to)], moved: from.location }, () => {
+      take_turn(
+        :shared,
+        () => @root.rename_new(location_of(from), destination),
+      ) catch io.Error { reason: :exists, .. } {
+        take_turn(:alone, () => @replace_file(from, to))
+      }
+    })
   } catch io.Error(e) {
     fail refusal_for(e)
   }
@@ -469,6 +485,11 @@ pub fn Storage.rename(self, from: Permit, to: Permit) fails Refusal {
 
 fn Storage.replace_file(self, from: Permit, to: Permit) {
   proved require from.action is :change and to.action is :change
+
+  claim never uses files except [io.Folder.stat, io.Folder.rename]
+  claim before io.Folder.stat(folder, path) {
+    @is_at(folder, path, from.location) or @is_at(folder, path, to.location)
+  }
 
   // **Only a file is replaced.** It has just seen an ordinary file at the source, and another one,
   // or nothing, at the destination.
@@ -484,12 +505,13 @@ fn Storage.replace_file(self, from: Permit, to: Permit) {
     }
   }
 
-  moved = @stat(from) else fail Refusal.not_found
+  moved = @root.stat(location_of(from)) else fail Refusal.not_found
   if moved.kind is not :file { fail Refusal.name_taken }
 
   // The name may be free again by now. Given two hard links to one file, the system would report a
   // rename and do nothing.
-  if @stat(to) is some(replaced) and (replaced.kind is not :file or replaced.is_same_file(moved)) {
+  if @root.stat(location_of(to)) is some(replaced)
+      and (replaced.kind is not :file or replaced.is_same_file(moved)) {
     fail Refusal.name_taken
   }
 
@@ -499,8 +521,8 @@ fn Storage.replace_file(self, from: Permit, to: Permit) {
 type Turn = shared | alone
 
 // A rename that replaces waits for the disk between its look and its move. If a folder could be
-// made or moved meanwhile, it might destroy that, or a file that has left its partner's tree. So it
-// takes its turn alone, and whatever may make or move a folder shares one. Turns mustn't be nested.
+// made or moved meanwhile, it might destroy that. So it takes its turn alone, and whatever may make
+// or move a folder shares one. A turn mustn't wait for another, or for a hold.
 fn take_turn<E>(turn: Turn, work: fn() fails E) fails E | Refusal {
   everyone = 1 << 32  // more than there can be sessions
   share = if turn is :alone { everyone } else { 1 }
@@ -515,13 +537,11 @@ fn Storage.stat(self, permit: Permit) -> io.Stat? {
   claim never uses files except [io.Folder.stat]
   claim before io.Folder.stat(folder, path) { @is_at(folder, path, permit.location) }
 
-  @root.stat(location_of(permit))
+  holds.in_folder(parent_of(permit), () => @root.stat(location_of(permit)))
 }
 
-fn Storage.kind_at(self, permit: Permit) -> Kind {
-  proved require permit.action is :change
-
-  stat = @stat(permit) else fail Refusal.not_found
+fn kind_of(found: io.Stat?) -> Kind {
+  stat = found else fail Refusal.not_found
   item_of(stat)?.kind else fail Refusal.not_found
 }
 
@@ -543,12 +563,14 @@ fn Storage.prepare_parent(self, permit: Permit) {
 
   claim before io.Folder.make_folders(folder, path) { @is_at(folder, path, parent_of(permit)) }
 
-  parent = permit.location[..permit.location.size - 1]
-  if permit.is_in_fixed_folder and not is_folder(@root, parent) {
-    take_turn(:shared, () => @root.make_folders(names.relative(parent)))
-  }
+  parent = parent_of(permit)
+  holds.in_folder(parent, () => {
+    if permit.is_in_fixed_folder and not is_folder(@root, parent) {
+      take_turn(:shared, () => @root.make_folders(names.relative(parent)))
+    }
 
-  if not is_folder(@root, parent) { fail Refusal.not_found }
+    if not is_folder(@root, parent) { fail Refusal.not_found }
+  })
 }
 
 fn location_of(permit: Permit) -> Text { names.relative(permit.location) }

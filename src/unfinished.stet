@@ -82,19 +82,23 @@ fn Storage.check_parent(self, permit: Permit) {
   claim never uses files except [io.Folder.subfolder]
   claim before io.Folder.subfolder(folder, path) { @is_at(folder, path, parent_of(permit)) }
 
-  _ = @root.subfolder(names.relative(permit.location[..permit.location.size - 1])) catch e {
+  parent = parent_of(permit)
+  _ = holds.in_folder(parent, () => @root.subfolder(names.relative(parent))) catch e {
     if e.reason is :missing and permit.is_in_fixed_folder { return }
     fail e
   }
 }
 
 // Starts an empty draft for `location`, which takes the place of any unfinished upload there.
-fn Storage.start_afresh(self, place: Place, location: Str) -> Draft {
+fn Storage.start_afresh(self, place: Place, location: Str, parent: [Name]) -> Draft {
   claim if succeeds { Storage.forget(place: place) returned _ }
 
   name = draft_name()
   {
-    file = @drafts.create_new(name, replacing: location, replacing_in: @root)
+    file = holds.in_folder(
+      parent,
+      () => @drafts.create_new(name, replacing: location, replacing_in: @root),
+    )
     draft = Draft { file, place, name }
     in_turn_at(place, () => {
       @forget(place)

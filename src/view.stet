@@ -83,9 +83,14 @@ pub fn View.entries(self, folder: [Name]) -> List<Entry> fails Refusal {
     }
   }
 
+  // Only a fixed folder is listed without being read, so one that's gone never passes for empty.
+  claim if succeeds and not @tree.fixes(folder) { Storage.entries returned _ }
+
   var entries = List<Entry>()
   if @stored_item(folder)?.kind == :folder {
     entries = @storage.entries(@tree.permit(:look, folder))
+  } else if not @tree.is_fixed(folder) {
+    fail :not_found  // It may have moved since the caller saw it.
   }
 
   fixed = @tree.fixed_names(folder)

@@ -108,6 +108,13 @@ pub fn Client.last_code(self, line: Str) -> Int {
   code_of(reply.bytes().utf8_lossy())
 }
 
+// Sends `bytes`, and returns the code of each reply until the server hangs up.
+pub fn Client.last_codes(self, bytes: Str) -> List<Int> {
+  replies = write_bytes_until(@connection, bytes, 5s, reply => reply.is_closed())
+  expect replies.is_closed()
+  replies.bytes().utf8_lossy().lines().map(line => code_of(line))
+}
+
 pub fn Client.current_folder(self) -> Text {
   @ask("PWD").split('"').get(1) else panic("PWD has no quoted path")
 }

@@ -222,3 +222,36 @@ test "a shutdown lets an upload finish" with scenarios {
     expect read_file("data/home/bo/notes") == "just in time"
   })
 }
+
+test "an upload is broken off if its client quits as the data ends" with scenarios {
+  layouts.with_shared_folder(() => {
+    write_file("data/ann/good", "old")
+    for path in ["/good", "/in/new"] {
+      ann = sign_in("ann", path)
+      Net.close(ann.begin("STOR {path}", "abcdef"))
+      expect ann.last_codes("QUIT\r\n") == [426, 221]
+    }
+
+    expect read_file("data/ann/good") == "old" and client.contents_of("in").is_empty()
+    again = sign_in("ann")
+    expect again.size("/in/new") == 5 and again.send("APPE /in/new", "fgh") == 226
+    expect client.contents_of("in") == ["abcdefgh"]
+  })
+}
+
+test "QUIT spoils no upload that has had its 226, and no download or listing" with scenarios {
+  layouts.with_shared_folder(() => {
+    ann = sign_in("ann")
+    expect ann.upload("/s/good", "abcdef") == 226 and ann.last_code("QUIT") == 221
+    expect read_file("data/s/good") == "abcdef"
+
+    (line, sent) = each(("RETR /s/good", "abcdef"), ("NLST /s/good", "/s/good\r\n"))
+    again = sign_in("ann", "again")
+    port = again.open_port()
+    expect again.code("{line}\r\nQUIT") == 150
+    wait(each(0s, 1s))
+    connect_to("data", port)
+    expect write_bytes_until("data", "", 5s, reply => reply.is_closed()).bytes() == sent.bytes
+    expect again.last_codes("") == [226, 221]
+  })
+}

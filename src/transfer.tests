@@ -255,3 +255,55 @@ test "QUIT spoils no upload that has had its 226, and no download or listing" wi
     expect again.last_codes("") == [226, 221]
   })
 }
+
+// Each starts an upload that has "abcdef" so far, over a file, in a drop box, or to continue one.
+table Start | lines: List<Str>                   | path: Str  | sent: Str {
+  replace   | ["STOR /s/a.csv"]                  | "/s/a.csv" | "abcdef"
+  leave     | ["STOR /in/new"]                   | "/in/new"  | "abcdef"
+  restart   | ["REST 2", "STOR /part"]           | "/part"    | "cdef"
+  append    | ["SIZE /in/part", "APPE /in/part"] | "/in/part" | "cdef"
+}
+
+fn delivered() -> Map<Text, Text> {
+  client.whole_disk().filter((path, _) => not path.starts_with("data/.uploads/"))
+}
+
+test "however a client gives up by 20 ms after an upload's end, the upload is only kept"
+    with scenarios {
+  set_time_limit(120s)
+  layouts.with_shared_folder(() => {
+    (ann, start) = (sign_in("ann"), each(Start.all))
+    for path in ["/part", "/in/part"] { ann.cut_off("STOR {path}", "abc") }
+    before = delivered()
+    for line in start.lines[..start.lines.size - 1] { expect ann.code(line) < 400 }
+    socket = ann.begin(start.lines[start.lines.size - 1], start.sent)
+
+    // With no delay, the data connection stays open.
+    if each<Duration?>(none, 0s, 10ms, 18ms) is some(delay) {
+      Net.close(socket)
+      wait(delay)
+    }
+
+    (farewell, codes): (Str, List<Int>) = each(
+      ("QUIT\r\n", [426, 221]),
+      ("quit\n", [426, 221]),
+      ("NOOP\r\nQUIT now\r\nNOOP\r\n", [426, 200, 221]),
+      ("ABOR\r\nQUIT\r\n", [426, 226, 221]),
+      ("", []),
+    )
+    if farewell.is_empty() { close("ann") } else { expect ann.last_codes(farewell) == codes }
+    wait(1s)
+    expect delivered() == before and client.contents_of(".uploads").has("abcde")
+    if start is not :replace { expect sign_in("ann", "again").size(start.path) == 5 }
+  })
+}
+
+test "a QUIT that comes over 20 ms after an upload's end is too late to break it off"
+    with scenarios {
+  layouts.with_shared_folder(() => {
+    ann = sign_in("ann")
+    Net.close(ann.begin("STOR /f", "abcdef"))
+    wait(22ms)
+    expect ann.last_codes("QUIT\r\n") == [226, 221] and read_file("data/ann/f") == "abcdef"
+  })
+}

@@ -20,6 +20,7 @@
 13. LIST and MDTM always agree on a folder's date.
 14. A folder is never dated earlier than an attached folder that it leads to.
 15. No command of mine reads, lists or changes anything in a folder after it has left my tree, whatever others do meanwhile, except to finish a download that had begun.
+16. If I quit as my upload ends, without waiting for its 226, nothing is delivered and no file is harmed.
 
 ## Other rules
 - A wrong password closes the connection, and so do 30 commands without signing in. Wrong guesses slow down their address. After five at one name, even the right password gets a 421 from there until it's time for another try.
@@ -37,7 +38,8 @@
 - Of two MKDs of one name at once, just one succeeds, so a script can use a folder as a lock.
 - An upload replaces a file of the same name. Of two at once, the last to finish wins.
 - `TYPE A` is accepted, and the bytes are left alone, so a script that forgets `binary` spoils nothing.
-- FTP only marks an upload's end by closing the data connection. An upload counts as broken off if that connection is reset or stalls, or if the client has sent ABOR or hung up by 20 ms after the end. So a client has to wait for its 226. It also counts as broken off if over 60,000 bytes of commands are waiting by then, since an ABOR could be behind them.
+- FTP only marks an upload's end by closing the data connection. An upload counts as broken off if that connection is reset or stalls, or if the client has sent ABOR or QUIT or hung up by 20 ms after the end. So a client has to wait for its 226. It also counts as broken off if over 60,000 bytes of commands are waiting by then, since an ABOR or a QUIT could be behind them.
+- Like ABOR, QUIT breaks off an upload without waiting for its end, even from behind other commands. The upload gets its 426, and then the QUIT its 221. A download or a listing goes on.
 - A download or a listing that's broken off ends with a reset, and not a close.
 - Commands that are sent during a transfer are answered after it, in order. But once a transfer sees that the client has hung up, or has closed just its sending side, the session ends, and they aren't carried out.
 - Nobody can remove or rename a folder that's attached for anyone, or a folder above one.

@@ -36,7 +36,7 @@ curl -u 'acme:a long password' -T SPEC.md ftp://127.0.0.1:2121/inbox/
 - It listens on 127.0.0.1 unless you pass `--host 0.0.0.0`. Transfers use ports 50000 to 50999, which `--first-passive-port` and `--last-passive-port` change. Behind NAT, pass `--public-address`.
 - The data folder has to be on one disk, which tells upper case from lower. What the server creates is private to the user who runs it.
 - There's no quota. A partner who can upload can fill the disk for all, and learn from the room that's left how much others have sent.
-- The server waits 20 ms after an upload's end, in case its client has died. If the hang-up arrives later than that, as when a packet is lost, the part that arrived is saved as the whole file.
+- **A client must wait for an upload's 226 before it sends QUIT.** An upload counts as broken off if its client has sent QUIT or ABOR, or hung up, by 20 ms after its end. A later QUIT or hang-up, as when a packet is lost, can't be told from a finished upload, so the part that arrived is saved as the whole file.
 - Sign-ins, transfers of files, removals and renames are logged to standard error. SIGTERM gives transfers ten seconds to finish, and then the server waits until the uploads that it cut off are on the disk.
 
 The commands are USER, PASS, PWD, CWD, CDUP, PASV, EPSV, LIST, NLST, SIZE, MDTM, REST, RETR, STOR, APPE, ABOR, DELE, MKD, RMD, RNFR, RNTO, TYPE, MODE, STRU, OPTS, ALLO, FEAT, SYST, NOOP and QUIT. LIST and NLST take `*` and `?` in the last name. RNTO replaces a file with a file in one step, so a script can upload orders.tmp and rename it to orders.csv each day. Active mode isn't supported, and APPE can't add to a finished file.
@@ -80,7 +80,7 @@ The rules:
 - **Renames.** A rename is only made when the last two commands were RNFR and then RNTO, and no line can pass between them unnoticed (session.stet, control.stet). Skipping a line that's too long, and reading an ABOR, which may lack the end of its line, are only tested.
 - **What a rename replaces.** A rename needs the right to write at both paths, and is only confirmed once it would survive a power cut. It only replaces anything after it has seen an ordinary file at the source, and a different one or nothing at the destination (storage.stet). It's only tested that other sessions can't put a folder there between that look and the move, and that a crash leaves the old file or the new. Other programs on the server aren't kept out.
 - **Attached folders stay.** No partner can remove or rename a folder that's attached for anyone, or a folder above one (storage.stet, partners.stet).
-- **Uploads.** An upload only gets its name after its data connection was closed and not reset, every write succeeded, a check found no ABOR or hang-up, and the file was synced. It's only confirmed once that name would survive a power cut. After a hang-up is seen, that session never gives a file a name (session.stet, transfer.stet). That the check notices each ABOR and hang-up is only tested. **This doesn't prove that the file is whole.** If a client closes the data connection early and stays for 20 ms without an ABOR, as an interrupted Python script can, the part is saved as the whole file.
+- **Uploads.** An upload only gets its name after its data connection was closed and not reset, every write succeeded, a check found no ABOR, QUIT or hang-up, and the file was synced. It's only confirmed once that name would survive a power cut. After a hang-up is seen, that session never gives a file a name (session.stet, transfer.stet). That the check notices each ABOR, QUIT and hang-up is only tested. **This doesn't prove that the file is whole.** If a client closes the data connection early and stays for 20 ms without an ABOR or a QUIT, the part is saved as the whole file.
 - **Unfinished uploads.** A session only looks them up under its own partner's name, and changing the record of one leaves the others alone. The record refuses an offset beyond the bytes kept, and a resumed file is first cut to its offset. One is only marked to outlast a restart once it's synced, and loses that mark before it's cut. A plain STOR first discards the earlier one (session.stet, ledger.stet, unfinished.stet). The rest is only tested: that commands use the record correctly, even at the same time, that it matches the disk, that a resumed file has exactly the right bytes, that no reply tells of another partner's, and the limits of 12 hours and 100 uploads.
 - **Passive ports.** A transfer only uses a connection from the address of the session that opened the port. LIST, NLST, RETR, STOR and APPE use up the port and the REST offset, however they end (passive.stet, session.stet). That a malformed one does so too is only tested.
 

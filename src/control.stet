@@ -6,7 +6,7 @@ import ./replies { Reply }
 
 const max_line_bytes = 8192
 
-// A wait only reads 64 KB ahead, so an ABOR or a hang-up behind more than this might not be seen.
+// A wait only reads 64 KB ahead, so ABOR, QUIT or a hang-up behind more might not be seen.
 const max_backlog_bytes = 60_000
 
 // Python's ftplib sends ABOR as urgent data, so the system drops the line's last byte.
@@ -53,15 +53,27 @@ fn skip_abort(edit connection: listener.Connection) -> Bool {
   true
 }
 
-// Waits for `time`, and returns whether the client has sent ABOR. Its commands stay unread, so
-// they're answered in order after the transfer. A hang-up is only reported once, so it ends the
-// session.
-pub fn has_aborted(edit connection: listener.Connection, time: Duration) -> Bool
-    fails listener.EndReason {
+// A listing counts as a download.
+pub type Direction = download | upload
+
+// A script that's interrupted closes its data connection and sends QUIT, so an upload that's
+// followed by one may only be a part.
+table aborts(command: Command, direction: Direction) -> Bool {
+  :request(:abort) | _       => true
+  :quit            | :upload => true
+  _                | _       => false
+}
+
+// Waits for `time`, and returns whether the client has sent a command that aborts the transfer. Its
+// commands stay unread, so they're answered in order after the transfer. A hang-up is only reported
+// once, so it ends the session.
+pub fn has_aborted(
+  edit connection: listener.Connection,
+  direction: Direction,
+  time: Duration,
+) -> Bool fails listener.EndReason {
   if connection.wait_for(tasks.Notify.new(), time, () => false) is :peer_closed { fail :closed }
-  connection.buffered()
-    .split('\n')
-    .any(line => commands.parse(line.cut('\r').0) is :request(:abort))
+  connection.buffered().split('\n').any(line => aborts(commands.parse(line.cut('\r').0), direction))
 }
 
 // Whether so many commands are waiting that `has_aborted` can't be trusted.

@@ -227,7 +227,7 @@ fn Session.list(
   var selected = listing.select(@view(), @folder, written)
   if style is :details { selected.date_fixed_folders(@view()) }
   now = Clock.now()
-  transfer.run(edit connection, port, socket => {
+  transfer.run(edit connection, port, :download, socket => {
     for entries in selected.entries.chunks(entries_per_write) {
       transfer.send(socket, entries.map(entry => selected.line(entry, style, now)).join(""))
     }
@@ -244,6 +244,7 @@ fn Session.download(edit self, edit connection: listener.Connection, written: St
   transfer.run(
     edit connection,
     port,
+    :download,
     socket => file.each_chunk(chunk => transfer.send(socket, chunk)),
   )
   Log.line("{@partner.name} downloaded {names.absolute(path)}")
@@ -322,7 +323,7 @@ fn Session.upload_permit(self, path: [Name]) -> Permit {
 
 fn receive(edit connection: listener.Connection, port: Passive, draft: Draft) {
   // The client closed the data connection, every write succeeded, and then the client was still
-  // there and hadn't sent ABOR.
+  // there and hadn't sent ABOR or QUIT.
   claim if succeeds { transfer.receive returned _ and Draft.add never failed }
   claim if succeeds { transfer.check_client_stayed returned _ }
   claim before transfer.check_client_stayed { transfer.receive returned _ }
@@ -330,6 +331,7 @@ fn receive(edit connection: listener.Connection, port: Passive, draft: Draft) {
   transfer.run(
     edit connection,
     port,
+    :upload,
     must_stop: () => draft.is_wanted(),
     socket => transfer.receive(socket, chunk => draft.add(chunk)),
   )

@@ -2,7 +2,7 @@
 import net
 import tasks
 import server/listener
-import ./control
+import ./control { Direction }
 import ./passive { Passive }
 import ./replies { Refusal, Reply }
 
@@ -12,17 +12,18 @@ const hang_up_delay = 20ms
 const chunk_bytes = 64 << 10
 
 // Tells the client to go ahead, and calls `work` with its data connection. The transfer is broken
-// off if the client sends ABOR meanwhile or `must_stop` says so, and the whole session if the
+// off if the client aborts it meanwhile or `must_stop` says so, and the whole session if the
 // client hangs up.
 pub fn run(
   edit connection: listener.Connection,
   passive: Passive,
+  direction: Direction,
   must_stop: fn() -> Bool = never_stop,
   work: concurrent fn(net.Conn) fails Refusal,
 ) {
   control.send(edit connection, Reply(150, "Opening the data connection."))
   (watched, problem) =
-    tasks.race(() => watch(edit connection, must_stop), () => attempt(passive, work))
+    tasks.race(() => watch(edit connection, direction, must_stop), () => attempt(passive, work))
   match watched {
     :ended(reason) => fail reason
     :aborted => fail Refusal.broken_transfer
@@ -36,12 +37,16 @@ type Watched = stayed | aborted | ended(listener.EndReason)
 
 // Returns once the transfer is to be broken off, or this is canceled. It polls, since canceling a
 // wait on the connection would end the session.
-fn watch(edit connection: listener.Connection, must_stop: fn() -> Bool) -> Watched {
+fn watch(
+  edit connection: listener.Connection,
+  direction: Direction,
+  must_stop: fn() -> Bool,
+) -> Watched {
   while tasks.sleep(watch_interval) is :woke {
     // A poll that was canceled by the end of the transfer would look like a hang-up.
     has_aborted = tasks.uncanceled(
       stall_timeout,
-      () => control.has_aborted(edit connection, 0s),
+      () => control.has_aborted(edit connection, direction, 0s),
     ) catch reason {
       return :ended(reason)
     }
@@ -63,15 +68,17 @@ fn attempt(passive: Passive, work: fn(net.Conn) fails Refusal) -> Refusal? {
   none
 }
 
-// A client that's killed closes its data connection just as one that has finished does. What tells
-// them apart is that its control connection closes at about the same time.
+// A client that's killed or interrupted closes its data connection just as one that has finished
+// does. What tells them apart is that it hangs up, aborts or quits at about the same time.
 pub fn check_client_stayed(edit connection: listener.Connection)
     fails Refusal | listener.EndReason {
   claim if succeeds {
-    last control.has_aborted returned false and not control.is_backed_up(connection)
+    last control.has_aborted(direction: :upload) returned false
+      and not control.is_backed_up(connection)
   }
 
-  if control.has_aborted(edit connection, hang_up_delay) or control.is_backed_up(connection) {
+  if control.has_aborted(edit connection, :upload, hang_up_delay)
+      or control.is_backed_up(connection) {
     fail Refusal.broken_transfer
   }
 }

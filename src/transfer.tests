@@ -198,7 +198,10 @@ test "a transfer that ends just as the watcher polls isn't taken for a hang-up" 
     socket = net.connect("127.0.0.1", 8090) catch e { panic("{e}") }
     var connection = listener.wrap_outgoing(socket.id(), 1m)
     (watched, _) = simulate(only: [], () => {
-      tasks.race(() => watch(edit connection, never_stop), () => tasks.sleep(watch_interval))
+      tasks.race(
+        () => watch(edit connection, :upload, never_stop),
+        () => tasks.sleep(watch_interval),
+      )
     })
 
     expect watched is :stayed

@@ -118,6 +118,17 @@ def check_client_that_dies(ftp):
     assert ftp.nlst() == ["inbox", "large", "whole"]
 
 
+def check_interrupted_script():
+    def interrupt(_block):
+        raise KeyboardInterrupt
+
+    def upload():
+        with sign_in("ann") as ftp:  # On the way out it closes the data connection, and quits.
+            ftp.storbinary("STOR whole", io.BytesIO(bytes(400_000)), callback=interrupt)
+
+    assert code_of_refusal(upload) == "426" and open("data/home/ann/whole").read() == "whole"
+
+
 def check_abort_behind_backlog():
     for waiting in [9_000, 30_000]:
         ftp = sign_in("ann")
@@ -211,6 +222,7 @@ try:
     check_large_file(ann)
     check_abort(ann)
     check_client_that_dies(ann)
+    check_interrupted_script()
     check_abort_behind_backlog()
     check_links(ann)
     check_pipe(ann)
@@ -221,6 +233,6 @@ try:
     check_many_sessions()
     server.terminate()
     assert server.wait(20) == 0
-    assert [name.split("+")[0] for name in os.listdir("data/.uploads")] == ["ann"]  # her /half
+    assert [name.split("+")[0] for name in os.listdir("data/.uploads")] == ["ann"] * 2  # /half, /whole
 finally:
     server.kill()

@@ -27,6 +27,15 @@ pub fn remove_folder(folder: Str) {
   })
 }
 
+// Takes away all access to a folder below data/.
+pub fn deny(folder: Str) {
+  main_host().run_function(() => {
+    file_details.set_metadata(io.Folder.open_to_edit("data"), folder, mode: 0) catch e {
+      panic("{e}")
+    }
+  })
+}
+
 // Waits for a new minute, and returns that time as MDTM spells it.
 pub fn next_minute() -> Text {
   wait(Duration.from_ms(60_010 - Clock.now().ms() % 60_000))

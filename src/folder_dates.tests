@@ -4,7 +4,9 @@ import system { At }
 import unix { FileInfo }
 import server/scenarios { main_host, wait, write_file }
 import ./client { hash_of, sign_in, start_server }
-import ./dating { expect_date, line_for, next_minute, remove_folder, set_date, start_and_wait }
+import ./dating {
+  deny, expect_date, line_for, next_minute, remove_folder, set_date, start_and_wait,
+}
 import ./layouts { Mount }
 import ./main
 
@@ -231,4 +233,27 @@ test "a disk that fails gives no wrong date, and only stops what would show one"
       expect ann.list("/") == ["/pub"] and ann.code("CWD /pub") == 250
     },
   )
+}
+
+test "an attached folder that the server is denied is listed, though it can't be read"
+    with scenarios {
+  mounts = [
+    Mount { who: :ann, path: "/", folder: "ann/", access: "read_write" },
+    Mount { who: :ann, path: "/sh/", folder: "sh/", access: "read_write" },
+    Mount { who: :ann, path: "/in/", folder: "ann/in/", access: "drop_box" },
+    Mount { who: :ann, path: "/reports/", folder: "finance/reports/", access: "read_only" },
+  ]
+  with_mounts(mounts, started => {
+    ann = sign_in("ann")
+    expect ann.upload("/mine", "") == 226
+    set_date("finance/reports", "2025-01-10T08:00:00Z")
+    deny("finance")
+    expect ann.list("/") == ["/in", "/mine", "/reports", "/sh"]
+    expect_date(ann, ["/reports"], started)
+    expect ann.fetch("LIST /m*") == ann.fetch("LIST /mine")
+    for line in ["LIST /reports", "NLST /reports", "LIST /reports/*"] {
+      _ = ann.open_port()
+      expect ann.code(line) == 451
+    }
+  })
 }

@@ -5,7 +5,7 @@ import random
 import tasks
 import server/scenarios { close, write_bytes, write_file }
 import ./client { Client, code_of, send_on, sign_in, whole_disk, with_server }
-import ./dating { expect_date, remove_folder, set_date, start_and_wait }
+import ./dating { deny, expect_date, remove_folder, set_date, start_and_wait }
 import ./layouts { Mount, Who, pick, random_path }
 import ./main
 
@@ -460,7 +460,8 @@ fn Model.folders_from(self, who: Who, folder: Str) -> List<Text> {
 }
 
 // Some folders are removed, and the rest get dates on both sides of the start, with some ties.
-fn compare_dates(seed: u64) {
+// The scene is given the model, and the `changed` and `started` that its dates need.
+fn with_random_dates(seed: u64, scene: fn(Model, Map<Text, Text>, Text)) {
   var rng = random.new(seed)
   mounts = layouts.random_mounts(edit rng)
   files = layouts.random_files(edit rng, mounts)
@@ -484,6 +485,12 @@ fn compare_dates(seed: u64) {
       }
     }
 
+    scene(model, changed, started)
+  })
+}
+
+fn compare_dates(seed: u64) {
+  with_random_dates(seed, (model, changed, started) => {
     for who in Who.all {
       client = sign_in(who.name)
       for path in model.folders_from(who, "/") {
@@ -491,7 +498,7 @@ fn compare_dates(seed: u64) {
         expect_date(client, [written], model.date(who, path, changed, started))
 
         // Whatever the model says, it's no earlier than an attached folder that it leads to.
-        for mount in mounts.filter(each => each.who == who and each.path.starts_with(path)) {
+        for mount in model.mounts.filter(each => each.who == who and each.path.starts_with(path)) {
           expect client.ask("MDTM {written}") >= client.ask("MDTM {mount.path}")
         }
       }
@@ -507,6 +514,37 @@ test "every folder has the model's date on sixty configs" with scenarios {
 test "every folder has the model's date on any config" (seed: u64) with scenarios {
   set_time_limit(120s)
   compare_dates(seed)
+}
+
+// The server is denied one folder on the disk, so it can't read that, or date what's inside.
+fn compare_with_denied_folder(seed: u64, denied: Str) {
+  with_random_dates(seed, (model, changed, started) => {
+    if not changed.has(denied) { return }
+    deny(denied.trim_prefix("data/").trim_suffix("/"))
+    known = changed.filter((at, _) => at == denied or not at.starts_with(denied))
+    for who in Who.all {
+      client = sign_in(who.name)
+      for path in model.folders_from(who, "/") {
+        if model.location(who, path, ["read_only", "read_write"])?.starts_with(denied) == true {
+          _ = client.open_port()
+          expect client.code("LIST {path}") == 451
+          continue
+        }
+
+        expect client.fetch("NLST {path}*") == model.matching(who, path, "*")
+        for name in model.listed(who, path) {
+          inner = "{path}{name}/"
+          if model.seen(who, inner) != "folder" { continue }
+          expect_date(client, ["{path}{name}"], model.date(who, inner, known, started))
+        }
+      }
+    }
+  })
+}
+
+test "a folder that the server is denied stops no listing outside it" with scenarios {
+  set_time_limit(120s)
+  compare_with_denied_folder(u64(each(0..30)), each("data/a/", "data/b/", "data/a/b/"))
 }
 
 fn Model.restart(edit self, client: Client, who: Who, offset: Int) {

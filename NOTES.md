@@ -33,6 +33,7 @@
 - A listing is sorted by name, has times in UTC, includes names that begin with a dot, and ignores flags: words at the start that are a dash and then only ASCII letters and digits, such as `-la`. So a name such as `-old` has to be listed as `./-old`.
 - A folder's own date is the time of its last change on the disk. It has none if it's a drop box or in one, if no folder is there on the disk, or if it's attached or leads to one that is, and the server is denied a look at it.
 - A folder takes the newest of its own date and the dates of the attached folders that it leads to, at any depth. No other subfolder counts, not even one on the way to them. With no date at all, it has the time that the server started, and if it's attached, that counts for the folders above it.
+- A folder that's attached, or leads to one that is, shows in the listing above it even if the server is denied it or can't read it. Its own listing then gets a 451.
 - MDTM of any folder gets 213 with its date. If the disk fails while a date is worked out, MDTM, or a LIST that would show it, gets a 451.
 - In LIST and NLST, a last name that has `*` or `?` is always a pattern, and one that matches nothing gives an empty listing. An entry with that very name is one match among the others, and a folder named `*` can be listed as `*/`. Every other command takes names literally.
 - Of two MKDs of one name at once, just one succeeds, so a script can use a folder as a lock.

@@ -41,7 +41,7 @@ curl -u 'acme:a long password' -T SPEC.md ftp://127.0.0.1:2121/inbox/
 
 The commands are USER, PASS, PWD, CWD, CDUP, PASV, EPSV, LIST, NLST, SIZE, MDTM, REST, RETR, STOR, APPE, ABOR, DELE, MKD, RMD, RNFR, RNTO, TYPE, MODE, STRU, OPTS, ALLO, FEAT, SYST, NOOP and QUIT. LIST and NLST take `*` and `?` in the last name. RNTO replaces a file with a file in one step, so a script can upload orders.tmp and rename it to orders.csv each day. Active mode isn't supported, and APPE can't add to a finished file.
 
-LIST and MDTM date a folder by its last change, or by that of an attached folder that it leads to if that's newer, so a new price list shows on /pub and on / too. Where there's no date to give, as for a drop box or an attached folder that's gone, they use the time that the server started, which then counts for the folders above it.
+LIST and MDTM date a folder by its last change, or by that of an attached folder that it leads to if that's newer, so a new price list shows on /pub and on / too. Where there's no date to give, as for a drop box or an attached folder that's gone or out of the server's reach, they use the time that the server started, which then counts for the folders above it.
 
 ## Resuming
 If a transfer breaks off, run the same command again with `-C -`:
@@ -87,7 +87,7 @@ The rules:
 ## How the rest is tested
 The tests run the real server on a simulated network and disk.
 
-- **A plain model** (src/model.tests) runs the same commands as the server, on one fixed config and on random ones. After each command, the outcome and every file and folder in the server's own folder have to agree. So do the bytes of the unfinished uploads, in runs that cut off and continue many. It also lists every short pattern, in a folder where each of them is a name too. On random configs with random dates and some folders removed, MDTM and LIST have to give every folder the model's date.
+- **A plain model** (src/model.tests) runs the same commands as the server, on one fixed config and on random ones. After each command, the outcome and every file and folder in the server's own folder have to agree. So do the bytes of the unfinished uploads, in runs that cut off and continue many. It also lists every short pattern, in a folder where each of them is a name too. On random configs with random dates and some folders removed, MDTM and LIST have to give every folder the model's date. When the server is denied a folder, every listing outside it still has to have the model's names and dates.
 - **Two worlds** (src/secrecy.tests) differ only in what's in a partner's drop boxes, and in another partner's unfinished uploads there and in a shared folder. On eight random configs, every command is tried in and around each of that partner's attachments, and has to get the same bytes in both. Nothing checks how long a reply takes, and a partner who fills the disk could learn how much room was left.
 - **Faults and races.** Uploads and renames go through crashes, power cuts and a full disk, and uploads through resets. So do continuing, replacing and discarding an unfinished upload, and several sessions continue one at once (src/unfinished.tests). Sessions upload, rename and ask for ports at the same time. Each pair of twelve changes to a shared folder is made at once, and has to end as it does in the model in one order or the other. Folders are made and moved while a rename waits for a slow disk (src/slow_disk.tests).
 - **Examples** cover parsing, commands that arrive in pieces, damaged hashes, sign-in, the slowing of wrong guesses, time limits, listings, folders' dates, symbolic links and strangers at a passive port.

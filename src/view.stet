@@ -6,7 +6,7 @@ import ./tree { Tree }
 
 pub data View { tree: read Tree, storage: read Storage }
 
-// Stands for a fixed folder that isn't seen on the disk. The date to show for it is `View.date`'s.
+// Stands for a fixed folder, without a look at the disk. The date to show for it is `View.date`'s.
 fn View.placeholder(self) -> Item {
   Item { kind: :folder, size: 0, modified: @storage.opened_at }
 }
@@ -49,12 +49,16 @@ fn View.stored_item(self, path: [Name]) -> Item? fails Refusal {
 pub fn View.entries(self, folder: [Name]) -> List<Entry> fails Refusal {
   claim before Storage.entries(_, permit) { @tree.shows(folder, permit.location) }
 
-  // Nothing is listed but the fixed folders, each as its own longest match has it, and what the
-  // disk lists under other names. So a drop box's entry in the folder around it is never shown.
+  // The disk is only asked about this folder, so trouble with one that's attached in it can't stop
+  // the listing.
+  claim before Storage.item(_, permit) { @tree.shows(folder, permit.location) }
+
+  // Nothing is listed but the fixed folders, with nothing from the disk, and what the disk lists
+  // under other names. So a drop box's entry in the folder around it is never shown.
   claim if succeeds {
     every entry in result {
       if @tree.fixes(folder + [entry.name]) {
-        @sees(folder + [entry.name], entry.item)
+        entry.item == @placeholder()
       } else {
         any Storage.entries returned stored { stored.has(entry) }
       }
@@ -97,7 +101,7 @@ pub fn View.entries(self, folder: [Name]) -> List<Entry> fails Refusal {
   entries.retain(entry => not fixed.has(entry.name))
   for name in fixed {
     at = entries.partition_point(entry => entry.name < name)
-    entries.insert(at, Entry { name, item: @existing(folder + [name]) })
+    entries.insert(at, Entry { name, item: @placeholder() })
   }
 
   entries

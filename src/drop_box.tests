@@ -1,7 +1,11 @@
 import io
 import tasks
-import server/scenarios { count_files_containing, main_host, power_loss, read_file, write_file }
-import ./client { Client, sign_in, with_server }
+import server/scenarios {
+  count_files_containing, kill, main_host, power_loss, read_file, wait, write_file,
+}
+import ./client { Client, sign_in, whole_disk, with_server }
+import ./layouts { Mount }
+import ./main
 
 fn names_in_box() -> List<Text> {
   main_host().run_function(() => io.list_names("data/shared/in/box") catch e { panic("{e}") })
@@ -87,5 +91,51 @@ test "whatever fails, a file is left whole or not at all, and whole if it was co
     power_loss()
     left = names_in_box().map(name => read_file("data/shared/in/box/{name}") else "unreadable")
     expect left == ["the whole order"] or (left.is_empty() and code != 226)
+  })
+}
+
+fn move_on_disk(from: Str, to: Str) {
+  main_host().run_function(() => {
+    io.Folder.open_to_edit("data").rename_new(from, to) catch e { panic("{e}") }
+  })
+}
+
+test "an upload to a drop box that's gone is refused, and leaves no trace" with scenarios {
+  scenarios.run(main.main, autostart: false, () => {
+    layouts.write_config([
+      Mount { who: :ann, path: "/", folder: "ann/", access: "read_write" },
+      Mount { who: :ann, path: "/in/", folder: "ann/in/", access: "drop_box" },
+      Mount { who: :bo, path: "/in/", folder: "ann/in/", access: "drop_box" },
+    ])
+    client.start_server()
+    (ann, bo) = (sign_in("ann"), sign_in("bo"))
+    bo.cut_off("STOR /in/part", "abcdef")
+    expect bo.size("/in/part") == 5
+    move_on_disk("ann/in", "away")
+    (date, disk) = (ann.ask("MDTM /"), whole_disk())
+
+    wait(2s)
+    expect bo.upload("/in/x", "x") == 550 and bo.upload("/in/part", "x") == 550
+    expect bo.send("APPE /in/part", "x") == 550 and bo.resume(2, "/in/part", "x") == 550
+    expect bo.size("/in/part") is none
+    expect whole_disk() == disk and ann.ask("MDTM /") == date
+
+    move_on_disk("away", "ann/in")
+    expect bo.size("/in/part") == 5 and bo.upload("/in/x", "x") == 226
+    expect bo.send("APPE /in/part", "fgh") == 226
+    expect client.contents_of("ann/in") == ["abcdefgh", "x"]
+  })
+}
+
+test "a drop box that goes during an upload isn't made again until the next start" with scenarios {
+  with_server(() => {
+    ann = sign_in("ann")
+    socket = ann.begin("STOR /pub/inbox/order", "tea")
+    move_on_disk("shared/in", "away")
+    expect ann.finish(socket) == 550 and not whole_disk().has("data/shared/in/")
+
+    kill()
+    client.start_server()
+    expect sign_in("ann", "again").upload("/pub/inbox/order", "tea") == 226
   })
 }

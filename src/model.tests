@@ -173,7 +173,10 @@ fn Model.put(edit self, at: Str, contents: Str) {
 
 // Where an upload to this path belongs, if a plain STOR would be accepted.
 fn Model.upload_place(self, who: Who, path: Str) -> Text? {
-  if @drop_box(who, path) is some(box) { return "{box}{name_of(path)}/" }
+  if @drop_box(who, path) is some(box) {
+    return if @disk.get(box) == "folder" { "{box}{name_of(path)}/" } else { none }
+  }
+
   if @seen(who, path) == "folder" { none } else { @changeable(who, path) }
 }
 
@@ -390,8 +393,9 @@ test "a pattern lists what the model does, when every pattern is also a name" wi
   })
 }
 
-// Runs random commands on a random config, and then looks at all that each partner can see.
-fn compare_on_random_config(seed: u64) {
+// Runs random commands on a random config, and then looks at all that each partner can see. With
+// `loses_folders`, attached folders are now and then removed from the disk.
+fn compare_on_random_config(seed: u64, loses_folders: Bool = false) {
   var rng = random.new(seed)
   mounts = layouts.random_mounts(edit rng)
   files = layouts.random_files(edit rng, mounts)
@@ -411,11 +415,17 @@ fn compare_on_random_config(seed: u64) {
     var model = Model { mounts, disk: whole_disk() }
     clients = [sign_in("ann"), sign_in("bo")]
     for index, (who, verb, path) in commands {
+      if loses_folders and rng.chance(0.05) { model.lose(pick(edit rng, mounts).folder) }
       model.check(clients[Int(who)], who, verb, path, "upload {index}")
     }
 
     for who in Who.all { model.check_all_below(clients[Int(who)], who, "/") }
   })
+}
+
+fn Model.lose(edit self, folder: Str) {
+  if @disk.has("data/{folder}") { remove_folder(folder.trim_suffix("/")) }
+  @disk.retain((at, _) => not at.starts_with("data/{folder}"))
 }
 
 fn Model.check_all_below(edit self, client: Client, who: Who, folder: Str) {
@@ -432,6 +442,11 @@ fn Model.check_all_below(edit self, client: Client, who: Who, folder: Str) {
 test "the server agrees with the model on forty configs" with scenarios {
   set_time_limit(120s)
   compare_on_random_config(u64(each(0..40)))
+}
+
+test "the server agrees with the model while attached folders go missing" with scenarios {
+  set_time_limit(120s)
+  compare_on_random_config(u64(each(0..20)), loses_folders: true)
 }
 
 test "the server agrees with the model on any config" (seed: u64) with scenarios {

@@ -262,6 +262,9 @@ pub fn Storage.leave<E>(
     Draft.add,
     io.Folder.rename_new,
   ]
+
+  // **No date tells.** It makes no folder, which would move the date of the one around it.
+  claim io.Folder.make_folders never called
   claim before Storage.with_draft(_, path) {
     any name: Name { names.spells(path, parent_of(permit) + [name]) }
   }

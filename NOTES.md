@@ -1,8 +1,7 @@
 # Notes
 
 ## Open questions
-1. Is the time that the server started the right date for a drop box? Its last change would tell when someone left a file, which rule 3 forbids, so for now it has no date of its own. By rule 14 the folders that lead to it are then never dated before the last start, so a restart moves their dates.
-2. Should an upload be refused if its drop box has been removed from the disk while the server runs? For now it makes the box again, as it always has. That moves the date of the folder around the box, so a partner who has that folder too can tell when the first such upload began.
+None.
 
 ## Rules that must always hold
 1. No path that I send reaches outside my own tree, and I have no tree until I've signed in.
@@ -21,6 +20,7 @@
 14. A folder is never dated earlier than an attached folder that it leads to.
 15. No command of mine reads, lists or changes anything in a folder after it has left my tree, whatever others do meanwhile, except to finish a download that had begun.
 16. If I quit as my upload ends, without waiting for its 226, nothing is delivered and no file is harmed.
+17. No date that I can see tells me that someone left a file in one of my drop boxes.
 
 ## Other rules
 - A wrong password closes the connection, and so do 30 commands without signing in. Wrong guesses slow down their address. After five at one name, even the right password gets a 421 from there until it's time for another try.
@@ -49,6 +49,7 @@
 - A rename of a folder waits until the disk has done the work that other commands began in it, at any depth, and later commands there wait for the rename. Nobody waits for a client. A listing is read whole before its 150, and is sent even if its folder then moves. An upload gets a 550 if its path has no folder when it ends.
 - Renames that replace a file happen one at a time, and meanwhile other renames and anything that makes a folder wait.
 - A drop box lists as empty, even to the partner who left a file there. It has no subfolders, and only takes uploads, and SIZE and DELE of one's own unfinished ones. A name that's left there has to fit in 255 bytes along with its label.
+- An upload to a drop box that isn't on the disk gets a 550 and makes no folder. An unfinished upload there stays as it was, though its SIZE gets a 550 until the box is back. If the box goes during a transfer, that upload is one that couldn't be given its name. A writable attached folder that's gone is made again by the next write in it.
 - The server won't start if a partner could see into one of their drop boxes through another of their folders.
 - `REST n` takes a whole number of at most 18 digits. Anything else gets a 501, and leaves an earlier offset as it was. The next LIST, NLST, RETR, STOR or APPE uses the offset up, even if it's refused, and only RETR and STOR heed it. RETR gets a 554 for an offset beyond the file's size.
 - An upload that's broken off is kept as an unfinished upload, even if it's empty, but without the last byte that its transfer brought. One that the disk refused isn't kept, and nor is what it was continuing. Nor is one that arrived whole and couldn't be given its name.

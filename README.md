@@ -30,9 +30,9 @@ curl -u 'acme:a long password' ftp://127.0.0.1:2121/
 curl -u 'acme:a long password' -T SPEC.md ftp://127.0.0.1:2121/inbox/
 ```
 
-- `path` is where the partner sees a folder, and `folder` is where it is below `--data`. To share one, attach it for several partners. Missing folders are created. Restart the server after you edit the file.
+- `path` is where the partner sees a folder, and `folder` is where it is below `--data`. To share one, attach it for several partners. Missing folders are created at each start. Restart the server after you edit the file.
 - The server refuses to start, with exit code 2 and the partner's name, unless each `password_hash` has the form that `hash` prints, at full length and with nothing after it. A wrong letter that leaves the form intact can't be detected, and that partner then gets a 530 for the right password.
-- A file that's left in a drop box gets a name of its own, such as `20270106093000-acme-5f0c2b7e91d4a386-SPEC.md`, with the time in UTC and the sender. Collect it from the disk, or attach that folder as `read_write` for whoever collects. Leave the box itself in place: the next upload would make it again, and the date of the folder around it would show when.
+- A file that's left in a drop box gets a name of its own, such as `20270106093000-acme-5f0c2b7e91d4a386-SPEC.md`, with the time in UTC and the sender. Collect it from the disk, or attach that folder as `read_write` for whoever collects. While the box itself isn't on the disk, uploads to it get a 550.
 - It listens on 127.0.0.1 unless you pass `--host 0.0.0.0`. Transfers use ports 50000 to 50999, which `--first-passive-port` and `--last-passive-port` change. Behind NAT, pass `--public-address`.
 - The data folder has to be on one disk, which tells upper case from lower. What the server creates is private to the user who runs it.
 - There's no quota. A partner who can upload can fill the disk for all, and learn from the room that's left how much others have sent.
@@ -71,12 +71,12 @@ The rules:
 
 - **Signing in.** A client reaches no file until it has signed in, and then has the tree of the partner whose password it gave. Each partner has just the hash and the folders that the config lists (talk.stet, sign_in.stet, session.stet, partners.stet). Reading the config's JSON, refusing a damaged hash, and starting the server with that config are only tested.
 - **Own tree.** A path is refused unless it leads into one of the partner's attached folders, and `..` can't climb out. Nobody can have the whole data folder attached, or the folder of unfinished uploads (names.stet, tree.stet, partners.stet).
-- **The disk.** A session only asks the disk for paths that its tree allows, and for `.uploads`, where uploads and new folders start. Where a partner may write, it may also look at the folder around the path, and a write may create that folder and those above it. A file that's left in a drop box goes directly in that box (storage.stet, talk.stet).
+- **The disk.** A session only asks the disk for paths that its tree allows, and for `.uploads`, where uploads and new folders start. Where a partner may write, it may also look at the folder around the path, and outside a drop box a write may create that folder and those above it. A file that's left in a drop box goes directly in that box (storage.stet, talk.stet).
 - **Longest match.** The attachment with the longest matching path decides where a path leads, what's allowed there, and what's seen. A folder holds just the folders that lead to attachments, and the other names that were read from the disk there (tree.stet, view.stet). Reading those names, sizes and times, and turning them into a sorted listing, are only tested.
 - **Patterns.** A listing with `*` or `?` in its last name selects just the matching entries of that folder, whatever else is there (listing.stet). Which names match is only tested.
 - **Folders' dates.** A folder that's attached, or leads to one that is, gets the newest of its own date and those of the attached folders that it leads to. So while the disk stays the same, it's never dated earlier than one of those. No date is read from a drop box, and the start time is only used for want of a date (view.stet, listing.stet). Reading the times, and that LIST and MDTM agree, are only tested.
 - **Read-only.** Nothing can be changed through a read-only attachment (tree.stet, storage.stet).
-- **Drop boxes.** No path lets a partner look at or change what's in one of their drop boxes, or move or remove a folder that holds one. A listing never shows them a box's real date, and leaving a file never replaces one (tree.stet, view.stet, storage.stet). It's only tested that each file gets a new name, and that no reply gives away what's in a box.
+- **Drop boxes.** No path lets a partner look at or change what's in one of their drop boxes, or move or remove a folder that holds one. A listing never shows them a box's real date, and leaving a file never replaces one or makes a folder (tree.stet, view.stet, storage.stet). It's only tested that each file gets a new name, and that no reply gives away what's in a box.
 - **Renames.** A rename is only made when the last two commands were RNFR and then RNTO, and no line can pass between them unnoticed (session.stet, control.stet). Skipping a line that's too long, and reading an ABOR, which may lack the end of its line, are only tested.
 - **What a rename replaces.** A rename needs the right to write at both paths, and is only confirmed once it would survive a power cut. It only replaces anything after it has seen an ordinary file at the source, and a different one or nothing at the destination (storage.stet). It's only tested that other sessions can't put a folder there between that look and the move, and that a crash leaves the old file or the new. Other programs on the server aren't kept out.
 - **Attached folders stay.** No partner can remove or rename a folder that's attached for anyone, or a folder above one (storage.stet, partners.stet).
@@ -87,7 +87,7 @@ The rules:
 ## How the rest is tested
 The tests run the real server on a simulated network and disk.
 
-- **A plain model** (src/model.tests) runs the same commands as the server, on one fixed config and on random ones. After each command, the outcome and every file and folder in the server's own folder have to agree. So do the bytes of the unfinished uploads, in runs that cut off and continue many. It also lists every short pattern, in a folder where each of them is a name too. On random configs with random dates and some folders removed, MDTM and LIST have to give every folder the model's date. When the server is denied a folder, every listing outside it still has to have the model's names and dates.
+- **A plain model** (src/model.tests) runs the same commands as the server, on one fixed config and on random ones, some of which lose attached folders along the way. After each command, the outcome and every file and folder in the server's own folder have to agree. So do the bytes of the unfinished uploads, in runs that cut off and continue many. It also lists every short pattern, in a folder where each of them is a name too. On random configs with random dates and some folders removed, MDTM and LIST have to give every folder the model's date. When the server is denied a folder, every listing outside it still has to have the model's names and dates.
 - **Two worlds** (src/secrecy.tests) differ only in what's in a partner's drop boxes, and in another partner's unfinished uploads there and in a shared folder. On eight random configs, every command is tried in and around each of that partner's attachments, and has to get the same bytes in both. Nothing checks how long a reply takes, and a partner who fills the disk could learn how much room was left.
 - **Faults and races.** Uploads and renames go through crashes, power cuts and a full disk, and uploads through resets. So do continuing, replacing and discarding an unfinished upload, and several sessions continue one at once (src/unfinished.tests). Sessions upload, rename and ask for ports at the same time. Each pair of twelve changes to a shared folder is made at once, and has to end as it does in the model in one order or the other. Folders are made and moved while a rename waits for a slow disk (src/slow_disk.tests).
 - **Examples** cover parsing, commands that arrive in pieces, damaged hashes, sign-in, the slowing of wrong guesses, time limits, listings, folders' dates, symbolic links and strangers at a passive port.

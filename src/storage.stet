@@ -568,7 +568,7 @@ fn Storage.prepare_parent(self, permit: Permit) {
 
   parent = parent_of(permit)
   holds.in_folder(parent, () => {
-    if permit.is_in_fixed_folder and not is_folder(@root, parent) {
+    if permit.may_make_parent and not is_folder(@root, parent) {
       take_turn(:shared, () => @root.make_folders(names.relative(parent)))
     }
 

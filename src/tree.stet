@@ -72,8 +72,8 @@ pub fn Tree.new(attachments: [Attachment]) -> Tree fails Conflict {
 pub check Permit {
   pub action: Action,
   pub location: List<Name>,
-  pub is_in_fixed_folder: Bool,  // If so, that folder may not be on the disk yet.
-} where action is :look or not location.is_empty()
+  pub may_make_parent: Bool,  // A writable fixed folder may not be on the disk yet.
+} where action is :look or not location.is_empty(), action is :change or not may_make_parent
 
 pub spec fn Tree.is_longest_match(self, attachment: Attachment, path: [Name]) -> Bool {
   attachment.path.is_prefix_of(path) and every other in @attachments {
@@ -167,7 +167,7 @@ pub fn Tree.permit(self, action: Action, path: [Name]) -> Permit fails Refusal {
   Permit {
     action,
     location: attachment.folder + path[attachment.path.size..],
-    is_in_fixed_folder: not path.is_empty() and @is_fixed(path[..path.size - 1]),
+    may_make_parent: action is :change and @is_fixed(path[..path.size - 1]),
   }
 }
 

@@ -84,7 +84,7 @@ fn Storage.check_parent(self, permit: Permit) {
 
   parent = parent_of(permit)
   _ = holds.in_folder(parent, () => @root.subfolder(names.relative(parent))) catch e {
-    if e.reason is :missing and permit.is_in_fixed_folder { return }
+    if e.reason is :missing and permit.may_make_parent { return }
     fail e
   }
 }

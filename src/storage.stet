@@ -466,23 +466,28 @@ pub fn Storage.rename(self, from: Permit, to: Permit) fails Refusal {
   }
 
   @check_movable(from)
-  destination = @location_to_change(to)
+  _ = @location_to_change(to)
   if to.location == from.location { fail :name_taken }
   if to.location.starts_with(from.location) { fail :into_itself }
   {
     @prepare_parent(to)
 
     // Even a file counts as moved, since a folder could take its name while this waits.
-    holds.run(Need { folders: [parent_of(from), parent_of(to)], moved: from.location }, () => {
-      take_turn(
-        :shared,
-        () => @root.rename_new(location_of(from), destination),
-      ) catch io.Error { reason: :exists, .. } {
-        take_turn(:alone, () => @replace_file(from, to))
-      }
-    })
+    need = Need { folders: [parent_of(from), parent_of(to)], moved: from.location }
+    holds.run(need, () => @move(from, to))
   } catch io.Error(e) {
     fail refusal_for(e)
+  }
+}
+
+fn Storage.move(self, from: Permit, to: Permit) {
+  proved require from.action is :change and to.action is :change
+
+  take_turn(
+    :shared,
+    () => @root.rename_new(location_of(from), location_of(to)),
+  ) catch io.Error { reason: :exists, .. } {
+    take_turn(:alone, () => @replace_file(from, to))
   }
 }
 

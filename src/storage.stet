@@ -40,7 +40,7 @@ pub spec fn Storage.stays_in_drafts(self, folder: io.Folder, into: read io.Folde
   identical(folder, @drafts) and into is none
 }
 
-fn parent_of(permit: Permit) -> [Name] { permit.location[..max(permit.location.size - 1, 0)] }
+spec fn parent_of(permit: Permit) -> [Name] { permit.location[..max(permit.location.size - 1, 0)] }
 
 // Creates the data folder and the attached folders, if they're missing.
 pub fn open(data: Path, attached: [List<Name>]) -> Storage {
@@ -157,7 +157,7 @@ pub fn Storage.download(self, permit: Permit, offset: Int) -> Download fails Ref
   claim before io.Folder.open(folder, path) { @is_at(folder, path, permit.location) }
 
   {
-    file = holds.in_folder(parent_of(permit), () => @root.open(location_of(permit)))
+    file = holds.in_folder(folder_around(permit), () => @root.open(location_of(permit)))
     if offset > file.size() { fail Refusal.beyond_end }
     Download { file, offset }
   } catch io.Error(e) {
@@ -226,7 +226,7 @@ pub fn Storage.save<E>(self, permit: Permit, sender: Str, resume: Resume?, fill:
     _ = @has_file(permit)
     @with_draft(
       location,
-      parent_of(permit),
+      folder_around(permit),
       place_of(sender, permit),
       resume,
       draft => fill(draft),
@@ -277,12 +277,12 @@ pub fn Storage.leave<E>(
   }
 
   unique_name = labeled_name(permit, sender)
-  location = names.relative(parent_of(permit) + [unique_name])
+  location = names.relative(folder_around(permit) + [unique_name])
   {
     @prepare_parent(permit)
     @with_draft(
       location,
-      parent_of(permit),
+      folder_around(permit),
       place_of(sender, permit),
       resume,
       draft => fill(draft),
@@ -380,7 +380,7 @@ pub fn Storage.make_folder(self, permit: Permit) fails Refusal {
   name = draft_name()
   {
     @prepare_parent(permit)
-    holds.in_folder(parent_of(permit), () => {
+    holds.in_folder(folder_around(permit), () => {
       take_turn(:shared, () => {
         @drafts.make_folders(name, durable: false)
         @drafts.rename_new(name, location, into: @root)
@@ -412,7 +412,7 @@ pub fn Storage.remove(self, permit: Permit, kind: Kind) fails Refusal {
   location = @location_to_change(permit)
 
   // The look shares the hold, since removing what has moved away would pass for a success.
-  holds.in_folder(parent_of(permit), () => {
+  holds.in_folder(folder_around(permit), () => {
     if kind_of(@root.stat(location)) != kind {
       fail if kind is :file { Refusal.not_a_file } else { Refusal.not_a_folder }
     }
@@ -473,7 +473,7 @@ pub fn Storage.rename(self, from: Permit, to: Permit) fails Refusal {
     @prepare_parent(to)
 
     // Even a file counts as moved, since a folder could take its name while this waits.
-    need = Need { folders: [parent_of(from), parent_of(to)], moved: from.location }
+    need = Need { folders: [folder_around(from), folder_around(to)], moved: from.location }
     holds.run(need, () => @move(from, to))
   } catch io.Error(e) {
     fail refusal_for(e)
@@ -545,7 +545,7 @@ fn Storage.stat(self, permit: Permit) -> io.Stat? {
   claim never uses files except [io.Folder.stat]
   claim before io.Folder.stat(folder, path) { @is_at(folder, path, permit.location) }
 
-  holds.in_folder(parent_of(permit), () => @root.stat(location_of(permit)))
+  holds.in_folder(folder_around(permit), () => @root.stat(location_of(permit)))
 }
 
 fn kind_of(found: io.Stat?) -> Kind {
@@ -571,7 +571,7 @@ fn Storage.prepare_parent(self, permit: Permit) {
 
   claim before io.Folder.make_folders(folder, path) { @is_at(folder, path, parent_of(permit)) }
 
-  parent = parent_of(permit)
+  parent = folder_around(permit)
   holds.in_folder(parent, () => {
     if permit.may_make_parent and not is_folder(@root, parent) {
       take_turn(:shared, () => @root.make_folders(names.relative(parent)))
@@ -582,6 +582,10 @@ fn Storage.prepare_parent(self, permit: Permit) {
 }
 
 fn location_of(permit: Permit) -> Text { names.relative(permit.location) }
+
+fn folder_around(permit: Permit) -> [Name] {
+  if permit.location.is_empty() { [] } else { permit.location[..permit.location.size - 1] }
+}
 
 // What's wrong with the server goes to the log, and the partner never sees a location.
 fn refusal_for(error: io.Error) -> Refusal {

@@ -82,7 +82,7 @@ fn Storage.check_parent(self, permit: Permit) {
   claim never uses files except [io.Folder.subfolder]
   claim before io.Folder.subfolder(folder, path) { @is_at(folder, path, parent_of(permit)) }
 
-  parent = parent_of(permit)
+  parent = folder_around(permit)
   _ = holds.in_folder(parent, () => @root.subfolder(names.relative(parent))) catch e {
     if e.reason is :missing and permit.may_make_parent { return }
     fail e

@@ -28,9 +28,11 @@ pub fn remove_folder(folder: Str) {
 }
 
 // Takes away all access to a folder below data/.
-pub fn deny(folder: Str) {
+pub fn deny(folder: Str) { set_mode(folder, 0) }
+
+pub fn set_mode(folder: Str, mode: Int) {
   main_host().run_function(() => {
-    file_details.set_metadata(io.Folder.open_to_edit("data"), folder, mode: 0) catch e {
+    file_details.set_metadata(io.Folder.open_to_edit("data"), folder, mode: mode) catch e {
       panic("{e}")
     }
   })

@@ -43,6 +43,7 @@ test "any other command that's refused leaves the port open" with scenarios {
       expect bo.code(line) >= 500
     }
 
+    expect bo.code("ABOR {"x".repeat(9000)}") == 500
     expect write_bytes("bo", concat(["SIZE caf", [0xe9], "\r\n"]), 1s).bytes().starts_with("501 ")
     expect bo.code("STOR home/new") == 150
   })

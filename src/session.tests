@@ -1,7 +1,7 @@
 import file_details
 import tasks
 import server/scenarios {
-  main_host, power_loss, read_file, write_bytes, write_bytes_until, write_file,
+  checkpoint, main_host, power_loss, read_file, write_bytes, write_bytes_until, write_file,
 }
 import ./client { code_of, sign_in, whole_disk, with_server }
 import ./layouts { with_shared_folder }
@@ -210,5 +210,35 @@ test "whatever fails, a replaced file is old or new, and new if the rename was c
     } else {
       expect destination == "the new one" or (destination == "old" and source == "the new one")
     }
+  })
+}
+
+test "the old names of the folder commands do the same as the new ones" with scenarios {
+  with_shared_folder(() => {
+    ann = sign_in("ann")
+    expect ann.ask("XMKD d") == "257 \"/d\" was created.\r\n"
+    expect ann.code("XCWD d") == 250
+    expect ann.ask("XPWD") == "257 \"/d\" is the current folder.\r\n"
+    expect ann.code("XCUP") == 250 and ann.code("XRMD d") == 250
+    expect ann.code("CWD d") == 550
+  })
+}
+
+test "transfers of files, renames and removals are logged" with scenarios {
+  with_shared_folder(() => {
+    ann = sign_in("ann")
+    since = checkpoint()
+    expect ann.code("MKD /d") == 257 and ann.upload("/d/a", "tea") == 226
+    expect ann.fetch("RETR /d/a") == "tea"
+    expect ann.rename("/d/a", "/d/b") == 250 and ann.code("DELE /d/b") == 250
+    expect ann.upload("/in/o", "order") == 226
+    left = whole_disk().filter((_, contents) => contents == "order").keys()[0]
+    expect since.log_lines() == [
+      `"ann" uploaded /d/a`,
+      `"ann" downloaded /d/a`,
+      `"ann" renamed /d/a to /d/b`,
+      `"ann" removed /d/b`,
+      "\"ann\" left /in/o as {left.trim_prefix("data/in/").trim_suffix("/")}",
+    ]
   })
 }

@@ -110,3 +110,15 @@ test "the server doesn't start with a password in place of its hash" with scenar
     expect server.stderr().contains("password_hash")
   })
 }
+
+test "a stranger is told that a command is malformed, or else to sign in" with scenarios {
+  with_server(() => {
+    guest = connect("guest")
+    for verb in ["RETR", "STOR", "APPE", "SIZE"] {
+      expect guest.code(verb) == 501 and guest.code("{verb} a") == 530
+    }
+
+    expect guest.code("RNFR a") == 530 and guest.code("EPSV") == 530
+    expect guest.code("APPE {"x".repeat(9000)}") == 500
+  })
+}

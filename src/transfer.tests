@@ -41,6 +41,18 @@ test "a download starts at the offset, which is good for one transfer" with scen
   })
 }
 
+test "ABOR closes the port, and leaves the offset" with scenarios {
+  layouts.with_shared_folder(() => {
+    write_file("data/ann/ten", "0123456789")
+    ann = sign_in("ann")
+    lines: List<Str> = ["EPSV", "REST 4", "ABOR", "RETR /ten"]
+    expect lines.map(line => ann.code(line)) == [229, 350, 226, 425]
+    expect ann.fetch("RETR /ten") == "0123456789"
+    expect lines[..3].map(line => ann.code(line)) == [229, 350, 226]
+    expect ann.fetch("RETR /ten") == "456789"
+  })
+}
+
 test "a transfer command that's refused uses up the offset" with scenarios {
   with_server(() => {
     write_file("data/home/ann/ten", "0123456789")

@@ -3,6 +3,7 @@ import server/scenarios {
   wait, write_bytes, write_file,
 }
 import ./client { Client, code_of, contents_of, send_on, sign_in, start_server, whole_disk }
+import ./dating
 import ./layouts { with_shared_folder }
 
 test "an upload that's broken off is kept for its owner's SIZE, and for nothing else"
@@ -75,6 +76,31 @@ test "SIZE only tells of an unfinished upload where a STOR would be accepted" wi
     start_server()
     later = sign_in("ann", "later")
     expect later.size("/s/d/f") is none and later.size("/moved/f") == 5
+  })
+}
+
+test "an unfinished upload doesn't move with a folder that's renamed" with scenarios {
+  with_shared_folder(() => {
+    ann = sign_in("ann")
+    expect ann.code("MKD /d") == 257
+    ann.cut_off("STOR /d/f", "abcdef")
+    expect ann.rename("/d", "/e") == 250
+    expect ann.size("/e/f") is none and ann.size("/d/f") is none
+    expect ann.code("MKD /d") == 257 and ann.size("/d/f") == 5
+    expect ann.send("APPE /d/f", "fgh") == 226 and ann.fetch("RETR /d/f") == "abcdefgh"
+    expect ann.list("/e").is_empty()
+  })
+}
+
+test "a folder that the server can't read takes a plain STOR, but no continuing" with scenarios {
+  with_shared_folder(() => {
+    (ann, folder) = (sign_in("ann"), each("s", "in"))
+    ann.cut_off("STOR /{folder}/f", "abcdef")
+    dating.set_mode(folder, 0o300)
+    expect ann.code("SIZE /{folder}/f") == 451 and ann.resume(2, "/{folder}/f", "x") == 451
+    expect ann.send("APPE /{folder}/f", "x") == 451
+    expect ann.upload("/{folder}/f", "new") == 226
+    expect ann.code("MKD /s/d") == 257 and ann.rename("/s/a.csv", "/s/c.csv") == 250
   })
 }
 

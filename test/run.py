@@ -7,7 +7,9 @@ import hashlib
 import io
 import json
 import os
+import pathlib
 import socket
+import struct
 import subprocess
 import time
 from concurrent.futures import ThreadPoolExecutor
@@ -41,9 +43,42 @@ def check_damaged_hashes(hashed):
         assert not any(part in ran.stderr for part in damaged[1:].split("$"))
 
 
+def fail_to_start(*flags):
+    ran = subprocess.run([PROGRAM, "--port", str(PORT), *flags], capture_output=True, text=True, timeout=60)
+    assert "listening" not in ran.stdout + ran.stderr
+    return ran
+
+
+def check_bad_options():
+    ran = fail_to_start("--first-passive-port", "50010", "--last-passive-port", "50000")
+    assert ran.returncode == 2 and "the passive ports aren't a range" in ran.stderr
+    ran = fail_to_start("--public-address", "::1")
+    assert ran.returncode == 2 and "has to be IPv4" in ran.stderr
+
+
+def check_port_in_use():
+    assert fail_to_start("--data", "other").returncode == 1
+
+
+def check_modes():
+    with sign_in("cy") as ftp:
+        ftp.mkd("/d")
+        for path in ["/d/a", "/inbox/o"]:
+            ftp.storbinary(f"STOR {path}", io.BytesIO(b"whole"))
+        with ftp.transfercmd("STOR /p") as channel:
+            channel.sendall(b"half")
+            channel.setsockopt(socket.SOL_SOCKET, socket.SO_LINGER, struct.pack("ii", 1, 0))
+        assert code_of_refusal(ftp.voidresp) == "426"
+        found = list(pathlib.Path("data").rglob("*"))
+        assert {path.stat().st_mode & 0o777 for path in found if path.is_dir()} == {0o700}
+        assert [path.stat().st_mode & 0o777 for path in found if path.is_file()] == [0o600] * 3
+        ftp.delete("/p")
+    os.remove(f"data/inbox/{os.listdir('data/inbox')[0]}")
+
+
 def start_server(hashed):
     write_config(hashed)
-    server = subprocess.Popen([PROGRAM, "--port", str(PORT)], stdout=subprocess.PIPE)
+    server = subprocess.Popen([PROGRAM, "--port", str(PORT)], stdout=subprocess.PIPE, umask=0o022)
     assert server.stdout.readline().startswith(b"listening")
     return server
 
@@ -216,6 +251,9 @@ check_damaged_hashes(hashed)
 launched = time.time()
 server = start_server(hashed)
 try:
+    check_bad_options()
+    check_port_in_use()
+    check_modes()
     check_passwords()
     check_folder_dates(launched)
     ann = sign_in("ann")

@@ -166,7 +166,12 @@ fn Session.carry_out(edit self, edit connection: listener.Connection, request: R
     :download(written) => @download(edit connection, written)
     :upload(written) => {
       (port, offset) = @take_port_and_offset()
-      @upload(edit connection, port, written, if offset > 0 { Resume { offset } } else { none })
+      @upload(
+        edit connection,
+        port,
+        written,
+        if offset > 0 { :from(Resume { offset }) } else { :afresh },
+      )
     }
     :append(written) => @append(edit connection, written)
     :abort => {
@@ -197,10 +202,12 @@ fn Session.size(edit self, written: Str) -> Reply {
 
 // Returns none if the partner may no longer upload there.
 fn Session.unfinished(self, path: [Name]) -> Upload? {
-  @storage.unfinished(@upload_permit(path), @partner.name) catch refusal {
+  accepted = @storage.accept(@upload_permit(path), @partner.name, is_resumed: true) catch refusal {
     if refusal is :disk_failed { fail refusal }
-    none
+    return none
   }
+
+  accepted.unfinished
 }
 
 fn Session.open_port(edit self, connection: listener.Connection) -> net.Port {
@@ -263,12 +270,15 @@ spec fn is_received(file: io.File) -> Bool {
   }
 }
 
+// Where an upload starts. An APPE is `unknown` unless a SIZE has told the client what was kept.
+type Start = afresh | from(Resume) | unknown
+
 fn Session.upload(
   self,
   edit connection: listener.Connection,
   port: Passive,
   written: Str,
-  resume: Resume?,
+  start: Start,
 ) -> Reply {
   // **Whole or not at all.** A file only gets its name once it's whole, and it's only confirmed
   // once it durably has that name.
@@ -287,17 +297,18 @@ fn Session.upload(
   }
 
   path = @path(written)
-  permit = @upload_permit(path)
-  if resume is some(point) and @storage.unfinished(permit, @partner.name)?.allows(point) != true {
-    fail Refusal.cannot_continue
+  accepted = @storage.accept(@upload_permit(path), @partner.name, is_resumed: start is not :afresh)
+  resume: Resume? = match start {
+    :afresh => none
+    :from(point) if accepted.unfinished?.allows(point) == true => point
+    :from(_) | :unknown => fail Refusal.cannot_continue
   }
 
-  if permit.action is :leave {
-    name =
-      @storage.leave(permit, @partner.name, resume, draft => receive(edit connection, port, draft))
+  if accepted.permit.action is :leave {
+    name = @storage.leave(accepted, resume, draft => receive(edit connection, port, draft))
     Log.line("{@partner.name} left {names.absolute(path)} as {name}")
   } else {
-    @storage.save(permit, @partner.name, resume, draft => receive(edit connection, port, draft))
+    @storage.save(accepted, resume, draft => receive(edit connection, port, draft))
     Log.line("{@partner.name} uploaded {names.absolute(path)}")
   }
 
@@ -308,13 +319,7 @@ fn Session.upload(
 fn Session.append(edit self, edit connection: listener.Connection, written: Str) -> Reply {
   measured = @measured.take()
   (port, _) = @take_port_and_offset()
-  if measured is none {
-    // Whatever would refuse a plain STOR comes first.
-    _ = @storage.unfinished(@upload_permit(@path(written)), @partner.name)
-    fail Refusal.cannot_continue
-  }
-
-  @upload(edit connection, port, written, measured)
+  @upload(edit connection, port, written, measured.map(point => Start.from(point)) else :unknown)
 }
 
 fn Session.upload_permit(self, path: [Name]) -> Permit {

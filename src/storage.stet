@@ -157,7 +157,7 @@ pub fn Storage.download(self, permit: Permit, offset: Int) -> Download fails Ref
   claim before io.Folder.open(folder, path) { @is_at(folder, path, permit.location) }
 
   {
-    file = holds.in_folder(folder_around(permit), () => @root.open(location_of(permit)))
+    file = holds.in_folder(folder_around(permit.location), () => @root.open(location_of(permit)))
     if offset > file.size() { fail Refusal.beyond_end }
     Download { file, offset }
   } catch io.Error(e) {
@@ -203,112 +203,132 @@ fn Draft.refused_by_disk(self, error: io.Error) -> Refusal {
   refusal_for(error)
 }
 
+// An upload that may go ahead. Only `Storage.accept` makes one.
+pub check Accepted {
+  pub permit: Permit,
+  sender: Text,
+  place: Place,
+  parent: Parent,
+  pub unfinished: Upload?,  // what could be continued, unless a finished file comes first
+}
+
+// Decides whether `sender` may upload at the permit's location, and changes nothing. STOR, APPE and
+// SIZE all ask here, so that they're refused alike.
+pub fn Storage.accept(self, permit: Permit, sender: Str, is_resumed: Bool) -> Accepted
+    fails Refusal {
+  proved require permit.action is not :look
+  claim never uses files except [Storage.stat, Storage.check_parent]
+  claim if succeeds { result.permit == permit }
+
+  is_left = permit.action is :leave
+  if is_left and not has_room_for_label(permit, sender) { fail :bad_name }
+  if not is_left { @check_unpinned(permit) }
+  {
+    parent = @check_parent(permit, must_be_readable: is_resumed)
+
+    // What's left in a drop box gets a new name. Any other upload may only replace a file.
+    existing = if is_left { none } else { @stat(permit) }
+    if existing is some(stat) and stat.kind is not :file { fail Refusal.name_taken }
+    place = place_of(sender, permit)
+    unfinished = if existing is none { current_at(place) } else { none }
+    Accepted { permit, sender, place, parent, unfinished }
+  } catch io.Error(e) {
+    fail refusal_for(e)
+  }
+}
+
 // Saves the bytes that `fill` adds, after any that `resume` takes up, in place of any file that's
 // there.
-pub fn Storage.save<E>(self, permit: Permit, sender: Str, resume: Resume?, fill: fn(Draft) fails E)
+pub fn Storage.save<E>(self, upload: Accepted, resume: Resume?, fill: fn(Draft) fails E)
     fails E | Refusal {
-  proved require permit.action is :change
+  proved require upload.permit.action is :change
   claim never uses files except [
-    Storage.stat,
-    Storage.prepare_parent,
+    Storage.make_parent,
     Storage.with_draft,
     Draft.add,
     io.Folder.rename,
   ]
-  claim before Storage.with_draft(_, path) { names.spells(path, permit.location) }
+  claim before Storage.with_draft(_, destination) { destination.location == upload.permit.location }
   claim before io.Folder.rename(folder, _, path, _, into) {
-    identical(folder, @drafts) and into is some(target) and @is_at(target, path, permit.location)
+    identical(folder, @drafts)
+      and into is some(target)
+      and @is_at(target, path, upload.permit.location)
   }
 
-  location = @location_to_change(permit)
+  destination = Destination { location: upload.permit.location, place: upload.place }
   {
-    @prepare_parent(permit)
-    _ = @has_file(permit)
+    if upload.parent is :missing { @make_parent(upload.permit) }
     @with_draft(
-      location,
-      folder_around(permit),
-      place_of(sender, permit),
+      destination,
       resume,
       draft => fill(draft),
-      name => @drafts.rename(name, location, into: @root),
+      name => @drafts.rename(name, destination.path(), into: @root),
     )
   } catch io.Error(e) {
     fail refusal_for(e)
   }
 }
 
-// Fails if the name is taken by anything but a file, which is all that an upload may replace.
-fn Storage.has_file(self, permit: Permit) -> Bool {
-  proved require permit.action is :change
-
-  stat = @stat(permit) else return false
-  if stat.kind is not :file { fail Refusal.name_taken }
-  true
-}
-
 // Saves the bytes that `fill` adds in a drop box, and returns the file's name there. The name is
 // always new, so the outcome says nothing about what others have left.
-pub fn Storage.leave<E>(
-  self,
-  permit: Permit,
-  sender: Str,
-  resume: Resume?,
-  fill: fn(Draft) fails E,
-) -> Name fails E | Refusal {
-  proved require permit.action is :leave
-  claim never uses files except [
-    Storage.prepare_parent,
-    Storage.with_draft,
-    Draft.add,
-    io.Folder.rename_new,
-  ]
+pub fn Storage.leave<E>(self, upload: Accepted, resume: Resume?, fill: fn(Draft) fails E) -> Name
+    fails E | Refusal {
+  proved require upload.permit.action is :leave
+  claim never uses files except [Storage.with_draft, Draft.add, io.Folder.rename_new]
 
   // **No date tells.** It makes no folder, which would move the date of the one around it.
   claim io.Folder.make_folders never called
-  claim before Storage.with_draft(_, path) {
-    any name: Name { names.spells(path, parent_of(permit) + [name]) }
+  claim before Storage.with_draft(_, destination) {
+    any name: Name { destination.location == parent_of(upload.permit) + [name] }
   }
 
   claim before io.Folder.rename_new(folder, _, path, _, into) {
     identical(folder, @drafts)
       and if into is some(target) {
-        any name: Name { @is_at(target, path, parent_of(permit) + [name]) }
+        any name: Name { @is_at(target, path, parent_of(upload.permit) + [name]) }
       }
   }
 
-  unique_name = labeled_name(permit, sender)
-  location = names.relative(folder_around(permit) + [unique_name])
-  {
-    @prepare_parent(permit)
-    @with_draft(
-      location,
-      folder_around(permit),
-      place_of(sender, permit),
-      resume,
-      draft => fill(draft),
-      name => @drafts.rename_new(name, location, into: @root),
-    )
-  } catch io.Error(e) {
+  unique_name = labeled_name(upload)
+  location = folder_around(upload.permit.location) + [unique_name]
+  destination = Destination { location, place: upload.place }
+  @with_draft(
+    destination,
+    resume,
+    draft => fill(draft),
+    name => @drafts.rename_new(name, destination.path(), into: @root),
+  ) catch io.Error(e) {
     fail refusal_for(e)
   }
 
   unique_name
 }
 
-fn labeled_name(permit: Permit, sender: Str) -> Name fails Refusal {
-  proved require permit.action is :leave
+const label_random_bytes = 8
 
-  label = "{timestamp(Clock.now())}-{sender}-{codec.hex(Random.bytes(8))}"
-  Name.of("{label}-{permit.location[permit.location.size - 1]}") else fail :bad_name
+fn labeled_name(upload: Accepted) -> Name {
+  random = codec.hex(Random.bytes(label_random_bytes))
+  Name.of("{timestamp(Clock.now())}-{upload.sender}-{random}-{chosen_name(upload.permit)}")
+    else panic("a name is only accepted if it has room for its label")
 }
 
-// Calls `publish` with the name of a draft for `location`, once that's whole and durable. One
-// that's broken off is kept as an unfinished upload. If anything else fails, it's removed.
+fn has_room_for_label(permit: Permit, sender: Str) -> Bool {
+  label_size = "YYYYMMDDHHMMSS-{sender}-".size + 2 * label_random_bytes + "-".size
+  label_size + chosen_name(permit).size <= names.max_name_bytes
+}
+
+fn chosen_name(permit: Permit) -> Str { permit.location[permit.location.size - 1] }
+
+// Where a draft goes: to `location` once it's whole, or to `place` in the ledger if it breaks off.
+data Destination { location: List<Name>, place: Place }
+
+fn Destination.path(self) -> Text { names.relative(@location) }
+
+// Calls `publish` with the name of a draft, once that's whole and durable. One that's broken off is
+// kept as an unfinished upload. If anything else fails, it's removed.
 fn Storage.with_draft<E>(
   self,
-  location: Str,
-  parent: [Name],
-  place: Place,
+  destination: Destination,
   resume: Resume?,
   fill: fn(Draft) fails E,
   publish: fn(Str) fails io.Error,
@@ -324,7 +344,9 @@ fn Storage.with_draft<E>(
     publish,
   ]
   claim before io.Folder.create_new(folder, _, replacing) {
-    identical(folder, @drafts) and replacing == location
+    identical(folder, @drafts)
+      and replacing is some(path)
+      and names.spells(path, destination.location)
   } except [fill, publish]
 
   claim before io.Folder.remove(folder, _) { identical(folder, @drafts) } except [fill, publish]
@@ -334,9 +356,9 @@ fn Storage.with_draft<E>(
   } except [fill, publish]
 
   draft = if resume is some(point) {
-    @take_up(place, point)
+    @take_up(destination.place, point)
   } else {
-    @start_afresh(place, location, parent)
+    @start_afresh(destination)
   }
 
   {
@@ -348,7 +370,7 @@ fn Storage.with_draft<E>(
     fail e
   }
 
-  holds.in_folder(parent, () => publish(draft.name)) catch e {
+  holds.in_folder(folder_around(destination.location), () => publish(draft.name)) catch e {
     @discard(draft.name)
     fail e
   }
@@ -359,7 +381,8 @@ fn Storage.with_draft<E>(
 pub fn Storage.make_folder(self, permit: Permit) fails Refusal {
   proved require permit.action is :change
   claim never uses files except [
-    Storage.prepare_parent,
+    Storage.check_parent,
+    Storage.make_parent,
     io.Folder.make_folders,
     io.Folder.rename_new,
     Storage.discard,
@@ -376,11 +399,12 @@ pub fn Storage.make_folder(self, permit: Permit) fails Refusal {
       and @is_at(target, path, permit.location)
   }
 
-  location = @location_to_change(permit)
+  @check_unpinned(permit)
+  location = location_of(permit)
   name = draft_name()
   {
-    @prepare_parent(permit)
-    holds.in_folder(folder_around(permit), () => {
+    if @check_parent(permit) is :missing { @make_parent(permit) }
+    holds.in_folder(folder_around(permit.location), () => {
       take_turn(:shared, () => {
         @drafts.make_folders(name, durable: false)
         @drafts.rename_new(name, location, into: @root)
@@ -409,10 +433,11 @@ pub fn Storage.remove(self, permit: Permit, kind: Kind) fails Refusal {
   claim before io.Folder.remove(folder, path) { @is_at(folder, path, permit.location) }
   claim before io.Folder.remove(_, path) { not @pinned.has(path) }
 
-  location = @location_to_change(permit)
+  @check_unpinned(permit)
+  location = location_of(permit)
 
   // The look shares the hold, since removing what has moved away would pass for a success.
-  holds.in_folder(folder_around(permit), () => {
+  holds.in_folder(folder_around(permit.location), () => {
     if kind_of(@root.stat(location)) != kind {
       fail if kind is :file { Refusal.not_a_file } else { Refusal.not_a_folder }
     }
@@ -427,7 +452,7 @@ pub fn Storage.remove(self, permit: Permit, kind: Kind) fails Refusal {
 pub fn Storage.check_movable(self, permit: Permit) fails Refusal {
   proved require permit.action is :change
 
-  _ = @location_to_change(permit)
+  @check_unpinned(permit)
   _ = kind_of(@stat(permit)) catch io.Error(e) { fail refusal_for(e) }
 }
 
@@ -436,7 +461,8 @@ pub fn Storage.rename(self, from: Permit, to: Permit) fails Refusal {
   proved require from.action is :change and to.action is :change
   claim never uses files except [
     Storage.stat,
-    Storage.prepare_parent,
+    Storage.check_parent,
+    Storage.make_parent,
     io.Folder.rename_new,
     Storage.replace_file,
   ]
@@ -466,14 +492,18 @@ pub fn Storage.rename(self, from: Permit, to: Permit) fails Refusal {
   }
 
   @check_movable(from)
-  _ = @location_to_change(to)
+  @check_unpinned(to)
   if to.location == from.location { fail :name_taken }
   if to.location.starts_with(from.location) { fail :into_itself }
   {
-    @prepare_parent(to)
+    if @check_parent(to) is :missing { @make_parent(to) }
 
     // Even a file counts as moved, since a folder could take its name while this waits.
-    need = Need { folders: [folder_around(from), folder_around(to)], moved: from.location }
+    need = Need {
+      folders: [folder_around(from.location), folder_around(to.location)],
+      moved: from.location,
+    }
+
     holds.run(need, () => @move(from, to))
   } catch io.Error(e) {
     fail refusal_for(e)
@@ -545,7 +575,7 @@ fn Storage.stat(self, permit: Permit) -> io.Stat? {
   claim never uses files except [io.Folder.stat]
   claim before io.Folder.stat(folder, path) { @is_at(folder, path, permit.location) }
 
-  holds.in_folder(folder_around(permit), () => @root.stat(location_of(permit)))
+  holds.in_folder(folder_around(permit.location), () => @root.stat(location_of(permit)))
 }
 
 fn kind_of(found: io.Stat?) -> Kind {
@@ -555,36 +585,48 @@ fn kind_of(found: io.Stat?) -> Kind {
 
 // A partner who can write to a folder still can't take away one inside it that others have
 // attached.
-fn Storage.location_to_change(self, permit: Permit) -> Text fails Refusal {
-  location = location_of(permit)
-  if @pinned.has(location) { fail :fixed_folder }
-  location
+fn Storage.check_unpinned(self, permit: Permit) fails Refusal {
+  if @pinned.has(location_of(permit)) { fail :fixed_folder }
 }
 
-// Fails unless the permit's location is in a folder that's on the disk.
-fn Storage.prepare_parent(self, permit: Permit) {
+// The folder around a location that's about to be written.
+type Parent = present | missing
+
+// Fails unless the permit's location is in a folder that's on the disk, or one that may be made.
+fn Storage.check_parent(self, permit: Permit, must_be_readable: Bool = false) -> Parent {
   proved require permit.action is not :look
-  claim never uses files except [is_folder, io.Folder.make_folders]
-  claim before is_folder(folder, location) {
-    identical(folder, @root) and location == parent_of(permit)
+  claim never uses files except [io.Folder.subfolder]
+  claim before io.Folder.subfolder(folder, path) { @is_at(folder, path, parent_of(permit)) }
+
+  // Unlike `stat`, this tells a folder that's missing from one that has a file in its way.
+  parent = folder_around(permit.location)
+  _ = holds.in_folder(parent, () => @root.subfolder(names.relative(parent))) catch e {
+    if e.reason is :missing and permit.may_make_parent { return :missing }
+
+    // The server may be allowed to write where it can't read. If it isn't, the write fails.
+    if e.reason is :denied and not must_be_readable { return :present }
+    fail e
   }
 
+  :present
+}
+
+// Makes the folder that `check_parent` found missing, and any above it.
+fn Storage.make_parent(self, permit: Permit) {
+  proved require permit.action is :change
+  claim never uses files except [io.Folder.make_folders]
   claim before io.Folder.make_folders(folder, path) { @is_at(folder, path, parent_of(permit)) }
 
-  parent = folder_around(permit)
+  parent = folder_around(permit.location)
   holds.in_folder(parent, () => {
-    if permit.may_make_parent and not is_folder(@root, parent) {
-      take_turn(:shared, () => @root.make_folders(names.relative(parent)))
-    }
-
-    if not is_folder(@root, parent) { fail Refusal.not_found }
+    take_turn(:shared, () => @root.make_folders(names.relative(parent)))
   })
 }
 
 fn location_of(permit: Permit) -> Text { names.relative(permit.location) }
 
-fn folder_around(permit: Permit) -> [Name] {
-  if permit.location.is_empty() { [] } else { permit.location[..permit.location.size - 1] }
+fn folder_around(location: [Name]) -> [Name] {
+  if location.is_empty() { [] } else { location[..location.size - 1] }
 }
 
 // What's wrong with the server goes to the log, and the partner never sees a location.

@@ -50,9 +50,9 @@ pub fn handle_connection(
     Storage.download,
     Download.each_chunk,
     Draft.add,
+    Storage.accept,
     Storage.save,
     Storage.leave,
-    Storage.unfinished,
     Storage.discard_unfinished,
     Storage.make_folder,
     Storage.remove,

@@ -35,28 +35,6 @@ fn recover(drafts: io.Folder) {
   drafts.sync()  // That run may have been killed before it had synced a removal.
 }
 
-// The partner's unfinished upload at the permit's location, unless a finished file comes first.
-// It's refused wherever an upload would be, but changes nothing.
-pub fn Storage.unfinished(self, permit: Permit, partner: Str) -> Upload? fails Refusal {
-  proved require permit.action is not :look
-  claim never uses files except [Storage.stat, Storage.check_parent]
-
-  {
-    if permit.action is :leave {
-      _ = labeled_name(permit, partner)
-      @check_parent(permit)
-    } else {
-      _ = @location_to_change(permit)
-      @check_parent(permit)
-      if @has_file(permit) { return none }
-    }
-  } catch io.Error(e) {
-    fail refusal_for(e)
-  }
-
-  current_at(place_of(partner, permit))
-}
-
 // One that has expired is gone at once, though its file waits for the next sweep.
 fn current_at(place: Place) -> Upload? {
   upload = try Uploads.get(place)
@@ -76,28 +54,15 @@ pub fn Storage.discard_unfinished(self, permit: Permit, partner: Str) -> Bool fa
   })
 }
 
-// Fails where `prepare_parent` would.
-fn Storage.check_parent(self, permit: Permit) {
-  proved require permit.action is not :look
-  claim never uses files except [io.Folder.subfolder]
-  claim before io.Folder.subfolder(folder, path) { @is_at(folder, path, parent_of(permit)) }
+// Starts an empty draft, which takes the place of any unfinished upload at its destination.
+fn Storage.start_afresh(self, destination: Destination) -> Draft {
+  claim if succeeds { Storage.forget(place: destination.place) returned _ }
 
-  parent = folder_around(permit)
-  _ = holds.in_folder(parent, () => @root.subfolder(names.relative(parent))) catch e {
-    if e.reason is :missing and permit.may_make_parent { return }
-    fail e
-  }
-}
-
-// Starts an empty draft for `location`, which takes the place of any unfinished upload there.
-fn Storage.start_afresh(self, place: Place, location: Str, parent: [Name]) -> Draft {
-  claim if succeeds { Storage.forget(place: place) returned _ }
-
-  name = draft_name()
+  (place, name) = (destination.place, draft_name())
   {
     file = holds.in_folder(
-      parent,
-      () => @drafts.create_new(name, replacing: location, replacing_in: @root),
+      folder_around(destination.location),
+      () => @drafts.create_new(name, replacing: destination.path(), replacing_in: @root),
     )
     draft = Draft { file, place, name }
     in_turn_at(place, () => {

@@ -64,7 +64,7 @@ These hold for every config and every command. Most say what can't happen, and i
 
 Several rules share these gaps:
 
-- **The proofs cover the path that's handed to the disk, and not a folder that moves while the disk is at work.** It's only tested that no partner can move it meanwhile (holds.stet). Other programs on the server aren't kept out.
+- **The proofs cover the path that's handed to the disk, and not a folder that moves while the disk is at work.** It's only tested that no partner can move it meanwhile (locks.stet). Other programs on the server aren't kept out.
 - It's only tested that commands are parsed correctly, that each uses the path that the client wrote, and that the right bytes are sent and stored.
 
 The rules:

@@ -8,8 +8,8 @@ import system
 import tasks
 import server/account
 import server/listener
-import ./holds { Holds, Line }
 import ./ledger { Ledger, Uploads }
+import ./locks { HoldQueue, Holds }
 import ./partners
 import ./passive
 import ./session
@@ -68,7 +68,7 @@ pub fn main() {
   options = cli.read<Options>("partner-ftp")
   match options.subcommand {
     some(:hash) => print_hash()
-    none => with Uploads = Ledger.new(), Holds = Line.new() { serve(options) }
+    none => with Uploads = Ledger.new(), Holds = HoldQueue.new() { serve(options) }
   }
 }
 

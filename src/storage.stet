@@ -10,10 +10,9 @@ import io
 import sha256
 import tasks
 import server/config
-import server/slots
 import ./dates { timestamp }
-import ./holds { Need }
 import ./ledger { Place, Resume, Upload, Uploads }
+import ./locks { Need, with_hold, with_hold_on, with_replace_lock, with_upload_lock }
 import ./names { Name }
 import ./replies { Refusal }
 import ./tree { Permit }
@@ -134,7 +133,7 @@ pub fn Storage.entries(self, permit: Permit) -> List<Entry> fails Refusal {
   claim never uses files except [io.Folder.list]
   claim before io.Folder.list(folder, path) { @is_at(folder, path, permit.location) }
 
-  listed = holds.in_folder(permit.location, () => @root.list(location_of(permit))) catch e {
+  listed = with_hold_on(permit.location, () => @root.list(location_of(permit))) catch e {
     fail refusal_for(e)
   }
 
@@ -157,7 +156,7 @@ pub fn Storage.download(self, permit: Permit, offset: Int) -> Download fails Ref
   claim before io.Folder.open(folder, path) { @is_at(folder, path, permit.location) }
 
   {
-    file = holds.in_folder(folder_around(permit.location), () => @root.open(location_of(permit)))
+    file = with_hold_on(folder_around(permit.location), () => @root.open(location_of(permit)))
     if offset > file.size() { fail Refusal.beyond_end }
     Download { file, offset }
   } catch io.Error(e) {
@@ -370,7 +369,7 @@ fn Storage.with_draft<E>(
     fail e
   }
 
-  holds.in_folder(folder_around(destination.location), () => publish(draft.name)) catch e {
+  with_hold_on(folder_around(destination.location), () => publish(draft.name)) catch e {
     @discard(draft.name)
     fail e
   }
@@ -404,8 +403,8 @@ pub fn Storage.make_folder(self, permit: Permit) fails Refusal {
   name = draft_name()
   {
     if @check_parent(permit) is :missing { @make_parent(permit) }
-    holds.in_folder(folder_around(permit.location), () => {
-      take_turn(:shared, () => {
+    with_hold_on(folder_around(permit.location), () => {
+      with_replace_lock(:shared, () => {
         @drafts.make_folders(name, durable: false)
         @drafts.rename_new(name, location, into: @root)
       })
@@ -437,7 +436,7 @@ pub fn Storage.remove(self, permit: Permit, kind: Kind) fails Refusal {
   location = location_of(permit)
 
   // The look shares the hold, since removing what has moved away would pass for a success.
-  holds.in_folder(folder_around(permit.location), () => {
+  with_hold_on(folder_around(permit.location), () => {
     if kind_of(@root.stat(location)) != kind {
       fail if kind is :file { Refusal.not_a_file } else { Refusal.not_a_folder }
     }
@@ -504,7 +503,7 @@ pub fn Storage.rename(self, from: Permit, to: Permit) fails Refusal {
       moved: from.location,
     }
 
-    holds.run(need, () => @move(from, to))
+    with_hold(need, () => @move(from, to))
   } catch io.Error(e) {
     fail refusal_for(e)
   }
@@ -513,11 +512,11 @@ pub fn Storage.rename(self, from: Permit, to: Permit) fails Refusal {
 fn Storage.move(self, from: Permit, to: Permit) {
   proved require from.action is :change and to.action is :change
 
-  take_turn(
+  with_replace_lock(
     :shared,
     () => @root.rename_new(location_of(from), location_of(to)),
   ) catch io.Error { reason: :exists, .. } {
-    take_turn(:alone, () => @replace_file(from, to))
+    with_replace_lock(:exclusive, () => @replace_file(from, to))
   }
 }
 
@@ -556,26 +555,13 @@ fn Storage.replace_file(self, from: Permit, to: Permit) {
   @root.rename(location_of(from), location_of(to))
 }
 
-type Turn = shared | alone
-
-// A rename that replaces waits for the disk between its look and its move. If a folder could be
-// made or moved meanwhile, it might destroy that. So it takes its turn alone, and whatever may make
-// or move a folder shares one. A turn mustn't wait for another, or for a hold.
-fn take_turn<E>(turn: Turn, work: fn() fails E) fails E | Refusal {
-  everyone = 1 << 32  // more than there can be sessions
-  share = if turn is :alone { everyone } else { 1 }
-  if slots.run_when_free_by_size("folders", share, everyone, forever, work) is none {
-    fail Refusal.broken_transfer  // The session was canceled.
-  }
-}
-
 // A permit to leave a file never looks at the name that the partner chose.
 fn Storage.stat(self, permit: Permit) -> io.Stat? {
   proved require permit.action is not :leave
   claim never uses files except [io.Folder.stat]
   claim before io.Folder.stat(folder, path) { @is_at(folder, path, permit.location) }
 
-  holds.in_folder(folder_around(permit.location), () => @root.stat(location_of(permit)))
+  with_hold_on(folder_around(permit.location), () => @root.stat(location_of(permit)))
 }
 
 fn kind_of(found: io.Stat?) -> Kind {
@@ -600,7 +586,7 @@ fn Storage.check_parent(self, permit: Permit, must_be_readable: Bool = false) ->
 
   // Unlike `stat`, this tells a folder that's missing from one that has a file in its way.
   parent = folder_around(permit.location)
-  _ = holds.in_folder(parent, () => @root.subfolder(names.relative(parent))) catch e {
+  _ = with_hold_on(parent, () => @root.subfolder(names.relative(parent))) catch e {
     if e.reason is :missing and permit.may_make_parent { return :missing }
 
     // The server may be allowed to write where it can't read. If it isn't, the write fails.
@@ -618,8 +604,8 @@ fn Storage.make_parent(self, permit: Permit) {
   claim before io.Folder.make_folders(folder, path) { @is_at(folder, path, parent_of(permit)) }
 
   parent = folder_around(permit.location)
-  holds.in_folder(parent, () => {
-    take_turn(:shared, () => @root.make_folders(names.relative(parent)))
+  with_hold_on(parent, () => {
+    with_replace_lock(:shared, () => @root.make_folders(names.relative(parent)))
   })
 }
 

@@ -47,7 +47,7 @@ pub fn Storage.discard_unfinished(self, permit: Permit, partner: Str) -> Bool fa
   claim never uses files except [Storage.forget]
 
   place = place_of(partner, permit)
-  in_turn_at(place, () => {
+  with_upload_lock(place, () => {
     upload = current_at(place)
     @forget(place) catch e { fail refusal_for(e) }
     upload is not none
@@ -60,12 +60,12 @@ fn Storage.start_afresh(self, destination: Destination) -> Draft {
 
   (place, name) = (destination.place, draft_name())
   {
-    file = holds.in_folder(
+    file = with_hold_on(
       folder_around(destination.location),
       () => @drafts.create_new(name, replacing: destination.path(), replacing_in: @root),
     )
     draft = Draft { file, place, name }
-    in_turn_at(place, () => {
+    with_upload_lock(place, () => {
       @forget(place)
       Uploads.put(place, Upload { id: name, stage: :running(name) })
     })
@@ -81,7 +81,7 @@ fn Storage.start_afresh(self, destination: Destination) -> Draft {
 // like any other, so a file only ever has one writer, who sees every error of the disk's.
 fn Storage.take_up(self, place: Place, resume: Resume) -> Draft {
   loop {
-    if in_turn_at(place, () => @reopen(place, resume)) is some(draft) { return draft }
+    if with_upload_lock(place, () => @reopen(place, resume)) is some(draft) { return draft }
     if not ledger.wait_for_handover(place) { fail Refusal.broken_transfer }
   }
 }
@@ -140,7 +140,7 @@ fn Storage.keep(self, draft: Draft) {
   if not upload.is_running_in(draft.name) { return }
   draft.file.resize(upload.kept())
   draft.file.sync()
-  in_turn_at(place, () => {
+  with_upload_lock(place, () => {
     if not Uploads.stop(place, draft.name, now) { return }
     @drafts.rename_new(draft.name, kept_name(place, now)) catch e {
       @forget(place)
@@ -161,7 +161,7 @@ pub fn Storage.sweep(self) {
 
 fn Storage.discard_overdue(self, partner: Str) {
   for place in Uploads.overdue(partner, Clock.now()) {
-    in_turn_at(place, () => {
+    with_upload_lock(place, () => {
       // It may have been continued or replaced while this waited.
       if Uploads.overdue(partner, Clock.now()).has(place) { @forget(place) }
     }) catch e {
@@ -171,7 +171,7 @@ fn Storage.discard_overdue(self, partner: Str) {
   }
 }
 
-// Discards any unfinished upload at the place, whose turn the caller has. A transfer that's running
+// Discards any unfinished upload at the place, whose lock the caller has. A transfer that's running
 // goes on, and sees to its own draft.
 fn Storage.forget(self, place: Place) {
   claim never uses files except [io.Folder.remove]
@@ -183,10 +183,4 @@ fn Storage.forget(self, place: Place) {
   }
 
   Uploads.remove(place)
-}
-
-// Changes to the disk wait, so those for one place take turns. Turns mustn't be nested.
-fn in_turn_at<R, E>(place: Place, work: fn() -> R fails E) -> R fails E | Refusal {
-  slots.run_when_free("upload {place.partner} {place.digest}", () => 1, forever, work)
-    else fail Refusal.broken_transfer  // The session was canceled.
 }

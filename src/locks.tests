@@ -1,6 +1,6 @@
 import sim
 
-with Holds = Line.new()
+with Holds = HoldQueue.new()
 
 fn path_of(written: Str) -> List<Name> {
   names.resolve([], written) catch e { panic("{e}") }
@@ -15,7 +15,7 @@ fn starts_of(needs: [Need]) -> List<Int> {
   first = Clock.monotonic()
   tasks.map_index(needs.size, at => {
     _ = tasks.sleep(1s * at)
-    run(needs[at], () => {
+    with_hold(needs[at], () => {
       began = Clock.monotonic() - first
       _ = tasks.sleep(10s)
       began.seconds()
@@ -40,7 +40,7 @@ test "work that keeps coming can't put a move off" {
 
 test "work that panics lets go" {
   sim.allow_panics(1)
-  _ = tasks.isolated(() => run(moving("d"), () => {
+  _ = tasks.isolated(() => with_hold(moving("d"), () => {
     if true { panic("on purpose") }
   })) catch _ {}
 

@@ -81,7 +81,7 @@ The rules:
 - **What a rename replaces.** A rename needs the right to write at both paths, and is only confirmed once it would survive a power cut. It only replaces anything after it has seen an ordinary file at the source, and a different one or nothing at the destination (storage.stet). It's only tested that other sessions can't put a folder there between that look and the move, and that a crash leaves the old file or the new. Other programs on the server aren't kept out.
 - **Attached folders stay.** No partner can remove or rename a folder that's attached for anyone, or a folder above one (storage.stet, partners.stet).
 - **Uploads.** An upload only gets its name after its data connection was closed and not reset, every write succeeded, a check found no ABOR, QUIT or hang-up, and the file was synced. It's only confirmed once that name would survive a power cut. After a hang-up is seen, that session never gives a file a name (session.stet, transfer.stet). That the check notices each ABOR, QUIT and hang-up is only tested. **This doesn't prove that the file is whole.** If a client closes the data connection early and stays for 20 ms without an ABOR or a QUIT, the part is saved as the whole file.
-- **Unfinished uploads.** A session only looks them up under its own partner's name, and changing the record of one leaves the others alone. The record refuses an offset beyond the bytes kept, and a resumed file is first cut to its offset. One is only marked to outlast a restart once it's synced, and loses that mark before it's cut. A plain STOR first discards the earlier one (session.stet, ledger.stet, unfinished.stet). The rest is only tested: that commands use the record correctly, even at the same time, that it matches the disk, that a resumed file has exactly the right bytes, that no reply tells of another partner's, and the limits of 12 hours and 100 uploads.
+- **Unfinished uploads.** A session only looks them up under its own partner's name, and changing the record of one leaves the others alone. The record refuses an offset beyond the bytes kept, and a resumed file is first cut to its offset. One is only marked to outlast a restart once it's synced, and loses that mark before it's cut. A plain STOR first discards the earlier one (session.stet, ledger.stet, storage/unfinished.stet). The rest is only tested: that commands use the record correctly, even at the same time, that it matches the disk, that a resumed file has exactly the right bytes, that no reply tells of another partner's, and the limits of 12 hours and 100 uploads.
 - **Passive ports.** A transfer only uses a connection from the address of the session that opened the port. LIST, NLST, RETR, STOR and APPE use up the port and the REST offset, however they end (passive.stet, session.stet). That a malformed one does so too is only tested.
 
 ## How the rest is tested
@@ -89,6 +89,6 @@ The tests run the real server on a simulated network and disk.
 
 - **A plain model** (src/model.tests) runs the same commands as the server, on one fixed config and on random ones, some of which lose attached folders along the way. After each command, the outcome and every file and folder in the server's own folder have to agree. So do the bytes of the unfinished uploads, in runs that cut off and continue many. It also lists every short pattern, in a folder where each of them is a name too. On random configs with random dates and some folders removed, MDTM and LIST have to give every folder the model's date. When the server is denied a folder, every listing outside it still has to have the model's names and dates.
 - **Two worlds** (src/secrecy.tests) differ only in what's in a partner's drop boxes, and in another partner's unfinished uploads there and in a shared folder. On eight random configs, every command is tried in and around each of that partner's attachments, and has to get the same bytes in both. Nothing checks how long a reply takes, and a partner who fills the disk could learn how much room was left.
-- **Faults and races.** Uploads and renames go through crashes, power cuts and a full disk, and uploads through resets. So do continuing, replacing and discarding an unfinished upload, and several sessions continue one at once (src/unfinished.tests). Sessions upload, rename and ask for ports at the same time. Each pair of twelve changes to a shared folder is made at once, and has to end as it does in the model in one order or the other. Folders are made and moved while a rename waits for a slow disk, and every command that takes a path runs there while another partner moves its folder into their home (src/slow_disk.tests). Each kind of upload is given up by QUIT, ABOR or a hang-up, before and just after its end (src/transfer.tests).
+- **Faults and races.** Uploads and renames go through crashes, power cuts and a full disk, and uploads through resets. So do continuing, replacing and discarding an unfinished upload, and several sessions continue one at once (src/storage/unfinished.tests). Sessions upload, rename and ask for ports at the same time. Each pair of twelve changes to a shared folder is made at once, and has to end as it does in the model in one order or the other. Folders are made and moved while a rename waits for a slow disk, and every command that takes a path runs there while another partner moves its folder into their home (src/slow_disk.tests). Each kind of upload is given up by QUIT, ABOR or a hang-up, before and just after its end (src/transfer.tests).
 - **Examples** cover parsing, commands that arrive in pieces, damaged hashes, sign-in, the slowing of wrong guesses, time limits, listings, folders' dates, symbolic links and strangers at a passive port.
 - **test/run.py** drives the built program with Python's FTP client, for real sockets, hashes, links, pipes, dates and sizes. **test/resume.py** resumes 100 MB with curl, and across a shutdown. **test/moving.py** moves a shared folder during a rename of 500 MB, and a listing of 200,000 files.

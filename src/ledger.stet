@@ -1,4 +1,4 @@
-// Each partner's unfinished uploads, in memory. unfinished.stet keeps the disk in step.
+// Each partner's unfinished uploads, in memory. storage/unfinished.stet keeps the disk in step.
 import tasks
 
 // A panic while the ledger is being edited would end the server.

@@ -2,9 +2,9 @@ import server/scenarios {
   close, kill, main_host, write_bytes_until, move_clock, power_loss, send_sigterm, set_disk_fault,
   wait, write_bytes, write_file,
 }
-import ./client { Client, code_of, contents_of, send_on, sign_in, start_server, whole_disk }
-import ./dating
-import ./layouts { with_shared_folder }
+import ../client { Client, code_of, contents_of, send_on, sign_in, start_server, whole_disk }
+import ../dating
+import ../layouts { with_shared_folder }
 
 test "an upload that's broken off is kept for its owner's SIZE, and for nothing else"
     with scenarios {

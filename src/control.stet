@@ -21,9 +21,7 @@ pub fn Reader.new() -> Reader { Reader {} }
 pub fn next_command(edit connection: listener.Connection, edit reader: Reader) -> Command {
   // It doesn't read on past a line, which could then come between RNFR and RNTO unnoticed.
   claim listener.Connection.read_line.calls.size <= 1
-  claim if succeeds and listener.Connection.skip_line called {
-    result is :refused(_) | :refused_transfer(_) | :refused_append(_) | :refused_size(_)
-  }
+  claim if succeeds and listener.Connection.skip_line called { result is :refused(_, _) }
 
   connection.mark_idle()  // A shutdown doesn't wait for a client that's between commands.
   if reader.may_owe_newline and connection.peek(1) == "\n" {

@@ -2,7 +2,7 @@
 import io
 import net
 import server/listener
-import ./commands { ListStyle, Request }
+import ./commands { ListStyle, Request, Uses }
 import ./control
 import ./dates { timestamp }
 import ./ledger { Resume, Upload, Uploads }
@@ -24,11 +24,18 @@ type Session {
   storage: read Storage,
   ports: read Ports,
   folder: List<Name> = [],
+  setup: Setup = Setup {},
+  is_epsv_only: Bool = false,
+}
+
+// What commands have set for a later one to use up.
+data Setup {
   passive: Passive? = none,  // the port for the next transfer
   offset: Int = 0,           // where the next transfer starts
   measured: Resume? = none,  // the last SIZE's answer, if that was about an unfinished upload
-  is_epsv_only: Bool = false,
 }
+
+fn Setup.take_port(edit self) -> Passive { @passive.take() else fail Refusal.no_passive_port }
 
 // The library reports this only once.
 spec fn has_hung_up() -> Bool { listener.Connection.wait_for returned :peer_closed }
@@ -89,15 +96,8 @@ pub fn run(edit connection: listener.Connection, partner: Partner, storage: Stor
       :quit => return control.send(edit connection, replies.goodbye())
       :user(_) | :password(_) => Reply(503, "Already signed in.")
       :answered(answer) => answer
-      :refused(refusal) => refusal.reply()
-      :refused_transfer(refusal) | :refused_append(refusal) => {
-        session.passive = none
-        session.offset = 0
-        if command is :refused_append(_) { session.measured = none }
-        refusal.reply()
-      }
-      :refused_size(refusal) => {
-        session.measured = none
+      :refused(refusal, uses) => {
+        _ = session.use_up(uses)
         refusal.reply()
       }
       :request(request) => session.carry_out(edit connection, request) catch Refusal(refusal) {
@@ -123,7 +123,7 @@ pub fn run(edit connection: listener.Connection, partner: Partner, storage: Stor
 fn Session.carry_out(edit self, edit connection: listener.Connection, request: Request) -> Reply {
   // A transfer leaves no port open and no offset, however it ends.
   claim if request is :list(_, _) | :download(_) | :upload(_) | :append(_) {
-    @passive is none and @offset == 0
+    @setup.passive is none and @setup.offset == 0
   }
 
   // A hang-up ends the session.
@@ -138,6 +138,7 @@ fn Session.carry_out(edit self, edit connection: listener.Connection, request: R
     any Passive.accept returned accepted { accepted == socket }
   }
 
+  var used = @use_up(request.uses())
   match request {
     :show_folder => Reply(257, "{quoted(@folder)} is the current folder.")
     :change_folder(written) => {
@@ -159,23 +160,22 @@ fn Session.carry_out(edit self, edit connection: listener.Connection, request: R
       Reply(200, "OK.")
     }
     :restart(offset) => {
-      @offset = offset
+      @setup.offset = offset
       Reply(350, "Send RETR or STOR next.")
     }
-    :list(style, written) => @list(edit connection, style, written)
-    :download(written) => @download(edit connection, written)
+    :list(style, written) => @list(edit connection, used.take_port(), style, written)
+    :download(written) => @download(edit connection, used.take_port(), written, used.offset)
     :upload(written) => {
-      (port, offset) = @take_port_and_offset()
-      @upload(
-        edit connection,
-        port,
-        written,
-        if offset > 0 { :from(Resume { offset }) } else { :afresh },
-      )
+      start: Start = if used.offset > 0 { :from(Resume { offset: used.offset }) } else { :afresh }
+      @upload(edit connection, used.take_port(), written, start)
     }
-    :append(written) => @append(edit connection, written)
+    :append(written) => {
+      // The client sends the bytes that follow the size it was told, whatever has arrived since.
+      start: Start = if used.measured is some(point) { :from(point) } else { :unknown }
+      @upload(edit connection, used.take_port(), written, start)
+    }
     :abort => {
-      @passive = none  // Any transfer has ended by now, and has had its own reply.
+      @setup.passive = none  // Any transfer has ended by now, and has had its own reply.
       Reply(226, "No transfer is running.")
     }
     :make_folder(written) => {
@@ -188,12 +188,23 @@ fn Session.carry_out(edit self, edit connection: listener.Connection, request: R
   }
 }
 
+// Takes what a command uses up out of the session. The port closes when the result is dropped.
+fn Session.use_up(edit self, uses: Uses) -> Setup {
+  var used = Setup {}
+  if uses.port_and_offset {
+    used.passive = @setup.passive.take()
+    used.offset = replace(edit @setup.offset, 0)
+  }
+
+  if uses.last_size { used.measured = @setup.measured.take() }
+  used
+}
+
 fn Session.size(edit self, written: Str) -> Reply {
-  @measured = none
   path = @path(written)
   file = @view().file(path) catch :not_found {
     upload = @unfinished(path) else fail Refusal.not_found
-    @measured = Resume { offset: upload.kept(), id: upload.id }
+    @setup.measured = Resume { offset: upload.kept(), id: upload.id }
     return Reply(213, "{upload.kept()}")
   }
 
@@ -211,26 +222,20 @@ fn Session.unfinished(self, path: [Name]) -> Upload? {
 }
 
 fn Session.open_port(edit self, connection: listener.Connection) -> net.Port {
-  @passive = none  // The old port closes first, in case it's the only one.
+  @setup.passive = none  // The old port closes first, in case it's the only one.
   opened = @ports.open(connection.socket)
   port = opened.port
-  @passive = opened
+  @setup.passive = opened
   port
 }
 
-// A transfer uses up the port and the offset, even if it's refused.
-fn Session.take_port_and_offset(edit self) -> (Passive, Int) {
-  offset = replace(edit @offset, 0)
-  (@passive.take() else fail Refusal.no_passive_port, offset)
-}
-
 fn Session.list(
-  edit self,
+  self,
   edit connection: listener.Connection,
+  port: Passive,
   style: ListStyle,
   written: Str,
 ) -> Reply {
-  (port, _) = @take_port_and_offset()
   var selected = listing.select(@view(), @folder, written)
   if style is :details { selected.date_fixed_folders(@view()) }
   now = Clock.now()
@@ -243,8 +248,13 @@ fn Session.list(
   transfer.complete()
 }
 
-fn Session.download(edit self, edit connection: listener.Connection, written: Str) -> Reply {
-  (port, offset) = @take_port_and_offset()
+fn Session.download(
+  self,
+  edit connection: listener.Connection,
+  port: Passive,
+  written: Str,
+  offset: Int,
+) -> Reply {
   path = @path(written)
   _ = @view().file(path)
   file = @storage.download(@partner.tree.permit(:look, path), offset)
@@ -315,13 +325,6 @@ fn Session.upload(
   transfer.complete()
 }
 
-// The client sends the bytes that follow the size it was told, whatever has arrived since.
-fn Session.append(edit self, edit connection: listener.Connection, written: Str) -> Reply {
-  measured = @measured.take()
-  (port, _) = @take_port_and_offset()
-  @upload(edit connection, port, written, measured.map(point => Start.from(point)) else :unknown)
-}
-
 fn Session.upload_permit(self, path: [Name]) -> Permit {
   @partner.tree.permit(if @partner.tree.is_in_drop_box(path) { :leave } else { :change }, path)
 }
@@ -351,9 +354,19 @@ fn Session.remove_file(self, path: [Name]) -> Reply {
 
   Log.line("{@partner.name} discarded the unfinished {names.absolute(path)}")
   @remove(path, :file) catch refusal {
-    if refusal is not :not_found | :not_a_file | :fixed_folder | :denied { fail refusal }
+    if not means_no_file(refusal) { fail refusal }
     Reply(250, "Removed.")
   }
+}
+
+// Whether a refusal of DELE only says that the partner has no file there. If an unfinished upload
+// was discarded, there's then nothing left to do, so the DELE has succeeded.
+table means_no_file(refusal: Refusal) -> Bool {
+  :not_found    => true  // the usual case, since the upload never finished
+  :not_a_file   => true  // A folder has taken the name.
+  :fixed_folder => true  // So has one that a later config attached for someone.
+  :denied       => true  // It's in a drop box, whose files are out of reach.
+  _             => false
 }
 
 fn Session.remove(self, path: [Name], kind: Kind) -> Reply {

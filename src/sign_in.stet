@@ -47,10 +47,7 @@ pub fn sign_in(edit connection: listener.Connection, partners: Partners) -> read
         return none
       }
       :answered(answer) => answer
-      :refused(refusal)
-        | :refused_transfer(refusal)
-        | :refused_append(refusal)
-        | :refused_size(refusal) => refusal.reply()
+      :refused(refusal, _) => refusal.reply()
       :request(_) | :rename_from(_) | :rename_to(_) => Refusal.not_signed_in.reply()
     }
 

@@ -297,6 +297,7 @@ fn Session.upload(
     durable and (@storage.stays_in_drafts(folder, into) or is_whole(name))
   }
 
+  claim before io.Folder.rename { not has_hung_up() }
   claim before io.Folder.rename_new(folder, _, _, _, into) {
     @storage.stays_in_drafts(folder, into) or not has_hung_up()
   }

@@ -3,9 +3,9 @@ import tasks
 import server/scenarios {
   count_files_containing, kill, main_host, power_loss, read_file, wait, write_file,
 }
-import ./client { Client, sign_in, whole_disk, with_server }
-import ./layouts { Mount }
-import ./main
+import ./helpers/client { Client, sign_in }
+import ./helpers/disk { contents_of, whole_disk }
+import ./helpers/servers { Mount, start_server, with_config, with_server }
 
 fn names_in_box() -> List<Text> {
   main_host().run_function(() => io.list_names("data/shared/in/box") catch e { panic("{e}") })
@@ -101,13 +101,13 @@ fn move_on_disk(from: Str, to: Str) {
 }
 
 test "an upload to a drop box that's gone is refused, and leaves no trace" with scenarios {
-  scenarios.run(main.main, autostart: false, () => {
-    layouts.write_config([
-      Mount { who: :ann, path: "/", folder: "ann/", access: "read_write" },
-      Mount { who: :ann, path: "/in/", folder: "ann/in/", access: "drop_box" },
-      Mount { who: :bo, path: "/in/", folder: "ann/in/", access: "drop_box" },
-    ])
-    client.start_server()
+  mounts = [
+    Mount { who: "ann", path: "/", folder: "ann/", access: "read_write" },
+    Mount { who: "ann", path: "/in/", folder: "ann/in/", access: "drop_box" },
+    Mount { who: "bo", path: "/in/", folder: "ann/in/", access: "drop_box" },
+  ]
+  with_config(mounts, () => {
+    start_server()
     (ann, bo) = (sign_in("ann"), sign_in("bo"))
     bo.cut_off("STOR /in/part", "abcdef")
     expect bo.size("/in/part") == 5
@@ -123,7 +123,7 @@ test "an upload to a drop box that's gone is refused, and leaves no trace" with 
     move_on_disk("away", "ann/in")
     expect bo.size("/in/part") == 5 and bo.upload("/in/x", "x") == 226
     expect bo.send("APPE /in/part", "fgh") == 226
-    expect client.contents_of("ann/in") == ["abcdefgh", "x"]
+    expect contents_of("ann/in") == ["abcdefgh", "x"]
   })
 }
 
@@ -135,7 +135,7 @@ test "a drop box that goes during an upload isn't made again until the next star
     expect ann.finish(socket) == 550 and not whole_disk().has("data/shared/in/")
 
     kill()
-    client.start_server()
+    start_server()
     expect sign_in("ann", "again").upload("/pub/inbox/order", "tea") == 226
   })
 }

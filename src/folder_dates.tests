@@ -3,42 +3,23 @@ import file_details
 import system { At }
 import unix { FileInfo }
 import server/scenarios { main_host, wait, write_file }
-import ./client { hash_of, sign_in, start_server }
-import ./dating {
-  deny, expect_date, line_for, next_minute, remove_folder, set_date, start_and_wait,
-}
-import ./layouts { Mount }
+import ./helpers/client { sign_in }
+import ./helpers/dating { expect_date, line_for, next_minute, start_and_wait }
+import ./helpers/disk { deny, remove_folder, set_date }
+import ./helpers/servers { Mount, start_server, with_config, write_config }
 import ./main
 
-const config = """
-  \{"partners": [
-    \{"name": "ann", "password_hash": "HASH OF ann", "folders": [
-      \{"path": "/", "folder": "home", "access": "read_write"},
-      \{"path": "/pub/prices", "folder": "shared/prices", "access": "read_only"},
-      \{"path": "/pub/docs/manuals", "folder": "manuals", "access": "read_only"}
-    ]},
-    \{"name": "bob", "password_hash": "HASH OF bob", "folders": [
-      \{"path": "/pub/docs/manuals", "folder": "manuals", "access": "read_only"}
-    ]},
-    \{"name": "cy", "password_hash": "HASH OF cy", "folders": [
-      \{"path": "/", "folder": "shared/prices", "access": "read_write"}
-    ]}
-  ]}
-  """
-
-fn write_config() {
-  var filled = copy config
-  for partner in ["ann", "bob", "cy"] {
-    filled = filled.replace("HASH OF {partner}", hash_of(partner))
-  }
-
-  write_file("partners.json", filled)
-}
+const price_list_mounts: List<Mount> = [
+  Mount { who: "ann", path: "/", folder: "home/", access: "read_write" },
+  Mount { who: "ann", path: "/pub/prices/", folder: "shared/prices/", access: "read_only" },
+  Mount { who: "ann", path: "/pub/docs/manuals/", folder: "manuals/", access: "read_only" },
+  Mount { who: "bo", path: "/pub/docs/manuals/", folder: "manuals/", access: "read_only" },
+  Mount { who: "cy", path: "/", folder: "shared/prices/", access: "read_write" },
+]
 
 // The scene is given the time that the server started.
 fn with_price_lists(scene: fn(Text)) {
-  scenarios.run(main.main, autostart: false, () => {
-    write_config()
+  with_config(price_list_mounts, () => {
     set_date("home/old", "2024-05-06T07:08:09Z")
     set_date("home", "2025-01-10T08:00:00Z")
     set_date("shared/prices", "2025-03-04T05:06:07Z")
@@ -48,22 +29,19 @@ fn with_price_lists(scene: fn(Text)) {
 }
 
 fn with_mounts(mounts: [Mount], scene: fn(Text)) {
-  scenarios.run(main.main, autostart: false, () => {
-    layouts.write_config(mounts)
-    scene(start_and_wait())
-  })
+  with_config(mounts, () => scene(start_and_wait()))
 }
 
 test "a folder takes the newest date of the attached folders that it leads to" with scenarios {
   with_price_lists(_ => {
-    (ann, bob) = (sign_in("ann"), sign_in("bob"))
+    (ann, bo) = (sign_in("ann"), sign_in("bo"))
     expect_date(ann, ["/pub/prices", "/pub", "/"], "20250304050607")
     expect_date(ann, ["/pub/docs"], "20250201100000")
     expect_date(ann, ["/old"], "20240506070809")
 
-    expect_date(bob, ["/", "/pub"], "20250201100000")
-    expect bob.code("CWD /pub/docs") == 250
-    expect_date(bob, ["."], "20250201100000")
+    expect_date(bo, ["/", "/pub"], "20250201100000")
+    expect bo.code("CWD /pub/docs") == 250
+    expect_date(bo, ["."], "20250201100000")
   })
 }
 
@@ -80,7 +58,7 @@ test "a listing has those dates, with or without a pattern" with scenarios {
 
 test "a change shows above an attached folder, and not above an ordinary one" with scenarios {
   with_price_lists(started => {
-    (ann, bob, cy) = (sign_in("ann"), sign_in("bob"), sign_in("cy"))
+    (ann, bo, cy) = (sign_in("ann"), sign_in("bo"), sign_in("cy"))
     first_upload = next_minute()
     expect ann.upload("/old/a.txt", "a") == 226
     expect_date(ann, ["/old"], first_upload)
@@ -90,11 +68,11 @@ test "a change shows above an attached folder, and not above an ordinary one" wi
     expect cy.upload("/new.csv", "new") == 226
     expect_date(ann, ["/pub/prices", "/pub", "/"], second_upload)
     expect_date(ann, ["/pub/docs"], "20250201100000")
-    expect_date(bob, ["/"], "20250201100000")
+    expect_date(bo, ["/"], "20250201100000")
 
     remove_folder("manuals")
-    expect_date(bob, ["/pub/docs/manuals", "/"], started)
-    expect bob.code("MDTM /nothing") == 550 and bob.code("SIZE /pub") == 550
+    expect_date(bo, ["/pub/docs/manuals", "/"], started)
+    expect bo.code("MDTM /nothing") == 550 and bo.code("SIZE /pub") == 550
   })
 }
 
@@ -133,7 +111,7 @@ test "a date on the disk is given as it is, however early or late" with scenario
       ("2200-01-02T03:04:05Z", "22000102030405"),
     )
     set_date("manuals", written)
-    expect_date(sign_in("bob"), ["/pub/docs/manuals", "/"], date)
+    expect_date(sign_in("bo"), ["/pub/docs/manuals", "/"], date)
   })
 }
 
@@ -169,8 +147,8 @@ test "an attached folder that's gone or denied has the start time, and passes it
 
 test "the start time is only for want of any other" with scenarios {
   mounts = [
-    Mount { who: :ann, path: "/a/", folder: "outer/", access: each("read_only", "drop_box") },
-    Mount { who: :ann, path: "/a/b/", folder: "inner/", access: "read_only" },
+    Mount { who: "ann", path: "/a/", folder: "outer/", access: each("read_only", "drop_box") },
+    Mount { who: "ann", path: "/a/b/", folder: "inner/", access: "read_only" },
   ]
   with_mounts(mounts, started => {
     remove_folder("outer")
@@ -182,9 +160,9 @@ test "the start time is only for want of any other" with scenarios {
 
 test "a file that's left in a drop box moves no date, except for its collector" with scenarios {
   mounts = [
-    Mount { who: :ann, path: "/", folder: "home/", access: "read_write" },
-    Mount { who: :ann, path: "/in/box/", folder: "home/in/box/", access: "drop_box" },
-    Mount { who: :bo, path: "/orders/", folder: "home/in/box/", access: "read_write" },
+    Mount { who: "ann", path: "/", folder: "home/", access: "read_write" },
+    Mount { who: "ann", path: "/in/box/", folder: "home/in/box/", access: "drop_box" },
+    Mount { who: "bo", path: "/orders/", folder: "home/in/box/", access: "read_write" },
   ]
   with_mounts(mounts, started => {
     for folder in ["home", "home/in", "home/in/box"] { set_date(folder, "2025-01-10T08:00:00Z") }
@@ -220,7 +198,7 @@ test "a disk that fails gives no wrong date, and only stops what would show one"
     () => with FileInfo = FailingDisk { from } { main.main() },
     autostart: false,
     () => {
-      write_config()
+      write_config(price_list_mounts)
       start_server()
       wait(1h, jumps: 4)
       ann = sign_in("ann")
@@ -238,10 +216,10 @@ test "a disk that fails gives no wrong date, and only stops what would show one"
 test "an attached folder that the server is denied is listed, though it can't be read"
     with scenarios {
   mounts = [
-    Mount { who: :ann, path: "/", folder: "ann/", access: "read_write" },
-    Mount { who: :ann, path: "/sh/", folder: "sh/", access: "read_write" },
-    Mount { who: :ann, path: "/in/", folder: "ann/in/", access: "drop_box" },
-    Mount { who: :ann, path: "/reports/", folder: "finance/reports/", access: "read_only" },
+    Mount { who: "ann", path: "/", folder: "ann/", access: "read_write" },
+    Mount { who: "ann", path: "/sh/", folder: "sh/", access: "read_write" },
+    Mount { who: "ann", path: "/in/", folder: "ann/in/", access: "drop_box" },
+    Mount { who: "ann", path: "/reports/", folder: "finance/reports/", access: "read_only" },
   ]
   with_mounts(mounts, started => {
     ann = sign_in("ann")

@@ -1,6 +1,6 @@
 import server/scenarios { write_file }
-import ./client { sign_in, with_server }
-import ./layouts { with_shared_folder }
+import ./helpers/client { sign_in }
+import ./helpers/servers { with_server, with_shared_folder }
 
 test "a listing merges the disk's entries with the folders that are attached there" with scenarios {
   with_server(() => {

@@ -4,10 +4,11 @@ import net
 import random
 import tasks
 import server/scenarios { close, write_bytes, write_file }
-import ./client { Client, code_of, send_on, sign_in, whole_disk, with_server }
-import ./dating { deny, expect_date, remove_folder, set_date, start_and_wait }
-import ./layouts { Mount, Who, pick, random_path }
-import ./main
+import ./helpers/client { Client, code_of, send_on, sign_in }
+import ./helpers/dating { expect_date, start_and_wait }
+import ./helpers/disk { deny, remove_folder, set_date, whole_disk }
+import ./helpers/layouts { Who, pick, random_files, random_mounts, random_path }
+import ./helpers/servers { Mount, start_server, usual_mounts, with_config, with_server }
 
 // Few enough that commands often meet, with some on each side of every attachment.
 table Spelling | written: Str {
@@ -52,18 +53,7 @@ type Verb =
 type Step = single(Who, Verb, Spelling) | rename(Who, Spelling, Spelling)
 type Steps = List<Step> where it.size <= 45
 
-// The same as the config in client.tests. In the model, every path ends with a slash.
-const usual_mounts: List<Mount> = [
-  Mount { who: :ann, path: "/", folder: "home/ann/", access: "read_write" },
-  Mount { who: :ann, path: "/pub/prices/", folder: "prices/", access: "read_only" },
-  Mount { who: :ann, path: "/pub/inbox/", folder: "shared/in/box/", access: "drop_box" },
-  Mount { who: :ann, path: "/project/", folder: "shared/project/", access: "read_write" },
-  Mount { who: :bo, path: "/home/", folder: "home/bo/", access: "read_write" },
-  Mount { who: :bo, path: "/pub/prices/", folder: "prices/", access: "read_only" },
-  Mount { who: :bo, path: "/shared/in/box/", folder: "shared/in/box/", access: "drop_box" },
-  Mount { who: :bo, path: "/shared/", folder: "shared/", access: "read_write" },
-]
-
+// In the model, every path ends with a slash.
 type Model {
   mounts: List<Mount>,
   disk: Map<Text, Text>,  // as `whole_disk` gives it
@@ -92,12 +82,12 @@ fn Model.path(self, who: Who, written: Str) -> Text {
 }
 
 fn Model.is_fixed(self, who: Who, path: Str) -> Bool {
-  path == "/" or @mounts.any(each => each.who == who and each.path.starts_with(path))
+  path == "/" or @mounts.any(each => each.who == who.name and each.path.starts_with(path))
 }
 
 fn Model.longest_match(self, who: Who, path: Str) -> Mount? {
   @mounts
-    .filter(each => each.who == who and path.starts_with(each.path))
+    .filter(each => each.who == who.name and path.starts_with(each.path))
     .max_by(each => each.path.size)
 }
 
@@ -397,8 +387,8 @@ test "a pattern lists what the model does, when every pattern is also a name" wi
 // `loses_folders`, attached folders are now and then removed from the disk.
 fn compare_on_random_config(seed: u64, loses_folders: Bool = false) {
   var rng = random.new(seed)
-  mounts = layouts.random_mounts(edit rng)
-  files = layouts.random_files(edit rng, mounts)
+  mounts = random_mounts(edit rng)
+  files = random_files(edit rng, mounts)
   var commands = List<(Who, Verb, Text)>()
   for _ in 0..220 {
     (who, verb) = (pick(edit rng, Who.all), pick(edit rng, Verb.all))
@@ -408,10 +398,9 @@ fn compare_on_random_config(seed: u64, loses_folders: Bool = false) {
     }
   }
 
-  scenarios.run(main.main, autostart: false, () => {
-    layouts.write_config(mounts)
+  with_config(mounts, () => {
     for file in files { write_file("data/{file}", file) }
-    client.start_server()
+    start_server()
     var model = Model { mounts, disk: whole_disk() }
     clients = [sign_in("ann"), sign_in("bo")]
     for index, (who, verb, path) in commands {
@@ -458,7 +447,7 @@ test "the server agrees with the model on any config" (seed: u64) with scenarios
 // each folder on the disk.
 fn Model.date(self, who: Who, path: Str, changed: Map<Text, Text>, started: Text) -> Text {
   var dates = @mounts
-    .filter(each => each.who == who and each.path != path and each.path.starts_with(path))
+    .filter(each => each.who == who.name and each.path != path and each.path.starts_with(path))
     .map(each => @date(who, each.path, changed, started))
   if @location(who, path, ["read_only", "read_write"]) is some(at)
       and changed.get(at) is some(own) {
@@ -478,10 +467,9 @@ fn Model.folders_from(self, who: Who, folder: Str) -> List<Text> {
 // The scene is given the model, and the `changed` and `started` that its dates need.
 fn with_random_dates(seed: u64, scene: fn(Model, Map<Text, Text>, Text)) {
   var rng = random.new(seed)
-  mounts = layouts.random_mounts(edit rng)
-  files = layouts.random_files(edit rng, mounts)
-  scenarios.run(main.main, autostart: false, () => {
-    layouts.write_config(mounts)
+  mounts = random_mounts(edit rng)
+  files = random_files(edit rng, mounts)
+  with_config(mounts, () => {
     for file in files { write_file("data/{file}", file) }
     started = start_and_wait()
     for mount in mounts {
@@ -513,7 +501,9 @@ fn compare_dates(seed: u64) {
         expect_date(client, [written], model.date(who, path, changed, started))
 
         // Whatever the model says, it's no earlier than an attached folder that it leads to.
-        for mount in model.mounts.filter(each => each.who == who and each.path.starts_with(path)) {
+        for mount in model.mounts.filter(
+          each => each.who == who.name and each.path.starts_with(path)
+        ) {
           expect client.ask("MDTM {written}") >= client.ask("MDTM {mount.path}")
         }
       }

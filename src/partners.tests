@@ -1,5 +1,6 @@
 import server/scenarios { read_file, start_command, write_file }
-import ./client { hash_of, sign_in }
+import ./helpers/client { sign_in }
+import ./helpers/servers { hash_of, start_server, usual_mounts, with_config }
 import ./main
 
 const sample_hash =
@@ -44,8 +45,7 @@ test "a partner's folders can't share a path, or show one of their drop boxes" {
 }
 
 test "the server doesn't start with a damaged hash, and says whose it is" with scenarios {
-  scenarios.run(main.main, autostart: false, () => {
-    client.write_config()
+  with_config(usual_mounts, () => {
     config = read_file("partners.json") else panic("it was just written")
     hash = config.split('"').filter(part => part.starts_with("$argon2"))[1]
     damaged: Text = each(hash[..hash.size - each(1, 4, 10)], "{hash} ", "$argon2")
@@ -57,7 +57,7 @@ test "the server doesn't start with a damaged hash, and says whose it is" with s
       and not server.stderr().contains(hash.last_bytes(20).first_bytes(10))
 
     write_file("partners.json", config)
-    client.start_server()
+    start_server()
     _ = sign_in("bo")
   })
 }

@@ -1,7 +1,8 @@
 import net
 import tasks
 import server/scenarios { connect_to, host, wait, write_bytes }
-import ./client { sign_in, with_server }
+import ./helpers/client { code_of, sign_in }
+import ./helpers/servers { with_server }
 
 test "each transfer needs a port of its own" with scenarios {
   with_server(() => {
@@ -86,7 +87,7 @@ test "a client that never connects is told so, and can go on" with scenarios {
     _ = bo.open_port()
     expect bo.code("NLST") == 150
     wait(30s)
-    expect client.code_of(bo.receive()) == 425
+    expect code_of(bo.receive()) == 425
     expect bo.fetch("NLST") is not none
   })
 }
@@ -105,7 +106,7 @@ test "a stranger who gets to the port first is sent nothing" with scenarios {
 
     connect_to("data", port)
     expect write_bytes("data", "", 1s).bytes().starts_with("home\r\n")
-    expect client.code_of(bo.receive()) == 226
+    expect code_of(bo.receive()) == 226
   })
 }
 

@@ -3,9 +3,10 @@
 // to be sent the same bytes in both.
 import random { Rng }
 import server/scenarios { close, connect_to, wait, write_bytes, write_bytes_until, write_file }
-import ./client { Client, sign_in, whole_disk }
-import ./layouts { Mount, path_names, pick }
-import ./main
+import ./helpers/client { Client, sign_in }
+import ./helpers/disk { whole_disk }
+import ./helpers/layouts { path_names, pick, random_files, random_mounts }
+import ./helpers/servers { Mount, start_server, with_config }
 
 // Every verb that the server knows, but for QUIT. Each is tried with every path.
 const verbs: List<Text> = [
@@ -20,16 +21,16 @@ const verbs: List<Text> = [
 fn mounts_with_box(edit rng: Rng) -> List<Mount> {
   (path, folder) = pick(edit rng, [("/a/", "a/a/"), ("/b/", "a/b/"), ("/b/a/", "a/b/a/")])
   var first: List<Mount> = [
-    Mount { who: :ann, path: "/box/", folder, access: "drop_box" },
-    Mount { who: :ann, path: "/his/", folder: "home/", access: "read_write" },
-    Mount { who: :bo, path, folder, access: "drop_box" },
-    Mount { who: :bo, path: "/home/", folder: "home/", access: "read_write" },
+    Mount { who: "ann", path: "/box/", folder, access: "drop_box" },
+    Mount { who: "ann", path: "/his/", folder: "home/", access: "read_write" },
+    Mount { who: "bo", path, folder, access: "drop_box" },
+    Mount { who: "bo", path: "/home/", folder: "home/", access: "read_write" },
   ]
   if rng.chance(0.5) {
-    first.push(Mount { who: :bo, path: "/", folder: "a/", access: "read_write" })
+    first.push(Mount { who: "bo", path: "/", folder: "a/", access: "read_write" })
   }
 
-  layouts.random_mounts(edit rng, first)
+  random_mounts(edit rng, first)
 }
 
 // Returns what was added to the disk. It uses the names that bo will try, for files and folders.
@@ -41,7 +42,7 @@ fn fill_boxes(mounts: [Mount]) -> Map<Text, Text> {
     ann.cut_off("STOR {path}", "unfinished")
   }
 
-  for box in mounts.filter(each => each.who == :bo and each.access == "drop_box") {
+  for box in mounts.filter(each => each.who == "bo" and each.access == "drop_box") {
     for file in ["f", "a", "b/f", "ab/f"] {
       disk = whole_disk()
       at = "data/{box.folder}{file}"
@@ -62,7 +63,7 @@ fn fill_boxes(mounts: [Mount]) -> Map<Text, Text> {
 fn script(mounts: [Mount], secret_names: [Text]) -> List<Text> {
   endings = path_names + secret_names + ["", "..", "b/f", "*", "*-ann-*", "../*"]
   paths =
-    mounts.filter(each => each.who == :bo).flat_map(each => endings.map(end => each.path + end))
+    mounts.filter(each => each.who == "bo").flat_map(each => endings.map(end => each.path + end))
   var lines = paths.flat_map(path => ["REST 1", "STOR {path}", "SIZE {path}", "APPE {path}"])
   lines.append(["DELE /home/f", "DELE /home/new"])
   lines.append(verbs.flat_map(verb => paths.map(path => "{verb} {path}")))
@@ -94,10 +95,9 @@ fn hear(bo: Client, line: Str) -> Text {
 
 // Listings show times, so the worlds have to keep in step.
 fn play(mounts: [Mount], files: [Text], has_secrets: Bool, scene: fn(Client, Map<Text, Text>)) {
-  scenarios.run(main.main, autostart: false, () => {
-    layouts.write_config(mounts)
+  with_config(mounts, () => {
     for file in files { write_file("data/{file}", file) }
-    client.start_server(["--last-passive-port", "50000"])
+    start_server(["--last-passive-port", "50000"])
     wait(2m)
     began = Clock.now()
     secrets = if has_secrets { fill_boxes(mounts) } else { Map<Text, Text>() }
@@ -114,8 +114,8 @@ fn pause_at_end_of_minute() -> Duration {
 fn compare_worlds(seed: u64) {
   var rng = random.new(seed)
   mounts = mounts_with_box(edit rng)
-  boxes = mounts.filter(each => each.who == :bo and each.access == "drop_box")
-  files = layouts.random_files(edit rng, mounts)
+  boxes = mounts.filter(each => each.who == "bo" and each.access == "drop_box")
+  files = random_files(edit rng, mounts)
     .filter(file => not boxes.any(box => file.starts_with(box.folder)))
 
   var heard = List<(Text, Duration, Text)>()

@@ -3,8 +3,9 @@ import tasks
 import server/scenarios {
   checkpoint, main_host, power_loss, read_file, write_bytes, write_bytes_until, write_file,
 }
-import ./client { code_of, sign_in, whole_disk, with_server }
-import ./layouts { with_shared_folder }
+import ./helpers/client { code_of, sign_in }
+import ./helpers/disk { whole_disk }
+import ./helpers/servers { start_server, with_server, with_shared_folder }
 
 test "a file or a folder is renamed, even into another attached folder" with scenarios {
   with_server(() => {
@@ -188,7 +189,7 @@ test "a rename that was confirmed survives a power cut, whether or not it replac
     for (from, to) in [("/t", "/u"), ("/u", "/orders.csv"), ("/orders.csv", "/s/a.csv")] {
       expect ann.rename(from, to) == 250
       power_loss()
-      client.start_server()
+      start_server()
       ann = sign_in("ann", "after {to}")
       expect ann.fetch("RETR {to}") == "x" and ann.code("SIZE {from}") == 550
     }

@@ -1,17 +1,18 @@
 import net
 import server/scenarios { checkpoint, host, start_command, wait, write_file }
-import ./client { connect, with_server }
+import ./helpers/client { code_of, connect }
+import ./helpers/servers { password_of, with_server }
 import ./main
 
 test "a partner signs in with their own password, and it isn't logged" with scenarios {
   with_server(() => {
     since = checkpoint()
     ann = connect("ann")
-    expect ann.code("PASS {client.password_of("ann")}") == 503
+    expect ann.code("PASS {password_of("ann")}") == 503
     expect ann.code("USER ann") == 331
-    expect ann.code("PASS {client.password_of("ann")}") == 230
+    expect ann.code("PASS {password_of("ann")}") == 230
     expect ann.code("USER bo") == 503
-    expect since.was_logged("signed in") and not since.was_logged(client.password_of("ann"))
+    expect since.was_logged("signed in") and not since.was_logged(password_of("ann"))
   })
 }
 
@@ -19,7 +20,7 @@ test "a wrong password or an unknown name gets the same answers, and is cut off"
   with_server(() => {
     guest = connect("guest")
     expect guest.ask("USER {each("ann", "nobody", "anonymous")}") == "331 Send the password.\r\n"
-    expect guest.last_code("PASS {each(client.password_of("bo"), "")}") == 530
+    expect guest.last_code("PASS {each(password_of("bo"), "")}") == 530
   })
 }
 
@@ -35,13 +36,13 @@ fn guess_from(machine: Str, name: Str, password: Str) -> Int {
       panic("{e}")
     }
 
-    client.code_of(replies.utf8_lossy().lines()[2])
+    code_of(replies.utf8_lossy().lines()[2])
   })
 }
 
 test "wrong guesses at a name slow down their address, and no other" with scenarios {
   with_server(flags: ["--host", "0.0.0.0"], () => {
-    password = client.password_of("ann")
+    password = password_of("ann")
     for index in 0..5 { expect guess_from("thief", "ann", "guess {index}") == 530 }
 
     // While it has to wait, the right password gets the same answer as a wrong one.
@@ -77,7 +78,7 @@ test "an address is slowed down even if it guesses at a new name each time" with
 
     slowed = Clock.now()
     expect slowed - began > 9s
-    expect guess_from("office", "ann", client.password_of("ann")) == 230
+    expect guess_from("office", "ann", password_of("ann")) == 230
     expect Clock.now() - slowed < 100ms
   })
 }
@@ -95,7 +96,7 @@ test "a partner has at most 50 sessions, which doesn't hold up the others" with 
     sessions = List.filled_by(50, index => client.sign_in("ann", "ann-{index}"))
     extra = connect("extra")
     expect extra.code("USER ann") == 331
-    expect extra.last_code("PASS {client.password_of("ann")}") == 421
+    expect extra.last_code("PASS {password_of("ann")}") == 421
     _ = client.sign_in("bo")
     expect sessions[0].last_code("QUIT") == 221
     _ = client.sign_in("ann")

@@ -2,9 +2,10 @@
 // and have another partner change what's there meanwhile.
 import system { At, Disk, Fs, OpenFile }
 import tasks
-import server/scenarios { wait, write_bytes, write_bytes_until, write_file }
-import ./client { Client, code_of, sign_in, whole_disk }
-import ./layouts
+import server/scenarios { write_bytes, write_bytes_until, write_file }
+import ./helpers/client { Client, code_of, sign_in }
+import ./helpers/disk { whole_disk }
+import ./helpers/servers { start_with_shared_folder, with_shared_folder }
 import ./main
 
 // It takes ten seconds to sync a file that isn't empty, and other tasks run meanwhile.
@@ -52,7 +53,7 @@ fn main_on_slow_disk() -> u8 {
 
 fn with_slow_disk(scene: fn(Client, Client)) {
   scenarios.run(main_on_slow_disk, autostart: false, () => {
-    layouts.start_with_shared_folder()
+    start_with_shared_folder()
     scene(sign_in("ann"), sign_in("bo"))
   })
 }
@@ -231,7 +232,7 @@ test "a folder that leaves my tree just after my first look isn't taken for empt
 }
 
 test "a transfer that has stalled holds up no move, and doesn't follow the folder" with scenarios {
-  layouts.with_shared_folder(() => {
+  with_shared_folder(() => {
     large = "0123456789".repeat(40_000)
     write_file("data/s/d/large", large)
     for index in 0..1500 { write_file("data/s/d/{index.zero_pad(250)}", "") }

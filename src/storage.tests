@@ -3,8 +3,9 @@ import server/scenarios {
   close, count_files_containing, kill, main_host, power_loss, read_file, set_disk_fault,
   start_command, wait, write_bytes, write_file,
 }
-import ./client { code_of, sign_in, whole_disk, with_server }
-import ./main
+import ./helpers/client { code_of, sign_in }
+import ./helpers/disk { contents_of, whole_disk }
+import ./helpers/servers { start_server, usual_mounts, with_config, with_server }
 
 test "an upload is on the disk once it's confirmed, and replaces the old file" with scenarios {
   with_server(() => {
@@ -58,13 +59,13 @@ test "an unfinished upload can't be seen, and a crash leaves nothing of it" with
     has_crashed = each(true, false)
     if has_crashed {
       kill()
-      client.start_server()
+      start_server()
     } else {
       wait(61s)
       expect code_of(ann.receive()) == 426
     }
 
-    expect count_files_containing("half") == client.contents_of(".uploads").size
+    expect count_files_containing("half") == contents_of(".uploads").size
     expect count_files_containing("half") == if has_crashed { 0 } else { 1 }
     expect read_file("data/shared/project/plan") == "old"
   })
@@ -135,8 +136,7 @@ test "a second server can't use the same data folder" with scenarios {
 }
 
 test "the server doesn't start on a disk that ignores case" with scenarios {
-  scenarios.run(main.main, autostart: false, () => {
-    client.write_config()
+  with_config(usual_mounts, () => {
     main_host().edit_disk(disk => { disk.ignores_case = true })
     expect start_command("").wait_for_exit(1s) == 2
   })
@@ -166,7 +166,7 @@ test "whatever fails, a folder is there if it was confirmed, and leaves no draft
     _ = sign_in("ann")
     reply = simulate(() => write_bytes("ann", "MKD new\r\n", 1m).bytes())
     power_loss()
-    client.start_server()
+    start_server()
     disk = whole_disk()
     expect disk.get("data/home/ann/new/") == "folder" or not reply.starts_with("257")
     expect disk.keys().filter(path => path.starts_with("data/.uploads/")) == ["data/.uploads/"]

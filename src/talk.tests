@@ -1,5 +1,6 @@
 import server/scenarios { checkpoint, close, send_sigterm, wait, write_bytes }
-import ./client { code_of, connect, with_server }
+import ./helpers/client { code_of, connect }
+import ./helpers/servers { with_server }
 
 test "each line gets one reply, and QUIT closes the connection" with scenarios {
   with_server(() => {

@@ -2,8 +2,9 @@ import server/scenarios {
   close, connect_to, count_files_containing, kill, read_file, send_sigterm, wait, write_bytes,
   write_bytes_until, write_file,
 }
-import ./client { code_of, password_of, sign_in, with_server }
-import ./layouts
+import ./helpers/client { code_of, sign_in }
+import ./helpers/disk { contents_of, whole_disk }
+import ./helpers/servers { password_of, with_server, with_shared_folder }
 
 fn large_text() -> Text { "0123456789\r\n".repeat(30_000) }
 
@@ -21,7 +22,7 @@ test "a download has exactly the file's bytes, in either mode" with scenarios {
 }
 
 test "a download starts at the offset, which is good for one transfer" with scenarios {
-  layouts.with_shared_folder(() => {
+  with_shared_folder(() => {
     write_file("data/s/ten", "0123456789")
     ann = sign_in("ann")
     expect ann.ask("FEAT").contains("\r\n REST STREAM\r\n")
@@ -42,7 +43,7 @@ test "a download starts at the offset, which is good for one transfer" with scen
 }
 
 test "ABOR closes the port, and leaves the offset" with scenarios {
-  layouts.with_shared_folder(() => {
+  with_shared_folder(() => {
     write_file("data/ann/ten", "0123456789")
     ann = sign_in("ann")
     lines: List<Str> = ["EPSV", "REST 4", "ABOR", "RETR /ten"]
@@ -200,7 +201,7 @@ test "an upload isn't saved if its data connection is reset" with scenarios {
     Net.close(socket)
     expect code_of(bo.receive()) == 426
     expect count_files_containing("half") == 0 and read_file("data/home/bo/notes") == "old"
-    expect client.contents_of("shared").is_empty()
+    expect contents_of("shared").is_empty()
   })
 }
 
@@ -239,7 +240,7 @@ test "a shutdown lets an upload finish" with scenarios {
 }
 
 test "an upload is broken off if its client quits as the data ends" with scenarios {
-  layouts.with_shared_folder(() => {
+  with_shared_folder(() => {
     write_file("data/ann/good", "old")
     for path in ["/good", "/in/new"] {
       ann = sign_in("ann", path)
@@ -247,15 +248,15 @@ test "an upload is broken off if its client quits as the data ends" with scenari
       expect ann.last_codes("QUIT\r\n") == [426, 221]
     }
 
-    expect read_file("data/ann/good") == "old" and client.contents_of("in").is_empty()
+    expect read_file("data/ann/good") == "old" and contents_of("in").is_empty()
     again = sign_in("ann")
     expect again.size("/in/new") == 5 and again.send("APPE /in/new", "fgh") == 226
-    expect client.contents_of("in") == ["abcdefgh"]
+    expect contents_of("in") == ["abcdefgh"]
   })
 }
 
 test "QUIT spoils no upload that has had its 226, and no download or listing" with scenarios {
-  layouts.with_shared_folder(() => {
+  with_shared_folder(() => {
     ann = sign_in("ann")
     expect ann.upload("/s/good", "abcdef") == 226 and ann.last_code("QUIT") == 221
     expect read_file("data/s/good") == "abcdef"
@@ -280,13 +281,13 @@ table Start | lines: List<Str>                   | path: Str  | sent: Str {
 }
 
 fn delivered() -> Map<Text, Text> {
-  client.whole_disk().filter((path, _) => not path.starts_with("data/.uploads/"))
+  whole_disk().filter((path, _) => not path.starts_with("data/.uploads/"))
 }
 
 test "however a client gives up by 20 ms after an upload's end, the upload is only kept"
     with scenarios {
   set_time_limit(120s)
-  layouts.with_shared_folder(() => {
+  with_shared_folder(() => {
     (ann, start) = (sign_in("ann"), each(Start.all))
     for path in ["/part", "/in/part"] { ann.cut_off("STOR {path}", "abc") }
     before = delivered()
@@ -308,14 +309,14 @@ test "however a client gives up by 20 ms after an upload's end, the upload is on
     )
     if farewell.is_empty() { close("ann") } else { expect ann.last_codes(farewell) == codes }
     wait(1s)
-    expect delivered() == before and client.contents_of(".uploads").has("abcde")
+    expect delivered() == before and contents_of(".uploads").has("abcde")
     if start is not :replace { expect sign_in("ann", "again").size(start.path) == 5 }
   })
 }
 
 test "a QUIT that comes over 20 ms after an upload's end is too late to break it off"
     with scenarios {
-  layouts.with_shared_folder(() => {
+  with_shared_folder(() => {
     ann = sign_in("ann")
     Net.close(ann.begin("STOR /f", "abcdef"))
     wait(22ms)

@@ -1,6 +1,7 @@
 import file_details
 import server/scenarios { main_host, write_file }
-import ./client { connect, sign_in, with_server }
+import ./helpers/client { connect, sign_in }
+import ./helpers/servers { with_server }
 
 test "nothing can be seen before signing in" with scenarios {
   with_server(() => {

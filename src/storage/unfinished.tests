@@ -1,10 +1,10 @@
 import server/scenarios {
-  close, kill, main_host, write_bytes_until, move_clock, power_loss, send_sigterm, set_disk_fault,
-  wait, write_bytes, write_file,
+  close, kill, main_host, move_clock, power_loss, send_sigterm, set_disk_fault, wait, write_bytes,
+  write_bytes_until, write_file,
 }
-import ../client { Client, code_of, contents_of, send_on, sign_in, start_server, whole_disk }
-import ../dating
-import ../layouts { with_shared_folder }
+import ../helpers/client { Client, code_of, send_on, sign_in }
+import ../helpers/disk { contents_of, set_mode, whole_disk }
+import ../helpers/servers { Mount, start_server, with_server, with_shared_folder, write_config }
 
 test "an upload that's broken off is kept for its owner's SIZE, and for nothing else"
     with scenarios {
@@ -69,9 +69,9 @@ test "SIZE only tells of an unfinished upload where a STOR would be accepted" wi
     expect bo.code("RMD /s/d/f") == 250 and ann.size("/s/d/f") == 5
 
     send_sigterm()
-    layouts.write_config([
-      layouts.Mount { who: :ann, path: "/s/", folder: "s/", access: "read_only" },
-      layouts.Mount { who: :ann, path: "/moved/", folder: "s/d/", access: "read_write" },
+    write_config([
+      Mount { who: "ann", path: "/s/", folder: "s/", access: "read_only" },
+      Mount { who: "ann", path: "/moved/", folder: "s/d/", access: "read_write" },
     ])
     start_server()
     later = sign_in("ann", "later")
@@ -96,7 +96,7 @@ test "a folder that the server can't read takes a plain STOR, but no continuing"
   with_shared_folder(() => {
     (ann, folder) = (sign_in("ann"), each("s", "in"))
     ann.cut_off("STOR /{folder}/f", "abcdef")
-    dating.set_mode(folder, 0o300)
+    set_mode(folder, 0o300)
     expect ann.code("SIZE /{folder}/f") == 451 and ann.resume(2, "/{folder}/f", "x") == 451
     expect ann.send("APPE /{folder}/f", "x") == 451
     expect ann.upload("/{folder}/f", "new") == 226
@@ -244,7 +244,7 @@ test "continuing is refused wherever a plain STOR is, with the same reply" with 
 }
 
 test "a finished file comes first, and a refusal makes no folder" with scenarios {
-  client.with_server(() => {
+  with_server(() => {
     ann = sign_in("ann")
     before = whole_disk()
     expect ann.resume(1, "/pub/notes", "x") == 554 and whole_disk() == before

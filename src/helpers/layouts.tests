@@ -1,15 +1,9 @@
-// Configs for two partners, with disks and paths to match. The random ones all use the same few
-// names, so attachments often overlap, both in a tree and on the disk.
-import json
+// Random configs for two partners, with disks and paths to match. They all use the same few names,
+// so attachments often overlap, both in a tree and on the disk.
 import random { Rng }
-import server/scenarios { write_file }
-import ./client { hash_of }
-import ./main
+import ./servers { Mount }
 
 pub type Who = ann | bo
-
-// Both the path and the folder end with a slash.
-pub data Mount { who: Who, path: Text, folder: Text, access: Text }
 
 // "ab" would be taken for a part of "a" by anything that compared paths as text.
 const mount_paths: List<Text> = ["/", "/a/", "/b/", "/ab/", "/a/a/", "/a/b/", "/b/a/", "/a/b/a/"]
@@ -24,7 +18,7 @@ pub fn random_mounts(edit rng: Rng, first: [Mount] = []) -> List<Mount> {
   var mounts = copy first
   for _ in 0..rng.between(4, 16) {
     mount = Mount {
-      who: pick(edit rng, Who.all),
+      who: pick(edit rng, Who.all).name,
       path: pick(edit rng, mount_paths),
       folder: pick(edit rng, folders),
       access: pick(edit rng, accesses),
@@ -47,49 +41,6 @@ fn reveals(window: Mount, box: Mount) -> Bool {
     or (box.folder.strip_prefix(window.folder) is some(below) and box.path != window.path + below)
 }
 
-pub fn write_config(mounts: [Mount]) {
-  partners = Who.all.map(who => {
-    attached = mounts.filter(each => each.who == who).map(each => {
-      json.object()
-        .put("path", "/{each.path.trim_chars("/")}")
-        .put("folder", each.folder.trim_suffix("/"))
-        .put("access", each.access)
-        .finish()
-    })
-
-    hash = hash_of(who.name)
-    """
-      \{"name": "{who.name}", "password_hash": "{hash}", "folders": [{attached.join(",")}]}
-      """
-  })
-
-  write_file("partners.json", "\{\"partners\": [{partners.join(",")}]}")
-}
-
-// A plain config in which the partners share /s, which holds a.csv and b.csv, and the drop box /in.
-// Ann also has /s at /again.
-pub fn start_with_shared_folder() {
-  write_config([
-    Mount { who: :ann, path: "/", folder: "ann/", access: "read_write" },
-    Mount { who: :ann, path: "/s/", folder: "s/", access: "read_write" },
-    Mount { who: :ann, path: "/again/", folder: "s/", access: "read_write" },
-    Mount { who: :ann, path: "/pub/", folder: "pub/", access: "read_only" },
-    Mount { who: :ann, path: "/in/", folder: "in/", access: "drop_box" },
-    Mount { who: :bo, path: "/", folder: "bo/", access: "read_write" },
-    Mount { who: :bo, path: "/s/", folder: "s/", access: "read_write" },
-    Mount { who: :bo, path: "/in/", folder: "in/", access: "drop_box" },
-  ])
-  for file in ["s/a.csv", "s/b.csv", "pub/p.csv"] { write_file("data/{file}", file) }
-  client.start_server()
-}
-
-pub fn with_shared_folder(scene: fn()) {
-  scenarios.run(main.main, autostart: false, () => {
-    start_with_shared_folder()
-    scene()
-  })
-}
-
 // Files for some of the folders, whether they're attached or not. A file may have the name of a
 // folder in someone's tree, unless that folder is needed on the disk.
 pub fn random_files(edit rng: Rng, mounts: [Mount]) -> List<Text> {
@@ -107,7 +58,7 @@ pub fn random_files(edit rng: Rng, mounts: [Mount]) -> List<Text> {
 
 // A path that starts at one of the partner's attachments, or else is usually relative.
 pub fn random_path(edit rng: Rng, mounts: [Mount], who: Who) -> Text {
-  starts = mounts.filter(each => each.who == who).map(each => each.path) + ["/", "../../"]
+  starts = mounts.filter(each => each.who == who.name).map(each => each.path) + ["/", "../../"]
   var path = if rng.chance(0.3) { "" } else { pick(edit rng, starts) }
   if rng.chance(0.3) { path.add("{pick(edit rng, path_names + [".", ".."])}/") }
   path + pick(edit rng, path_names + ["f", ".."])

@@ -1,78 +1,7 @@
-// An FTP client for scenes, which run the real main on a simulated network, disk and clock.
-import io
+// An FTP client for scenes.
 import net
-import server/scenarios {
-  becomes_true, checkpoint, close, connect_to, main_host, run_command, start, wait, write_bytes,
-  write_bytes_until, write_file,
-}
-import ./main
-
-// Each partner has a home and the price lists, and they share a project. Both have a drop box,
-// which for bo lies over a part of a folder that he can write to.
-const config = """
-  \{"partners": [
-    \{"name": "ann", "password_hash": "HASH OF ann", "folders": [
-      \{"path": "/", "folder": "home/ann", "access": "read_write"},
-      \{"path": "/pub/prices", "folder": "prices", "access": "read_only"},
-      \{"path": "/pub/inbox", "folder": "shared/in/box", "access": "drop_box"},
-      \{"path": "/project", "folder": "shared/project", "access": "read_write"}
-    ]},
-    \{"name": "bo", "password_hash": "HASH OF bo", "folders": [
-      \{"path": "/home", "folder": "home/bo", "access": "read_write"},
-      \{"path": "/pub/prices", "folder": "prices", "access": "read_only"},
-      \{"path": "/shared/in/box", "folder": "shared/in/box", "access": "drop_box"},
-      \{"path": "/shared", "folder": "shared", "access": "read_write"}
-    ]}
-  ]}
-  """
-
-pub fn password_of(partner: Str) -> Text { "the secret of {partner}" }
-
-pub fn hash_of(partner: Str) -> Text {
-  run_command("hash", input: "{password_of(partner)}\n").stdout.trim()
-}
-
-pub fn with_server(flags: List<Text> = [], scene: fn()) {
-  scenarios.run(main.main, autostart: false, () => {
-    write_config()
-    start_server(flags)
-    scene()
-  })
-}
-
-// `start` doesn't wait for the server to set up its folders.
-pub fn start_server(flags: List<Text> = []) {
-  since = checkpoint()
-  start(["--port", "8090"] + flags)
-  expect becomes_true(5s, () => since.output().contains("listening"))
-}
-
-pub fn write_config() {
-  var filled = copy config
-  for partner in ["ann", "bo"] {
-    filled = filled.replace("HASH OF {partner}", hash_of(partner))
-  }
-
-  write_file("partners.json", filled)
-}
-
-// Everything in the server's own folder, and not just in data/. Each path ends with a slash, and
-// has the file's contents, or else its kind, such as "folder".
-pub fn whole_disk() -> Map<Text, Text> {
-  main_host().run_function(() => {
-    {
-      top = io.Folder.open_to_read(".")
-      Map.of(top.walk(enter: _ => true), entry => {
-        (
-          "{entry.name}/",
-          if entry.stat.kind is :file { top.read_text(entry.name) } else { entry.stat.kind.name },
-        )
-      })
-    } catch e {
-      panic("{e}")
-    }
-  })
-}
+import server/scenarios { close, connect_to, wait, write_bytes, write_bytes_until }
+import ./servers { password_of }
 
 // One control connection.
 pub data Client { connection: Text }
@@ -211,14 +140,6 @@ pub fn Client.size(self, path: Str) -> Int? {
   reply = @ask("SIZE {path}")
   if code_of(reply) == 550 { return none }
   reply.strip_prefix("213 ")?.trim().to_int() else panic("SIZE got {reply}")
-}
-
-// The contents of the files in a folder below data/.
-pub fn contents_of(folder: Str) -> List<Text> {
-  whole_disk()
-    .filter((path, contents) => path.starts_with("data/{folder}/") and contents != "folder")
-    .values()
-    .sorted()
 }
 
 // Returns the code that RNTO gets, or else the one with which RNFR was refused.

@@ -86,8 +86,8 @@ test "whatever fails, a file is left whole or not at all, and whole if it was co
     with scenarios {
   with_server(() => {
     ann = sign_in("ann")
-    channel = ann.open_channel()
-    code = simulate(() => ann.upload_on(channel, "pub/inbox/order", "the whole order"))
+    socket = ann.open_data()
+    code = simulate(() => ann.try_send(socket, "STOR pub/inbox/order", "the whole order"))
     power_loss()
     left = names_in_box().map(name => read_file("data/shared/in/box/{name}") else "unreadable")
     expect left == ["the whole order"] or (left.is_empty() and code != 226)

@@ -3,8 +3,8 @@
 import net
 import random
 import tasks
-import server/scenarios { close, write_bytes, write_file }
-import ./helpers/client { Client, code_of, send_on, sign_in }
+import server/scenarios { write_file }
+import ./helpers/client { Client, send_on, sign_in }
 import ./helpers/dating { expect_date, start_and_wait }
 import ./helpers/disk { deny, remove_folder, set_date, whole_disk }
 import ./helpers/layouts { Who, pick, random_files, random_mounts, random_path }
@@ -282,16 +282,15 @@ fn run_on_server(client: Client, verb: Verb, written: Str, contents: Str) -> Tex
       first
     }
     :size => return client.size(written).map(size => "{size}") else "refused"
-    :appe => client.send(line, contents)
+    :stor | :appe => client.send(line, contents)
     :cut_stor | :cut_appe => {
-      socket = net.connect("127.0.0.1", client.open_port()) catch e { panic("{e}") }
+      socket = client.open_data()
       first = client.code(line.trim_prefix("cut_"))
       if first != 150 { return outcome_of(first) }
       send_on(socket, contents)
       client.reset(socket)
       426
     }
-    :stor => client.upload(written, contents) else panic("the server went away")
     else => client.code(line)
   }
 
@@ -604,27 +603,20 @@ table Change    | verb: Verb | path: Str    | source: Str {
   replace       | :stor      | "file"       | ""
 }
 
-// Does all of a change but its last step, which is the one that takes effect.
-fn Model.begin(edit self, client: Client, who: Who, project: Str, change: Change) {
+// Does all of a change but its last step, which is the one that takes effect. Returns an upload's
+// data connection.
+fn Model.begin(edit self, client: Client, who: Who, project: Str, change: Change) -> net.Conn? {
   expect client.code("CWD {project}") == 250 and @run(who, :cwd, project, "", "") == "done"
   if change.verb is :rnto {
     expect client.code("RNFR {change.source}") == 350
     expect @run(who, :rnfr, change.source, "", "") == "done"
   }
 
-  if change.verb is :stor {
-    channel = client.open_channel()
-    expect client.code("STOR {change.path}") == 150
-    _ = write_bytes(channel, who.name, 10ms)
-  }
+  if change.verb is :stor { client.begin("STOR {change.path}", who.name) } else { none }
 }
 
-fn finish(client: Client, change: Change, delay: Duration) -> Text {
-  if change.verb is :stor {
-    close("{client.connection}-data")
-    return outcome_of(code_of(write_bytes(client.connection, "", 1m).bytes().utf8_lossy()))
-  }
-
+fn finish(client: Client, change: Change, upload: net.Conn?, delay: Duration) -> Text {
+  if upload is some(socket) { return outcome_of(client.finish(socket)) }
   _ = tasks.sleep(delay)
   run_on_server(client, change.verb, change.path, "")
 }
@@ -638,13 +630,16 @@ test "two changes at once end as if one had come after the other" with scenarios
     var model = Model { mounts: usual_mounts, disk: whole_disk() }
     first = each(Change.all)
     changes = [first, each(Change.all[Int(first)..])]  // The partners have the same rights here.
-    model.begin(ann, :ann, "/project", changes[0])
-    model.begin(bo, :bo, "/shared/project", changes[1])
+    hers = model.begin(ann, :ann, "/project", changes[0])
+    his = model.begin(bo, :bo, "/shared/project", changes[1])
 
     // The server waits this long after an upload's end, in case its client hangs up.
     delay = if changes.any(change => change.verb is :stor) { 20ms } else { 0s }
     (anns, bos) = simulate(only: [], () => {
-      tasks.all(() => finish(ann, changes[0], delay), () => finish(bo, changes[1], delay))
+      tasks.all(
+        () => finish(ann, changes[0], hers, delay),
+        () => finish(bo, changes[1], his, delay),
+      )
     })
 
     orders: List<List<Who>> = [[:ann, :bo], [:bo, :ann]]

@@ -1,7 +1,7 @@
 import net
 import tasks
-import server/scenarios { connect_to, host, wait, write_bytes }
-import ./helpers/client { code_of, sign_in }
+import server/scenarios { host, wait, write_bytes }
+import ./helpers/client { code_of, dial, sign_in }
 import ./helpers/servers { with_server }
 
 test "each transfer needs a port of its own" with scenarios {
@@ -39,7 +39,7 @@ test "a transfer command that's refused uses up its port" with scenarios {
 test "any other command that's refused leaves the port open" with scenarios {
   with_server(() => {
     bo = sign_in("bo")
-    _ = bo.open_channel()
+    _socket = bo.open_data()
     for line in ["REST x", "MLSD", "SIZE", "SIZE missing", "DANCE", "SIZE {"x".repeat(9000)}"] {
       expect bo.code(line) >= 500
     }
@@ -104,9 +104,7 @@ test "a stranger who gets to the port first is sent nothing" with scenarios {
 
     expect stolen is none
 
-    connect_to("data", port)
-    expect write_bytes("data", "", 1s).bytes().starts_with("home\r\n")
-    expect code_of(bo.receive()) == 226
+    expect bo.collect(port).starts_with("home\r\n")
   })
 }
 
@@ -118,8 +116,7 @@ test "a stranger who gets to the port first can't send the file" with scenarios 
       net.connect("server", port).add("forged") catch e { panic("{e}") }
     })
 
-    connect_to("data", port)
-    expect bo.upload_on("data", "home/order", "genuine") == 226
+    expect bo.try_send(dial(port), "STOR home/order", "genuine") == 226
     expect bo.fetch("RETR home/order") == "genuine"
   })
 }

@@ -2,8 +2,8 @@
 // the administrator have filled them, and she has unfinished uploads there and in his home. He has
 // to be sent the same bytes in both.
 import random { Rng }
-import server/scenarios { close, connect_to, wait, write_bytes, write_bytes_until, write_file }
-import ./helpers/client { Client, sign_in }
+import server/scenarios { wait, write_file }
+import ./helpers/client { Client, dial, read_to_end, send_on, sign_in }
 import ./helpers/disk { whole_disk }
 import ./helpers/layouts { path_names, pick, random_files, random_mounts }
 import ./helpers/servers { Mount, start_server, with_config }
@@ -82,15 +82,13 @@ fn hear(bo: Client, line: Str) -> Text {
   port = bo.open_port()
   first = bo.ask(line)
   if not first.starts_with("150") { return first }
-  connect_to("data", port)
-  received = if verb is "STOR" | "APPE" {
-    write_bytes("data", "from bo", 10ms)
-  } else {
-    write_bytes_until("data", "", 5s, reply => reply.is_closed())
+  socket = dial(port)
+  if verb is "STOR" | "APPE" {
+    send_on(socket, "from bo")
+    Net.shutdown(socket)
   }
 
-  close("data")
-  "{first}{received.bytes().utf8_lossy()}{bo.receive()}"
+  "{first}{read_to_end(socket)}{bo.receive()}"
 }
 
 // Listings show times, so the worlds have to keep in step.

@@ -1,9 +1,7 @@
 import file_details
 import tasks
-import server/scenarios {
-  checkpoint, main_host, power_loss, read_file, write_bytes, write_bytes_until, write_file,
-}
-import ./helpers/client { code_of, sign_in }
+import server/scenarios { checkpoint, main_host, power_loss, read_file, write_bytes, write_file }
+import ./helpers/client { code_of, read_to_end, sign_in }
 import ./helpers/disk { whole_disk }
 import ./helpers/servers { start_server, with_server, with_shared_folder }
 
@@ -146,12 +144,11 @@ test "a download that's under way finishes with the contents that were replaced"
     old_contents = "old ".repeat(250_000)  // too much to be sent until the client reads
     write_file("data/s/a.csv", old_contents)
     (ann, bo) = (sign_in("ann"), sign_in("bo"))
-    channel = bo.open_channel()
+    socket = bo.open_data()
     expect bo.code("RETR /s/a.csv") == 150
     expect ann.upload("/n", "new") == 226 and ann.rename("/n", "/s/a.csv") == 250
     expect bo.receive() == ""
-    received = write_bytes_until(channel, "", 5s, reply => reply.is_closed())
-    expect received.bytes() == old_contents.bytes and code_of(bo.receive()) == 226
+    expect read_to_end(socket) == old_contents and code_of(bo.receive()) == 226
   })
 }
 
@@ -203,7 +200,7 @@ test "whatever fails, a replaced file is old or new, and new if the rename was c
     (to, stored) = each(("/orders.csv", "data/ann/orders.csv"), ("/s/a.csv", "data/s/a.csv"))
     expect ann.upload(to, "old") == 226 and ann.upload("/t", "the new one") == 226
     expect ann.code("RNFR /t") == 350
-    reply = simulate(() => write_bytes("ann", "RNTO {to}\r\n", 1m).bytes())
+    reply = simulate(() => ann.ask("RNTO {to}", timeout: 1m))
     power_loss()
     (source, destination) = (read_file("data/ann/t"), read_file(stored))
     if reply.starts_with("250") {

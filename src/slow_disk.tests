@@ -2,8 +2,8 @@
 // and have another partner change what's there meanwhile.
 import system { At, Disk, Fs, OpenFile }
 import tasks
-import server/scenarios { write_bytes, write_bytes_until, write_file }
-import ./helpers/client { Client, code_of, sign_in }
+import server/scenarios { write_bytes, write_file }
+import ./helpers/client { Client, read_to_end, sign_in }
 import ./helpers/disk { whole_disk }
 import ./helpers/servers { start_with_shared_folder, with_shared_folder }
 import ./main
@@ -64,16 +64,12 @@ fn begin_rename(client: Client, from: Str, to: Str, time: Duration) {
   expect write_bytes(client.connection, "RNTO {to}\r\n", time).bytes().is_empty()
 }
 
-fn late_code(client: Client) -> Int {
-  code_of(write_bytes(client.connection, "", 1m).bytes().utf8_lossy())
-}
-
 test "a rename destroys no folder, even if both its files give way to folders" with scenarios {
   with_slow_disk((ann, bo) => {
     begin_rename(ann, "/s/a.csv", "/s/b.csv", each(5s, 15s))
     for name in ["a.csv", "b.csv"] { expect bo.code("DELE /s/{name}") == 250 }
     for name in ["a.csv", "b.csv"] { expect bo.code("MKD /s/{name}") == 257 }
-    expect late_code(ann) == 550
+    expect ann.late_code() == 550
     expect bo.list("/s") == ["/s/a.csv", "/s/b.csv"]
   })
 }
@@ -84,7 +80,7 @@ test "a rename doesn't replace a file in a folder that has left my tree" with sc
     begin_rename(ann, "/s/a.csv", "/s/d/x", each(5s, 15s))
     expect bo.rename("/s/d", "/private") == 250
     expect bo.upload("/private/x", "") == 226
-    expect late_code(ann) is 250 | 550
+    expect ann.late_code() is 250 | 550
     expect bo.fetch("RETR /private/x") == ""
   })
 }
@@ -96,7 +92,7 @@ test "a rename takes no file from a folder that has left my tree" with scenarios
     expect bo.rename("/s/d", "/d") == 250
     size = bo.size("/d/f")
     write_file("data/bo/d/f", "secret")
-    outcome = (late_code(ann), ann.fetch("RETR /got"), size)
+    outcome = (ann.late_code(), ann.fetch("RETR /got"), size)
     expect outcome is (250, some("large"), none) | (550, none, some(5))
     expect bo.fetch("RETR /d/f") == "secret"
   })
@@ -109,7 +105,7 @@ test "a rename puts no file in a folder that has left my tree" with scenarios {
     begin_rename(ann, "/got", "/s/d/f", 5s)
     expect bo.rename("/s/d", "/d") == 250
     size = bo.size("/d/f")
-    expect (late_code(ann), ann.size("/got"), size) is (250, none, some(5)) | (550, some(5), none)
+    expect (ann.late_code(), ann.size("/got"), size) is (250, none, some(5)) | (550, some(5), none)
     expect bo.size("/d/f") == size
   })
 }
@@ -125,7 +121,7 @@ test "a listing shows nothing from after its folder left my tree, and holds nobo
     expect bo.rename("/s/d", "/d") == 250  // She hasn't opened her data connection.
     expect bo.upload("/d/secret.csv", "") == 226
     write_file("data/bo/d/f", "secret")
-    code = late_code(ann)
+    code = ann.late_code()
     expect code == 550 or (code == 150 and ann.collect(port) == while_shared)
   })
 }
@@ -226,8 +222,8 @@ test "a folder that leaves my tree just after my first look isn't taken for empt
       expect write_bytes(client.connection, "{line}\r\n", 1s).bytes().is_empty()
     }
 
-    expect [first, refused, bo].map(client => late_code(client)) == [150, 550, 250]
-    expect (late_code(ann), bo.list("/d/e").size) is (550, 2) | (250, 1)
+    expect [first, refused, bo].map(client => client.late_code()) == [150, 550, 250]
+    expect (ann.late_code(), bo.list("/d/e").size) is (550, 2) | (250, 1)
   })
 }
 
@@ -237,7 +233,7 @@ test "a transfer that has stalled holds up no move, and doesn't follow the folde
     write_file("data/s/d/large", large)
     for index in 0..1500 { write_file("data/s/d/{index.zero_pad(250)}", "") }
     (reader, lister, writer) = (sign_in("ann"), sign_in("ann", "lister"), sign_in("ann", "writer"))
-    (download, listing) = (reader.open_channel(), lister.open_channel())
+    (download, listing) = (reader.open_data(), lister.open_data())
     expect reader.code("RETR /s/d/large") == 150 and lister.code("NLST /s/d") == 150
     upload = writer.begin("STOR /s/d/new", "ann's")
 
@@ -248,9 +244,9 @@ test "a transfer that has stalled holds up no move, and doesn't follow the folde
     expect reader.receive() == "" and lister.receive() == ""
 
     expect writer.finish(upload) == 550 and bo.size("/d/new") is none
-    expect write_bytes_until(download, "", 5s, reply => reply.is_closed()).bytes() == large.bytes
-    listed = write_bytes_until(listing, "", 5s, reply => reply.is_closed()).bytes().utf8_lossy()
+    expect read_to_end(download) == large
+    listed = read_to_end(listing)
     expect listed.lines().size == 1501 and not listed.contains("secret")
-    expect late_code(reader) == 226 and late_code(lister) == 226
+    expect reader.late_code() == 226 and lister.late_code() == 226
   })
 }

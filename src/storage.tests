@@ -1,9 +1,9 @@
 import tasks
 import server/scenarios {
-  close, count_files_containing, kill, main_host, power_loss, read_file, set_disk_fault,
-  start_command, wait, write_bytes, write_file,
+  count_files_containing, kill, main_host, power_loss, read_file, set_disk_fault, start_command,
+  wait, write_file,
 }
-import ./helpers/client { code_of, sign_in }
+import ./helpers/client { code_of, send_on, sign_in }
 import ./helpers/disk { contents_of, whole_disk }
 import ./helpers/servers { start_server, usual_mounts, with_config, with_server }
 
@@ -48,9 +48,7 @@ test "an unfinished upload can't be seen, and a crash leaves nothing of it" with
   with_server(() => {
     write_file("data/shared/project/plan", "old")
     ann = sign_in("ann")
-    channel = ann.open_channel()
-    expect ann.code("STOR project/plan") == 150
-    _ = write_bytes(channel, "half ".repeat(120_000), 100ms)
+    _socket = ann.begin("STOR project/plan", "half ".repeat(120_000))
     expect count_files_containing("half") == 1
     bo = sign_in("bo")
     expect bo.list("shared/project") == ["shared/project/plan"]
@@ -99,22 +97,16 @@ test "uploads to one name at once leave one of them whole" with scenarios {
 test "of two uploads at once, the last to finish wins, whichever began first" with scenarios {
   with_server(() => {
     if each(true, false) { write_file("data/shared/project/plan", "old") }
-    uploads = [(sign_in("ann"), "project/plan"), (sign_in("bo"), "shared/project/plan")]
-    channels = uploads.map(((who, path)) => {
-      channel = who.open_channel()
-      expect who.code("STOR {path}") == 150
-      channel
-    })
-
+    (ann, bo) = (sign_in("ann"), sign_in("bo"))
+    clients = [ann, bo]
+    sockets = [ann.begin("STOR project/plan", ""), bo.begin("STOR shared/project/plan", "")]
     for part in ["all of ", "this plan"] {
-      for channel in channels { _ = write_bytes(channel, "{channel}: {part}", 10ms) }
+      for index, socket in sockets { send_on(socket, "{index}: {part}") }
     }
 
     for index in each([0, 1], [1, 0]) {
-      channel = channels[index]
-      close(channel)
-      expect code_of(uploads[index].0.receive()) == 226
-      expect read_file("data/shared/project/plan") == "{channel}: all of {channel}: this plan"
+      expect clients[index].finish(sockets[index]) == 226
+      expect read_file("data/shared/project/plan") == "{index}: all of {index}: this plan"
     }
   })
 }
@@ -123,8 +115,8 @@ test "whatever fails, a file is old or new, and new if it was confirmed" with sc
   with_server(() => {
     ann = sign_in("ann")
     expect ann.upload("notes", "old") == 226
-    channel = ann.open_channel()
-    code = simulate(() => ann.upload_on(channel, "notes", "the new notes"))
+    socket = ann.open_data()
+    code = simulate(() => ann.try_send(socket, "STOR notes", "the new notes"))
     power_loss()
     saved = read_file("data/home/ann/notes")
     expect saved == "the new notes" or (saved == "old" and code != 226)
@@ -163,8 +155,8 @@ test "folders are made one at a time, and removed only when empty" with scenario
 
 test "whatever fails, a folder is there if it was confirmed, and leaves no draft" with scenarios {
   with_server(() => {
-    _ = sign_in("ann")
-    reply = simulate(() => write_bytes("ann", "MKD new\r\n", 1m).bytes())
+    ann = sign_in("ann")
+    reply = simulate(() => ann.ask("MKD new", timeout: 1m))
     power_loss()
     start_server()
     disk = whole_disk()

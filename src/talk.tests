@@ -1,5 +1,5 @@
-import server/scenarios { checkpoint, close, send_sigterm, wait, write_bytes }
-import ./helpers/client { code_of, connect }
+import server/scenarios { checkpoint, send_sigterm, wait, write_bytes }
+import ./helpers/client { code_of, connect, send_on }
 import ./helpers/servers { with_server }
 
 test "each line gets one reply, and QUIT closes the connection" with scenarios {
@@ -77,12 +77,15 @@ test "a line that trickles in for over a minute closes the connection" with scen
 test "a transfer may take longer than a partner may be silent" with scenarios {
   with_server(() => {
     ann = client.sign_in("ann")
-    channel = ann.open_channel()
-    expect ann.code("STOR slow") == 150
+    socket = ann.begin("STOR slow", "")
     sends_keepalive = each(true, false)
     if sends_keepalive { expect ann.ask("NOOP") == "" }
-    for _ in 0..8 { _ = write_bytes(channel, "z", 50s) }
-    close(channel)
+    for _ in 0..8 {
+      send_on(socket, "z")
+      wait(50s)
+    }
+
+    Net.close(socket)
     codes = ann.receive().lines().map(line => code_of(line))
     expected: List<Int> = if sends_keepalive { [226, 200] } else { [226] }
     expect codes == expected

@@ -1,12 +1,18 @@
 import server/scenarios {
-  close, connect_to, count_files_containing, kill, read_file, send_sigterm, wait, write_bytes,
-  write_bytes_until, write_file,
+  close, count_files_containing, kill, read_file, send_sigterm, wait, write_bytes, write_file,
 }
-import ./helpers/client { code_of, sign_in }
+import ./helpers/client { code_of, dial, read_to_end, send_on, sign_in }
 import ./helpers/disk { contents_of, whole_disk }
 import ./helpers/servers { password_of, with_server, with_shared_folder }
 
 fn large_text() -> Text { "0123456789\r\n".repeat(30_000) }
+
+// Returns the bytes that arrive before the connection ends, however it does.
+fn drain(socket: net.Conn) -> List<u8> {
+  var received = List<u8>()
+  while Net.read(socket, edit received, chunk_bytes) is :ok(_) {}
+  received
+}
 
 test "a download has exactly the file's bytes, in either mode" with scenarios {
   with_server(() => {
@@ -82,11 +88,11 @@ test "a download that stalls is broken off, and the session goes on" with scenar
   with_server(() => {
     write_file("data/prices/large", large_text())
     bo = sign_in("bo")
-    channel = bo.open_channel()
+    socket = bo.open_data()
     expect bo.code("RETR pub/prices/large") == 150
     wait(70s)
     expect code_of(bo.receive()) == 426
-    expect write_bytes(channel, "", 1s).bytes().size < large_text().size
+    expect drain(socket).size < large_text().size
     expect bo.code("NOOP") == 200
   })
 }
@@ -95,11 +101,10 @@ test "a download that's broken off ends in a reset, so a part can't look whole" 
   with_server(() => {
     write_file("data/prices/large", large_text())
     bo = sign_in("bo")
-    socket = net.connect("127.0.0.1", bo.open_port()) catch e { panic("{e}") }
+    socket = bo.open_data()
     expect bo.code("RETR pub/prices/large") == 150
     if each(true, false) { kill() } else { expect bo.code("ABOR") == 426 }
-    var received = List<u8>()
-    while Net.read(socket, edit received, chunk_bytes) is :ok(_) {}
+    var received = drain(socket)
     expect Net.read(socket, edit received, chunk_bytes) is :malformed
   })
 }
@@ -108,11 +113,10 @@ test "a download keeps its contents while an upload replaces the file" with scen
   with_server(() => {
     write_file("data/shared/project/plan", large_text())
     bo = sign_in("bo")
-    channel = bo.open_channel()
+    socket = bo.open_data()
     expect bo.code("RETR shared/project/plan") == 150
     expect sign_in("ann").upload("project/plan", "new") == 226
-    received = write_bytes_until(channel, "", 5s, reply => reply.is_closed())
-    expect received.bytes() == large_text().bytes and code_of(bo.receive()) == 226
+    expect read_to_end(socket) == large_text() and code_of(bo.receive()) == 226
   })
 }
 
@@ -120,7 +124,7 @@ test "ABOR breaks off a transfer, and each command gets its reply" with scenario
   with_server(() => {
     write_file("data/prices/large", large_text())
     bo = sign_in("bo")
-    _ = bo.open_channel()
+    _socket = bo.open_data()
     expect bo.code(each("RETR pub/prices/large", "STOR home/new")) == 150
     abort = each("NOOP\r\nabor\r\n", "NOOP\r\nABOR\r")
     replies = write_bytes("bo", abort, 1s).bytes().utf8_lossy()
@@ -133,10 +137,8 @@ test "an upload isn't saved if its client dies or aborts as the data ends" with 
   with_server(() => {
     write_file("data/home/bo/notes", "old")
     bo = sign_in("bo")
-    channel = bo.open_channel()
-    expect bo.code("STOR home/notes") == 150
-    _ = write_bytes(channel, "half", 10ms)
-    close(channel)
+    socket = bo.begin("STOR home/notes", "half")
+    Net.close(socket)
     if each(true, false) { close("bo") } else { expect bo.code("ABOR") == 426 }
     wait(1s)
     expect read_file("data/home/bo/notes") == "old"
@@ -147,12 +149,10 @@ test "an upload isn't saved if its client gives up behind many other commands" w
   with_server(() => {
     write_file("data/home/bo/notes", "old")
     bo = sign_in("bo")
-    channel = bo.open_channel()
-    expect bo.code("STOR home/notes") == 150
-    _ = write_bytes(channel, "half", 10ms)
+    socket = bo.begin("STOR home/notes", "half")
     _ = write_bytes("bo", "NOOP\r\n".repeat(each(1, 9999, 12_000)), each(10ms, 1s))
     if each(true, false) { close("bo") } else { _ = write_bytes("bo", "ABOR\r\n", 10ms) }
-    close(channel)
+    Net.close(socket)
     wait(1s)
     expect read_file("data/home/bo/notes") == "old"
   })
@@ -163,14 +163,13 @@ test "an upload isn't saved if its client hung up during the transfer before it"
     write_file("data/home/bo/notes", "old")
     earlier = each("STOR home/other", "RETR home/notes", "NLST")
     lines = ["USER bo", "PASS {password_of("bo")}", "EPSV", earlier, "EPSV", "STOR home/notes"]
-    socket = net.connect("127.0.0.1", 8090) catch e { panic("{e}") }
+    socket = dial(8090)
     socket.add(lines.map(line => "{line}\r\n").join("")) catch e { panic("{e}") }
     Net.shutdown(socket)
     wait(5s)
 
-    connect_to("data", 50_000)
-    _ = write_bytes("data", "half", 10ms)
-    close("data")
+    // If the session has ended, as it should have, the port is closed.
+    net.connect("127.0.0.1", 50_000).add("half") catch _ {}
     wait(1s)
     expect read_file("data/home/bo/notes") == "old"
   })
@@ -179,11 +178,10 @@ test "an upload isn't saved if its client hung up during the transfer before it"
 test "an upload may have 60,000 bytes of commands waiting behind it, and no more" with scenarios {
   with_server(() => {
     bo = sign_in("bo")
-    channel = bo.open_channel()
-    expect bo.code("STOR home/notes") == 150
+    socket = bo.begin("STOR home/notes", "")
     (waiting, code, saved) = each((10_000, 226, true), (10_001, 426, false))
     _ = write_bytes("bo", "NOOP\r\n".repeat(waiting), 1s)
-    close(channel)
+    Net.close(socket)
     expect code_of(bo.receive()) == code
     expect (read_file("data/home/bo/notes") is not none) == saved
   })
@@ -193,9 +191,7 @@ test "an upload isn't saved if its data connection is reset" with scenarios {
   with_server(() => {
     write_file("data/home/bo/notes", "old")
     bo = sign_in("bo")
-    socket = net.connect("127.0.0.1", bo.open_port()) catch e { panic("{e}") }
-    expect bo.code("STOR {each("home/notes", "shared/in/box/order")}") == 150
-    socket.add("half") catch e { panic("{e}") }
+    socket = bo.begin("STOR {each("home/notes", "shared/in/box/order")}", "half")
     wait(1s)
     Net.reset_on_close(socket)
     Net.close(socket)
@@ -208,7 +204,7 @@ test "an upload isn't saved if its data connection is reset" with scenarios {
 // The end of a transfer cancels its watcher, which may be in the middle of a poll.
 test "a transfer that ends just as the watcher polls isn't taken for a hang-up" with scenarios {
   with_server(() => {
-    socket = net.connect("127.0.0.1", 8090) catch e { panic("{e}") }
+    socket = dial(8090)
     var connection = listener.wrap_outgoing(socket.id(), 1m)
     (watched, _) = simulate(only: [], () => {
       tasks.race(
@@ -224,13 +220,13 @@ test "a transfer that ends just as the watcher polls isn't taken for a hang-up" 
 test "a shutdown lets an upload finish" with scenarios {
   with_server(() => {
     bo = sign_in("bo")
-    channel = bo.open_channel()
-    expect bo.code("STOR home/notes") == 150
+    socket = bo.begin("STOR home/notes", "")
     _ = tasks.all(
       () => send_sigterm(),
       () => {
-        _ = write_bytes(channel, "just in time", 5s)
-        close(channel)
+        send_on(socket, "just in time")
+        wait(5s)
+        Net.close(socket)
       },
     )
 
@@ -266,8 +262,7 @@ test "QUIT spoils no upload that has had its 226, and no download or listing" wi
     port = again.open_port()
     expect again.code("{line}\r\nQUIT") == 150
     wait(each(0s, 1s))
-    connect_to("data", port)
-    expect write_bytes_until("data", "", 5s, reply => reply.is_closed()).bytes() == sent.bytes
+    expect read_to_end(dial(port)) == sent
     expect again.last_codes("") == [226, 221]
   })
 }

@@ -1,7 +1,11 @@
-// An FTP client for scenes.
+// An FTP client for scenes. A control connection is one of the scene's, and goes by a name. A data
+// connection is a socket, since only that can be reset, and it closes when it's dropped.
 import net
-import server/scenarios { close, connect_to, wait, write_bytes, write_bytes_until }
+import tasks
+import server/scenarios { wait, write_bytes, write_bytes_until }
 import ./servers { password_of }
+
+const patience = 1m
 
 // One control connection.
 pub data Client { connection: Text }
@@ -20,11 +24,17 @@ pub fn sign_in(partner: Str, connection: Str? = none) -> Client {
   client
 }
 
-pub fn Client.receive(self) -> Text { write_bytes(@connection, "", 1s).bytes().utf8_lossy() }
+// Returns what the server sends next, which is nothing if it's silent for `timeout`.
+pub fn Client.receive(self, timeout: Duration = 1s) -> Text {
+  write_bytes(@connection, "", timeout).bytes().utf8_lossy()
+}
+
+// The code of a reply that may be slow to come, as at the end of an upload.
+pub fn Client.late_code(self) -> Int { code_of(@receive(patience)) }
 
 // Sends a command, and returns what comes back.
-pub fn Client.ask(self, line: Str) -> Text {
-  write_bytes(@connection, "{line}\r\n", 30s).bytes().utf8_lossy()
+pub fn Client.ask(self, line: Str, timeout: Duration = 30s) -> Text {
+  write_bytes(@connection, "{line}\r\n", timeout).bytes().utf8_lossy()
 }
 
 // Sends a command, and returns its reply's code.
@@ -53,12 +63,23 @@ pub fn Client.open_port(self) -> net.Port {
   net.Port(number)
 }
 
-// Connects to a new passive port, and returns that connection's name.
-pub fn Client.open_channel(self) -> Text {
-  channel = "{@connection}-data"
-  connect_to(channel, @open_port())
-  _ = write_bytes(channel, "", 10ms)
-  channel
+pub fn dial(port: net.Port) -> net.Conn {
+  net.connect("127.0.0.1", port) catch e { panic("{e}") }
+}
+
+// Connects to a new passive port.
+pub fn Client.open_data(self) -> net.Conn { dial(@open_port()) }
+
+// Returns all that arrives on a data connection, which the server has to close and not reset.
+pub fn read_to_end(socket: net.Conn) -> Text {
+  var received = List<u8>()
+  {
+    while tasks.limit_waits(5s, () => socket.next()) is some(more) { received.extend(more) }
+  } catch e {
+    panic("{e}")
+  }
+
+  received.utf8_lossy()
 }
 
 // Sends a command that sends data back, and returns that data, or none if the command gets a 550.
@@ -72,30 +93,15 @@ pub fn Client.fetch(self, line: Str) -> Text? {
 
 // Returns the data of a command that has had its 150.
 pub fn Client.collect(self, port: net.Port) -> Text {
-  channel = "{@connection}-data"
-  connect_to(channel, port)
-  received = write_bytes_until(channel, "", 5s, reply => reply.is_closed())
+  received = read_to_end(dial(port))
   expect code_of(@receive()) == 226
-  received.bytes().utf8_lossy()
+  received
 }
 
-// Returns the code of the last reply, or none if the server went away.
-pub fn Client.upload(self, path: Str, contents: Str) -> Int? {
-  @upload_on(@open_channel(), path, contents)
-}
-
-pub fn Client.upload_on(self, channel: Str, path: Str, contents: Str) -> Int? {
-  first = try @ask("STOR {path}").first_bytes(3).to_int()
-  if first != 150 { return first }
-  _ = write_bytes(channel, contents, 10ms)
-  close(channel)
-  write_bytes(@connection, "", 1m).bytes().first_items(3).to_int()
-}
-
-// Sends an upload's command, which has to be accepted, and then `contents`. Returns the data
-// connection, which is still open.
+// An upload in steps is `begin`, any more `send_on`s, and then `finish` or `reset`. The command has
+// to be accepted. Returns the data connection, which is still open.
 pub fn Client.begin(self, line: Str, contents: Str) -> net.Conn {
-  socket = net.connect("127.0.0.1", @open_port()) catch e { panic("{e}") }
+  socket = @open_data()
   expect @code(line) == 150
   send_on(socket, contents)
   socket
@@ -107,28 +113,41 @@ pub fn send_on(socket: net.Conn, contents: Str) {
   wait(50ms)
 }
 
+// Closes the data connection, and returns the reply's code.
+pub fn Client.finish(self, socket: net.Conn) -> Int {
+  Net.close(socket)
+  @late_code()
+}
+
 pub fn Client.reset(self, socket: net.Conn) {
   Net.reset_on_close(socket)
   Net.close(socket)
-  expect code_of(write_bytes(@connection, "", 1m).bytes().utf8_lossy()) == 426
+  expect @late_code() == 426
 }
 
 pub fn Client.cut_off(self, line: Str, contents: Str) { @reset(@begin(line, contents)) }
 
-// Closes the data connection, and returns the reply's code.
-pub fn Client.finish(self, socket: net.Conn) -> Int {
-  Net.close(socket)
-  code_of(write_bytes(@connection, "", 1m).bytes().utf8_lossy())
+// A whole upload, which may be refused. Returns the code of the last reply.
+pub fn Client.send(self, line: Str, contents: Str) -> Int {
+  @try_send(@open_data(), line, contents) else panic("the server went away")
 }
 
-// Like `upload`, for any command.
-pub fn Client.send(self, line: Str, contents: Str) -> Int {
-  socket = net.connect("127.0.0.1", @open_port()) catch e { panic("{e}") }
-  first = @code(line)
+// The same, for a test with faults. Returns none if the server went away.
+pub fn Client.try_send(self, socket: net.Conn, line: Str, contents: Str) -> Int? {
+  first = try @ask(line).first_bytes(3).to_int()
   if first != 150 { return first }
-  send_on(socket, contents)
-  @finish(socket)
+  try_send_on(socket, contents)
+  Net.close(socket)
+  @receive(patience).first_bytes(3).to_int()
 }
+
+// If the server has dropped the connection, its reply says why.
+pub fn try_send_on(socket: net.Conn, contents: Str) {
+  socket.add(contents) catch _ {}
+  wait(50ms)
+}
+
+pub fn Client.upload(self, path: Str, contents: Str) -> Int { @send("STOR {path}", contents) }
 
 pub fn Client.resume(self, offset: Int, path: Str, contents: Str) -> Int {
   expect @code("REST {offset}") == 350

@@ -1,8 +1,9 @@
+import net
 import server/scenarios {
   close, kill, main_host, move_clock, power_loss, send_sigterm, set_disk_fault, wait, write_bytes,
   write_bytes_until, write_file,
 }
-import ../helpers/client { Client, code_of, send_on, sign_in }
+import ../helpers/client { Client, code_of, send_on, sign_in, try_send_on }
 import ../helpers/disk { contents_of, set_mode, whole_disk }
 import ../helpers/servers { Mount, start_server, with_server, with_shared_folder, write_config }
 
@@ -514,20 +515,26 @@ test "a partner has a hundred that aren't running, and the oldest goes first" wi
   })
 }
 
-// Like `cut_off` and `send`, but it carries on whatever fails. Returns all the replies.
-fn try_upload(client: Client, channel: Str, lines: Str, contents: Str, is_whole: Bool) -> Text {
-  var heard = write_bytes_until(client.connection, lines, 1m, reply => {
+// Like `try_send`, but it sends a REST along with the command, and may end with an ABOR. Returns
+// all the replies.
+fn try_resume(
+  client: Client,
+  socket: net.Conn,
+  offset: Int,
+  contents: Str,
+  is_whole: Bool,
+) -> Text {
+  lines = "REST {offset}\r\nSTOR /in/f\r\n"
+  heard = write_bytes_until(client.connection, lines, 1m, reply => {
     reply.is_closed() or reply.bytes().utf8_lossy().lines().any(line => not line.starts_with("350"))
   })
     .bytes()
     .utf8_lossy()
   if not heard.contains("150 ") { return heard }
-  _ = write_bytes(channel, contents, 10ms)
-  if is_whole { close(channel) }
-  heard
-    + write_bytes(client.connection, if is_whole { "" } else { "ABOR\r\n" }, 2m)
-      .bytes()
-      .utf8_lossy()
+  try_send_on(socket, contents)
+  if not is_whole { return heard + client.ask("ABOR", timeout: 2m) }
+  Net.close(socket)
+  heard + client.receive(2m)
 }
 
 // Appends to whatever has survived a power cut, and returns the part of the file that came from it.
@@ -549,11 +556,8 @@ test "whatever fails, what can be continued is the start of what was last sent" 
     ann = sign_in("ann")
     ann.cut_off("STOR /in/f", "old bytes")
     (offset, is_whole) = (each(0, 4), each(true, false))
-    channel = ann.open_channel()
-    heard = simulate(() => {
-      try_upload(ann, channel, "REST {offset}\r\nSTOR /in/f\r\n", "and new ones", is_whole)
-    })
-
+    socket = ann.open_data()
+    heard = simulate(() => try_resume(ann, socket, offset, "and new ones", is_whole))
     sent = "old bytes"[..offset] + "and new ones"
     if survivor_after_power_cut() is some(kept) {
       expect (sent.starts_with(kept) and kept != sent)
@@ -568,8 +572,9 @@ test "whatever fails, what can be continued is the start of what was last sent" 
 
 test "whatever fails, an upload doesn't come back once its DELE is confirmed" with scenarios {
   with_shared_folder(() => {
-    sign_in("ann").cut_off("STOR /in/f", "old bytes")
-    reply = simulate(() => write_bytes("ann", "DELE /in/f\r\n", 1m).bytes())
+    ann = sign_in("ann")
+    ann.cut_off("STOR /in/f", "old bytes")
+    reply = simulate(() => ann.ask("DELE /in/f", timeout: 1m))
     kept = survivor_after_power_cut()
     expect kept is none or (kept == "old byte" and not reply.starts_with("250"))
   })
@@ -595,11 +600,11 @@ test "of sessions that continue one upload at once, just one finishes it" with s
     if each(true, false) { ann.reset(socket) }
     twins = [2, 4].map(offset => {
       twin = sign_in("ann", "from {offset}")
-      (twin, twin.open_channel(), offset)
+      (twin, twin.open_data(), offset)
     })
 
-    heard = simulate(only: [], () => tasks.map(twins, ((twin, channel, offset)) => {
-      try_upload(twin, channel, "REST {offset}\r\nSTOR /in/f\r\n", "0123456789"[offset..], true)
+    heard = simulate(only: [], () => tasks.map(twins, ((twin, data, offset)) => {
+      try_resume(twin, data, offset, "0123456789"[offset..], true)
     }))
 
     expect heard.count(replies => replies.contains("226 ")) == 1
@@ -614,7 +619,7 @@ test "a plain STOR wins over an upload that's being kept or continued on a slow 
     (ann, twin, fresh) = (sign_in("ann"), sign_in("ann", "twin"), sign_in("ann", "fresh"))
     _socket = ann.begin("STOR /in/f", "old bytes")
     set_disk_fault(:slow(1s))
-    _ = twin.open_channel()
+    _waiting = twin.open_data()
     expect twin.code("REST 8") == 350
     _ = write_bytes("twin", "STOR /in/f\r\n", 1ms)
     wait(500ms * each(0..14))  // Each sync of the handover is met by some choice.

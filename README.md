@@ -87,7 +87,7 @@ The rules:
 ## How the rest is tested
 The tests run the real server on a simulated network and disk.
 
-- **A plain model** (src/model.tests) runs the same commands as the server, on one fixed config and on random ones, some of which lose attached folders along the way. After each command, the outcome and every file and folder in the server's own folder have to agree. So do the bytes of the unfinished uploads, in runs that cut off and continue many. It also lists every short pattern, in a folder where each of them is a name too. On random configs with random dates and some folders removed, MDTM and LIST have to give every folder the model's date. When the server is denied a folder, every listing outside it still has to have the model's names and dates.
+- **A plain model** (src/model/) runs the same commands as the server, on one fixed config and on random ones, some of which lose attached folders along the way. After each command, the outcome and every file and folder in the server's own folder have to agree. So do the bytes of the unfinished uploads, in runs that cut off and continue many. It also lists every short pattern, in a folder where each of them is a name too. On random configs with random dates and some folders removed, MDTM and LIST have to give every folder the model's date. When the server is denied a folder, every listing outside it still has to have the model's names and dates.
 - **Two worlds** (src/secrecy.tests) differ only in what's in a partner's drop boxes, and in another partner's unfinished uploads there and in a shared folder. On eight random configs, every command is tried in and around each of that partner's attachments, and has to get the same bytes in both. Nothing checks how long a reply takes, and a partner who fills the disk could learn how much room was left.
 - **Faults and races.** Uploads and renames go through crashes, power cuts and a full disk, and uploads through resets. So do continuing, replacing and discarding an unfinished upload, and several sessions continue one at once (src/storage/unfinished.tests). Sessions upload, rename and ask for ports at the same time. Each pair of twelve changes to a shared folder is made at once, and has to end as it does in the model in one order or the other. Folders are made and moved while a rename waits for a slow disk, and every command that takes a path runs there while another partner moves its folder into their home (src/slow_disk.tests). Each kind of upload is given up by QUIT, ABOR or a hang-up, before and just after its end (src/transfer.tests).
 - **Examples** cover parsing, commands that arrive in pieces, damaged hashes, sign-in, the slowing of wrong guesses, time limits, listings, folders' dates, symbolic links and strangers at a passive port.

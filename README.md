@@ -74,7 +74,7 @@ The rules:
 - **The disk.** A session only asks the disk for paths that its tree allows, and for `.uploads`, where uploads and new folders start. Where a partner may write, it may also look at the folder around the path, and outside a drop box a write may create that folder and those above it. A file that's left in a drop box goes directly in that box (storage.stet, talk.stet).
 - **Longest match.** The attachment with the longest matching path decides where a path leads, what's allowed there, and what's seen. A folder holds just the folders that lead to attachments, and the other names that were read from the disk there (tree.stet, view.stet). Reading those names, sizes and times, and turning them into a sorted listing, are only tested.
 - **Patterns.** A listing with `*` or `?` in its last name selects just the matching entries of that folder, whatever else is there (listing.stet). Which names match is only tested.
-- **Folders' dates.** A folder that's attached, or leads to one that is, gets the newest of its own date and those of the attached folders that it leads to. So while the disk stays the same, it's never dated earlier than one of those. No date is read from a drop box, and the start time is only used for want of a date (view.stet, listing.stet). Reading the times, and that LIST and MDTM agree, are only tested.
+- **Folders' dates.** A folder that's attached, or leads to one that is, gets the newest of its own date and those of the attached folders that it leads to. So while the disk stays the same, it's never dated earlier than one of those. No date is read from a drop box, and the start time is only used for want of a date (folder_dates.stet, listing.stet). Reading the times, and that LIST and MDTM agree, are only tested.
 - **Read-only.** Nothing can be changed through a read-only attachment (tree.stet, storage.stet).
 - **Drop boxes.** No path lets a partner look at or change what's in one of their drop boxes, or move or remove a folder that holds one. A listing never shows them a box's real date, and leaving a file never replaces one or makes a folder (tree.stet, view.stet, storage.stet). It's only tested that each file gets a new name, and that no reply gives away what's in a box.
 - **Renames.** A rename is only made when the last two commands were RNFR and then RNTO, and no line can pass between them unnoticed (session.stet, control.stet). Skipping a line that's too long, and reading an ABOR, which may lack the end of its line, are only tested.

@@ -4,7 +4,7 @@ import system { At }
 import unix { FileInfo }
 import server/scenarios { main_host, wait, write_file }
 import ./helpers/client { sign_in }
-import ./helpers/dating { expect_date, line_for, next_minute, start_and_wait }
+import ./helpers/date_checks { expect_date, line_for, next_minute, start_and_wait }
 import ./helpers/disk { deny, remove_folder, set_date }
 import ./helpers/servers { Mount, start_server, with_config, write_config }
 import ./main

@@ -1,8 +1,8 @@
 // A file that's left in a drop box gets a label before its name: the time, the sender and a random
 // number. So it never replaces another.
 import codec
-import ./dates { timestamp }
 import ./names { Name }
+import ./time_formats { timestamp }
 
 const random_bytes = 8
 

@@ -1,10 +1,11 @@
 // What LIST and NLST select, and the lines that they send.
 import glob
 import ./commands { ListStyle }
-import ./dates { date_column }
+import ./folder_dates { date_of }
 import ./names { Name }
 import ./replies { Refusal }
 import ./storage { Entry }
+import ./time_formats { date_column }
 import ./view { View }
 
 // `prefix` is the folder as the client wrote it, so that it can pass a line of NLST to RETR.
@@ -57,7 +58,7 @@ pub fn Listing.date_fixed_folders(edit self, view: View) fails Refusal {
     every at, entry in @entries {
       entry.name == (old @entries)[at].name
         and if view.tree.fixes(@folder + [entry.name]) {
-          any View.date(_, path) returned date {
+          any date_of(_, path) returned date {
             path == @folder + [entry.name] and entry.item.modified == date
           }
         } else {
@@ -68,7 +69,9 @@ pub fn Listing.date_fixed_folders(edit self, view: View) fails Refusal {
 
   fixed = view.tree.fixed_names(@folder)
   for edit entry in @entries {
-    if fixed.has(entry.name) { entry.item.modified = view.date(@folder[..] + [entry.name]) }
+    if fixed.has(entry.name) {
+      entry.item.modified = date_of(view, @folder[..] + [entry.name])
+    }
   }
 }
 

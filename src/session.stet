@@ -4,7 +4,7 @@ import net
 import server/listener
 import ./commands { ListStyle, Request, Uses }
 import ./control
-import ./dates { timestamp }
+import ./folder_dates { date_of }
 import ./ledger { Resume, Upload, Uploads }
 import ./listing
 import ./names { Name }
@@ -12,6 +12,7 @@ import ./partners { Partner }
 import ./passive { Passive, Ports }
 import ./replies { Refusal, Reply }
 import ./storage { Draft, Kind, Storage, place_of }
+import ./time_formats { timestamp }
 import ./transfer
 import ./tree { Permit, Tree }
 import ./view { View }
@@ -51,7 +52,7 @@ pub fn run(edit connection: listener.Connection, partner: Partner, storage: Stor
   // **Longest match.** Whatever is listed or measured has been laid under that tree.
   claim never uses Storage.item except [View.item, View.entries]
   claim never uses Storage.entries except [View.entries]
-  claim never uses Storage.folder_date except [View.date]
+  claim never uses Storage.folder_date except [date_of]
 
   // **Only my address.** Each port is opened for this connection's client, and nothing else takes a
   // connection there.
@@ -148,7 +149,7 @@ fn Session.carry_out(edit self, edit connection: listener.Connection, request: R
       Reply(250, "The current folder is {quoted(@folder)}.")
     }
     :size(written) => @size(written)
-    :modified(written) => Reply(213, timestamp(@view().date(@path(written))))
+    :modified(written) => Reply(213, timestamp(date_of(@view(), @path(written))))
     :passive => {
       if @is_epsv_only { fail Refusal.epsv_only }
       address = @ports.ipv4_address(connection.socket)

@@ -2,7 +2,7 @@
 import random
 import server/scenarios { write_file }
 import ../helpers/client { sign_in }
-import ../helpers/dating { expect_date, start_and_wait }
+import ../helpers/date_checks { expect_date, start_and_wait }
 import ../helpers/disk { remove_folder, set_date, whole_disk }
 import ../helpers/layouts { Who, random_files, random_mounts }
 import ../helpers/servers { with_config }

@@ -1,7 +1,7 @@
 // Compares listings and dates while the server is denied a folder.
 import server/scenarios
 import ../helpers/client { sign_in }
-import ../helpers/dating { expect_date }
+import ../helpers/date_checks { expect_date }
 import ../helpers/disk { deny }
 import ../helpers/layouts { Who }
 import ./dates { with_random_dates }

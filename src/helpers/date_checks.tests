@@ -1,7 +1,7 @@
 // Checks the dates that a partner is given for folders.
 import time
 import server/scenarios { wait }
-import ../dates { date_column, timestamp }
+import ../time_formats { date_column, timestamp }
 import ./client { Client }
 import ./servers { start_server }
 

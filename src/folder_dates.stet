@@ -8,7 +8,9 @@ import ./view { View }
 // The date of a file or a folder.
 pub fn date_of(view: View, path: [Name]) -> Moment fails Refusal {
   claim if succeeds and not view.tree.fixes(path) {
-    any View.item(_, asked) returned some(item) { asked == path and result == item.modified }
+    any View.item(_, asked) returned some(:stored(item)) {
+      asked == path and result == item.modified
+    }
   }
 
   // A fixed folder's date comes from its own and those of all the attached folders that it leads
@@ -29,7 +31,7 @@ pub fn date_of(view: View, path: [Name]) -> Moment fails Refusal {
     }
   }
 
-  if not view.tree.is_fixed(path) { return view.existing(path).modified }
+  if not view.tree.is_fixed(path) and view.existing(path) is :stored(item) { return item.modified }
   var folders: List<OwnDate> = [own_date(view, path)]
   for done, attachment in view.tree.attachments {
     invariant every folder in folders {

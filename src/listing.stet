@@ -4,15 +4,29 @@ import ./commands { ListStyle }
 import ./folder_dates { date_of }
 import ./names { Name }
 import ./replies { Refusal }
-import ./storage { Entry }
+import ./storage { Entry, Item }
 import ./time_formats { date_column }
-import ./view { View }
+import ./view { SeenEntry, View }
+
+const entries_per_write = 100
+
+// What's ready to be sent. Only LIST shows dates, so only it can fail for want of one.
+pub type Listing = names(prefix: Text, entries: List<SeenEntry>) | details(List<Entry>)
+
+pub fn prepare(view: View, current: [Name], written: Str, style: ListStyle) -> Listing
+    fails Refusal {
+  Selection { folder, prefix, entries } = select(view, current, written)
+  match style {
+    :names => :names(prefix, entries)
+    :details => :details(with_details(view, folder, entries))
+  }
+}
 
 // `prefix` is the folder as the client wrote it, so that it can pass a line of NLST to RETR.
-pub data Listing { folder: List<Name>, prefix: Text, entries: List<Entry> }
+data Selection { folder: List<Name>, prefix: Text, entries: List<SeenEntry> }
 
 // `written` ends in a pattern such as *.csv, or else names a folder or a file.
-pub fn select(view: View, current: [Name], written: Str) -> Listing fails Refusal {
+fn select(view: View, current: [Name], written: Str) -> Selection fails Refusal {
   // **Patterns.** A pattern selects just the entries of its folder that match it, whatever else is
   // there.
   spec name_at = (written.find_last('/') else -1) + 1
@@ -33,56 +47,71 @@ pub fn select(view: View, current: [Name], written: Str) -> Listing fails Refusa
     view.check_folder(folder)
     var entries = view.entries(folder)
     entries.retain(entry => glob.matches_wildcard(last, entry.name.bytes))
-    return Listing { folder, prefix: parent, entries }
+    return Selection { folder, prefix: parent, entries }
   }
 
-  item = view.existing(path)
-  if item.kind is :folder {
+  found = view.existing(path)
+  if found.is_folder() {
     prefix = if last.is_empty() { copy written } else { "{written}/" }
-    return Listing { folder: path, prefix, entries: view.entries(path) }
+    return Selection { folder: path, prefix, entries: view.entries(path) }
   }
 
   // A slash or a dot after a file's name says that it's a folder.
   name = Name.of(last) else fail :not_a_folder
-  Listing {
+  Selection {
     folder: names.resolve(current, parent),
     prefix: parent,
-    entries: [Entry { name, item }],
+    entries: [SeenEntry { name, seen: found }],
   }
 }
 
-// Gives each fixed folder the date that MDTM does. Anything else already has it.
-pub fn Listing.date_fixed_folders(edit self, view: View) fails Refusal {
-  claim @entries.size == (old @entries).size
+// Gives each fixed folder the date that MDTM does. Anything else has it from the disk.
+fn with_details(view: View, folder: [Name], take entries: List<SeenEntry>) -> List<Entry>
+    fails Refusal {
+  claim if succeeds { result.size == entries.size }
   claim if succeeds {
-    every at, entry in @entries {
-      entry.name == (old @entries)[at].name
-        and if view.tree.fixes(@folder + [entry.name]) {
-          any date_of(_, path) returned date {
-            path == @folder + [entry.name] and entry.item.modified == date
-          }
-        } else {
-          entry == (old @entries)[at]
+    every at, entry in result {
+      entry.name == entries[at].name and match entries[at].seen {
+        :stored(item) => entry.item == item
+        :fixed_folder => any date_of(_, path) returned date {
+          path == folder + [entry.name] and entry.item.modified == date
         }
+      }
     }
   }
 
-  fixed = view.tree.fixed_names(@folder)
-  for edit entry in @entries {
-    if fixed.has(entry.name) {
-      entry.item.modified = date_of(view, @folder[..] + [entry.name])
+  var detailed = List<Entry>()
+  detailed.reserve(entries.size)
+  for entry in take entries {
+    item = match entry.seen {
+      :stored(stored) => stored
+      :fixed_folder => Item {
+        kind: :folder,
+        size: 0,
+        modified: date_of(view, folder + [entry.name]),
+      }
+    }
+
+    detailed.push(Entry { name: take entry.name, item })
+  }
+
+  detailed
+}
+
+pub fn Listing.each_chunk(self, now: Moment, send: fn([u8]) fails Refusal) fails Refusal {
+  match self {
+    :names(prefix, entries) => for chunk in entries.chunks(entries_per_write) {
+      send(chunk.map(entry => "{prefix}{entry.name}\r\n").join(""))
+    }
+    :details(entries) => for chunk in entries.chunks(entries_per_write) {
+      send(chunk.map(entry => detailed_line(entry, now)).join(""))
     }
   }
 }
 
-pub fn Listing.line(self, entry: Entry, style: ListStyle, now: Moment) -> Text {
-  match style {
-    :names => "{@prefix}{entry.name}\r\n"
-    :details => {
-      // Clients expect the columns of `ls -l`. The disk's own modes and owners aren't shown.
-      mode = if entry.item.kind is :folder { "drwxr-xr-x" } else { "-rw-r--r--" }
-      size = "{entry.item.size}".pad_start(12)
-      "{mode} 1 ftp ftp {size} {date_column(entry.item.modified, now)} {entry.name}\r\n"
-    }
-  }
+// Clients expect the columns of `ls -l`. The disk's own modes and owners aren't shown.
+fn detailed_line(entry: Entry, now: Moment) -> Text {
+  mode = if entry.item.kind is :folder { "drwxr-xr-x" } else { "-rw-r--r--" }
+  size = "{entry.item.size}".pad_start(12)
+  "{mode} 1 ftp ftp {size} {date_column(entry.item.modified, now)} {entry.name}\r\n"
 }

@@ -18,7 +18,6 @@ import ./tree { Permit, Tree }
 import ./view { View }
 
 const idle_timeout = 5m
-const entries_per_write = 100
 
 type Session {
   partner: read Partner,
@@ -237,15 +236,14 @@ fn Session.list(
   style: ListStyle,
   written: Str,
 ) -> Reply {
-  var selected = listing.select(@view(), @folder, written)
-  if style is :details { selected.date_fixed_folders(@view()) }
+  listed = listing.prepare(@view(), @folder, written, style)
   now = Clock.now()
-  transfer.run(edit connection, port, :download, socket => {
-    for entries in selected.entries.chunks(entries_per_write) {
-      transfer.send(socket, entries.map(entry => selected.line(entry, style, now)).join(""))
-    }
-  })
-
+  transfer.run(
+    edit connection,
+    port,
+    :download,
+    socket => listed.each_chunk(now, chunk => transfer.send(socket, chunk)),
+  )
   transfer.complete()
 }
 

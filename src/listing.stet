@@ -101,17 +101,21 @@ fn with_details(view: View, folder: [Name], take entries: List<SeenEntry>) -> Li
 pub fn Listing.each_chunk(self, now: Moment, send: fn([u8]) fails Refusal) fails Refusal {
   match self {
     :names(prefix, entries) => for chunk in entries.chunks(entries_per_write) {
-      send(chunk.map(entry => "{prefix}{entry.name}\r\n").join(""))
+      var lines = ""
+      for entry in chunk { lines.add("{prefix}{entry.name}\r\n") }
+      send(lines)
     }
     :details(entries) => for chunk in entries.chunks(entries_per_write) {
-      send(chunk.map(entry => detailed_line(entry, now)).join(""))
+      var lines = ""
+      for entry in chunk { add_details(edit lines, entry, now) }
+      send(lines)
     }
   }
 }
 
 // Clients expect the columns of `ls -l`. The disk's own modes and owners aren't shown.
-fn detailed_line(entry: Entry, now: Moment) -> Text {
+fn add_details(edit lines: Text, entry: Entry, now: Moment) {
   mode = if entry.item.kind is :folder { "drwxr-xr-x" } else { "-rw-r--r--" }
   size = "{entry.item.size}".pad_start(12)
-  "{mode} 1 ftp ftp {size} {date_column(entry.item.modified, now)} {entry.name}\r\n"
+  lines.add("{mode} 1 ftp ftp {size} {date_column(entry.item.modified, now)} {entry.name}\r\n")
 }

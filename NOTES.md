@@ -21,27 +21,25 @@
 
 ### Sessions
 - A wrong password closes the connection, and so do 30 commands without signing in. Wrong guesses slow down their address. After five at one name, even the right password gets a 421 from there until it's time for another try.
-- A client may be silent for a minute before it signs in, and for five minutes afterward, not counting transfers. A line has a minute to arrive, and at most 8,192 bytes.
-- A partner has at most 50 sessions at once, and a session can't change to another partner.
+- A line has a minute to arrive, and at most 8,192 bytes.
+- A session can't change to another partner.
 
 ### Paths and folders
 - A path is resolved by its spelling alone, and `..` at the root stays at the root.
-- A name is UTF-8, has at most 255 bytes, and has no ASCII control character or backslash. A path has at most 4,096 bytes.
 - Symbolic links, pipes and devices in an attached folder are treated as if they weren't there, except that their names are taken.
 - A writable attached folder that's gone from the disk is made again by the next write in it.
 - Of two MKDs of one name at once, just one succeeds, so a script can use a folder as a lock.
 
 ### Listings and dates
-- A listing is sorted by name, has times in UTC, includes names that begin with a dot, and ignores flags: words at the start that are a dash and then only ASCII letters and digits, such as `-la`. So a name such as `-old` has to be listed as `./-old`.
+- A listing is sorted by name, has times in UTC, and includes names that begin with a dot. The flags that it ignores are the words at the start that are a dash and then only ASCII letters and digits.
 - Only LIST and NLST take patterns. There a last name that has `*` or `?` is always one, so a folder named `*` has to be listed as `*/`. A pattern that matches nothing gives an empty listing.
 - A folder that's attached, or leads to one that is, shows in the listing above it even if the server is denied it or can't read it. Its own listing then gets a 451.
-- A folder on the way to an attached one has no date of its own if it's in a drop box, missing from the disk or denied to the server. Its own date never counts for the folders above it.
+- A folder that's only on the way to an attached one has no date of its own if it's in a drop box, missing from the disk or denied to the server. Its own date never counts for the folders above it.
 - If the disk fails while a date is worked out, MDTM, or a LIST that would show it, gets a 451.
 
 ### Transfers
 - Each PASV or EPSV is good for one LIST, NLST, RETR, STOR or APPE, even one that's refused. The client has 30 seconds to connect, and a transfer may stall for a minute.
 - `REST n` takes a whole number of at most 18 digits. Anything else gets a 501, and leaves an earlier offset as it was. The offset is used up by the same five commands as a port, and only RETR and STOR heed it. RETR gets a 554 for an offset beyond the file's size.
-- `TYPE A` is accepted, and the server leaves the bytes alone.
 - Commands that are sent during a transfer are answered after it, in order. But once a transfer sees that the client has hung up, or has closed just its sending side, the session ends, and they aren't carried out.
 - ABOR breaks off any transfer, and QUIT only an upload, without waiting for its end and even from behind other commands. The transfer gets its 426 first.
 - A download or a listing that's broken off ends with a reset, and not a close.
@@ -57,7 +55,7 @@
 
 ### Drop boxes
 - A drop box lists as empty, even to the partner who left a file there. It has no subfolders, and only takes uploads, and SIZE and DELE of one's own unfinished ones.
-- A name that's left there has to fit in 255 bytes along with its label, which has the time of the last attempt.
+- The label of an upload that was resumed has the time of the last attempt.
 - An upload to a box that isn't on the disk makes no folder, and leaves any unfinished upload there as it was.
 - The server won't start if a partner could see into one of their drop boxes through another of their folders.
 

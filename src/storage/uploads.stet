@@ -11,7 +11,8 @@ pub check Accepted {
 }
 
 // Decides whether `sender` may upload at the permit's location, and changes nothing. STOR, APPE and
-// SIZE all ask here, so that they're refused alike.
+// SIZE all ask here, so that they're refused alike. The one difference is that resuming needs a
+// folder that the server can read, which is an open question in NOTES.md.
 pub fn Storage.accept(self, permit: Permit, sender: Str, is_resumed: Bool) -> Accepted
     fails Refusal {
   proved require permit.action is not :look
